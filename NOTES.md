@@ -1,0 +1,21 @@
+# Notes
+
+## Open questions
+- **Should a fallen claim come back if its evidence is added again?** SPEC.md says that it's reclaimed, so it doesn't. Evidence that's added again is a new fact. A withdrawal hands back the values of what fell, so that a caller can state those claims afresh.
+- **Is a justification with no premises complete?** Read strictly it is, but its claim would rest on no evidence and could never fall. It's refused. Add an axiom as evidence.
+- **May a claim be stated before it has support?** It would have to be reclaimed at once, so it's refused, and so is any justification that names a fact that's gone.
+
+## What must always hold
+1. A claim survives exactly when it can be built up from standing evidence. So claims that only justify one another in a circle all fall, and a justification that's missing even one premise supports nothing.
+2. The order of withdrawals never changes the final survivors.
+3. A withdrawal lists everything that fell, once each, and nothing else.
+4. Anything that's left has a supporting tree, which uses only justifications that were given, has no circle, and ends in standing evidence.
+5. A withdrawal touches only the affected neighborhood, however large the rest of the heap is.
+6. What fell is reclaimed, and its handle never finds another fact.
+7. A call that's refused changes nothing.
+
+## Other rules
+- Only evidence can be withdrawn, and only a claim can be given a justification.
+- Withdrawing evidence that's already gone is refused. Naming it twice in one call withdraws it once.
+- A justification may name a premise twice, repeat another justification, or name its own claim. Each is kept as it was given.
+- A justification that loses a premise is dropped for good, even if its claim survives.
