@@ -1,0 +1,72 @@
+// Keeps the callers' values, and decides which position each fact has. A position is reused once
+// its fact has been reclaimed, but a handle never is.
+
+// Positions are u32s, and the largest is left free so that a link can use it for "nothing".
+pub const max_count: u32 = 0xffff_ffff
+
+// A slot that reaches this generation is retired, since starting over would revive old handles.
+const last_generation: u32 = 0xffff_ffff
+
+// A handle for a piece of evidence or a claim. Use it only with the heap that it came from.
+pub type Fact { internal position: u32, generation: u32 }
+
+Fact is Equal
+
+Fact is Shown {
+  fn text(self) -> Text { "fact {@position}.{@generation}" }
+}
+
+// The generation counts the facts that have been removed from the slot.
+type Slot<T: Owned> { generation: u32, value: T? }
+
+pub type Slots<T: Owned> {
+  slots: List<Slot<T>>,
+  vacant: List<u32>,
+  capacity: u32,
+  pub readonly size: Size,
+}
+
+pub fn Slots.new(capacity: u32) -> Slots<T> { Slots { slots: [], vacant: [], capacity, size: 0 } }
+
+pub fn Slots.has_room(self) -> Bool { not @vacant.is_empty() or @slots.size < @capacity }
+
+pub fn Slots.add(edit self, take value: T) -> Fact {
+  require @has_room()
+
+  position = @vacant.pop() else {
+    @slots.push(Slot { generation: 0, value: none })
+    u32(@slots.size - 1)
+  }
+
+  @slots[position].value = value
+  @size += 1
+  @fact_at(position)
+}
+
+// Returns the handle of the fact that has this position now.
+pub fn Slots.fact_at(self, position: u32) -> Fact {
+  Fact { position, generation: @slots[position].generation }
+}
+
+pub fn Slots.get(self, fact: Fact) -> edit T? {
+  edit slot = try @slots.get(fact.position)
+  if slot.generation == fact.generation { try slot.value } else { none }
+}
+
+pub fn Slots.remove(edit self, position: u32) -> T {
+  edit slot = @slots[position]
+  value = slot.value.take() else panic("only a fact that's in the heap is removed")
+  slot.generation += 1
+  if slot.generation < last_generation { @vacant.push(position) }
+  @size -= 1
+  value
+}
+
+pub fn Slots.facts(self) -> List<Fact> {
+  var facts = List<Fact>()
+  for position, slot in @slots {
+    if slot.value is not none { facts.push(@fact_at(u32(position))) }
+  }
+
+  facts
+}
