@@ -3,6 +3,7 @@
 
 pub module
 
+import ./network { Network }
 import ./slots { Slots }
 
 // A handle for a piece of evidence or a claim, which can be copied, compared and used as a key.
@@ -11,25 +12,63 @@ import ./slots { Slots }
 pub type Fact = slots.Fact
 
 // Why a call was refused. A call that's refused changes nothing.
-pub type Refusal = full
+pub type Refusal =
+  | gone(Fact)   // The fact has been withdrawn, or has fallen.
+  | no_premises  // A claim that rested on nothing could never fall.
+  | not_a_claim(Fact)
+  | full
 
 Refusal is Shown {
   fn text(self) -> Text {
     match self {
-      :full => "the heap can't hold more than {slots.max_count} facts"
+      :gone(fact) => "{fact} no longer stands"
+      :no_premises => "a justification needs at least one premise"
+      :not_a_claim(fact) => "{fact} is evidence, and only a claim can be justified"
+      :full => "the heap can't hold more than {slots.max_count} facts, or as many premises"
     }
   }
 }
 
 // Holds evidence and claims, each with a value of yours.
-pub type FactHeap<T: Owned> { values: Slots<T> }
+pub type FactHeap<T: Owned> { values: Slots<T>, network: Network }
 
-pub fn FactHeap.new() -> FactHeap<T> { FactHeap { values: Slots.new(slots.max_count) } }
+pub fn FactHeap.new() -> FactHeap<T> {
+  FactHeap { values: Slots.new(slots.max_count), network: Network.new(slots.max_count) }
+}
 
 // Adds a fact that needs no justification, and stands until it's withdrawn.
 pub fn FactHeap.add_evidence(edit self, take value: T) -> Fact fails Refusal {
   if not @values.has_room() { fail :full }
-  @values.add(value)
+  fact = @values.add(value)
+  @network.add_evidence(fact)
+  fact
+}
+
+// Adds a claim with its first justification, whose premises all have to stand.
+pub fn FactHeap.add_claim(edit self, take value: T, premises: [Fact]) -> Fact fails Refusal {
+  @check_premises(premises)
+  if not @values.has_room() { fail :full }
+  fact = @values.add(value)
+  @network.add_claim(fact, premises)
+  fact
+}
+
+// Gives a claim another justification, whose premises all have to stand. They may themselves rest
+// on the claim, but such a circle never keeps it alive.
+pub fn FactHeap.justify(edit self, conclusion: Fact, premises: [Fact]) fails Refusal {
+  if not @has(conclusion) { fail :gone(conclusion) }
+  if @network.is_evidence(conclusion) { fail :not_a_claim(conclusion) }
+  @check_premises(premises)
+  @network.justify(conclusion, premises)
+}
+
+fn FactHeap.check_premises(self, premises: [Fact]) fails Refusal {
+  if premises.is_empty() { fail :no_premises }
+  for premise in premises {
+    if not @has(premise) { fail :gone(premise) }
+  }
+
+  if not @network.has_room(premises.size) { fail :full }
 }
 
 // Returns a fact's value, which can be changed in place, or none if the fact has fallen.
@@ -37,6 +76,16 @@ pub fn FactHeap.get(self, fact: Fact) -> edit T? { @values.get(fact) }
 
 // Says whether a fact still stands.
 pub fn FactHeap.has(self, fact: Fact) -> Bool { @values.get(fact) is not none }
+
+// Says whether a fact is evidence that still stands.
+pub fn FactHeap.is_evidence(self, fact: Fact) -> Bool { @has(fact) and @network.is_evidence(fact) }
+
+// Lists the premises of each complete justification that a fact has, starting with the one that it
+// rests on now. The list is empty for evidence, and there's none if the fact has fallen.
+pub fn FactHeap.justifications(self, fact: Fact) -> List<List<Fact>>? {
+  if not @has(fact) { return none }
+  @network.justifications_of(fact).map(positions => positions.map(at => @values.fact_at(at)))
+}
 
 // Counts the evidence and the claims that stand.
 pub fn FactHeap.size(self) -> Size { @values.size }

@@ -8,8 +8,40 @@ test "evidence is found by its handle, and can be edited in place" {
 }
 
 test "a heap with no room for a fact refuses it" {
-  var heap = FactHeap<Int> { values: Slots.new(1) }
-  _ = heap.add_evidence(1)
+  var heap = FactHeap<Int> { values: Slots.new(1), network: Network.new(9) }
+  report = heap.add_evidence(1)
   expect heap.add_evidence(2) fails :full
+  expect heap.add_claim(2, [report]) fails :full
   expect heap.size() == 1
+}
+
+test "a claim keeps each justification as it was given" {
+  var heap = FactHeap<Text>.new()
+  a = heap.add_evidence("a")
+  b = heap.add_evidence("b")
+  safe = heap.add_claim("safe", [b, a, b])
+  heap.justify(safe, [safe, a])
+  expect heap.justifications(safe) == [[b, a, b], [safe, a]]
+  expect heap.justifications(a) == []
+  expect heap.is_evidence(a) and not heap.is_evidence(safe)
+}
+
+test "a justification needs a premise, and a claim to justify" {
+  var heap = FactHeap<Text>.new()
+  report = heap.add_evidence("report")
+  safe = heap.add_claim("safe", [report])
+  expect heap.add_claim("obvious", []) fails :no_premises
+  expect heap.justify(safe, []) fails :no_premises
+  expect heap.justify(report, [safe]) fails :not_a_claim(report)
+  expect heap.size() == 2 and heap.justifications(safe) == [[report]]
+}
+
+test "a heap with no room for a justification's premises refuses all of it" {
+  var heap = FactHeap<Text> { values: Slots.new(9), network: Network.new(3) }
+  report = heap.add_evidence("report")
+  safe = heap.add_claim("safe", [report, report])
+  expect heap.add_claim("light", [report, safe]) fails :full
+  expect heap.justify(safe, [report, safe]) fails :full
+  heap.justify(safe, [report])
+  expect heap.size() == 2 and heap.justifications(safe) == [[report, report], [report]]
 }
