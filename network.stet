@@ -2,6 +2,8 @@
 // that's freed can always be reused, and each link is made or cut in constant time.
 //
 // A fact's node has the position that its handle gives. The caller checks the handles.
+part collector
+
 import ./slots { Fact, max_count }
 
 type NodeId = index of Network.nodes
@@ -19,11 +21,15 @@ type Node {
 
   // The start of the list of premises that name this fact.
   first_use: PremiseId = no_premise,
+  is_suspect: Bool = false,
 }
 
 type Justification {
   conclusion: NodeId,
   first_premise: PremiseId = no_premise,
+
+  // How many of the premises are suspects. It's 0 outside a withdrawal.
+  doubts: u32 = 0,
 
   // The justifications of one claim form a ring.
   previous: JustificationId,
@@ -43,29 +49,36 @@ pub type Network {
   nodes: List<Node> = [],
   justifications: List<Justification> = [],
   premises: List<Premise> = [],
+  vacant_justifications: List<JustificationId> = [],
+  vacant_premises: List<PremiseId> = [],
   max_premises: u32,
+
+  // A withdrawal's work lists, which are kept so that the next one needn't allocate them.
+  suspects: List<NodeId> = [],
+  rescued: List<NodeId> = [],
 }
 
 pub fn Network.new(max_premises: u32) -> Network { Network { max_premises } }
 
 // Every justification has a premise, so the premises are the first to run out.
 pub fn Network.has_room(self, premise_count: Size) -> Bool {
-  @premises.size + premise_count <= @max_premises
+  @premises.size - @vacant_premises.size + premise_count <= @max_premises
 }
 
 pub fn Network.is_evidence(self, fact: Fact) -> Bool {
   @nodes[fact.position].support == no_justification
 }
 
-pub fn Network.add_evidence(edit self, fact: Fact) { @place(fact, Node {}) }
+pub fn Network.add_evidence(edit self, fact: Fact) { store(edit @nodes, fact.position, Node {}) }
 
 pub fn Network.add_claim(edit self, fact: Fact, premises: [Fact]) {
-  @place(fact, Node {})
+  store(edit @nodes, fact.position, Node {})
   @justify(fact, premises)
 }
 
-fn Network.place(edit self, fact: Fact, node: Node) {
-  if fact.position == @nodes.size { @nodes.push(node) } else { @nodes[fact.position] = node }
+// Overwrites a vacant cell, or adds one at the end.
+fn store<Cell: Plain>(edit cells: List<Cell>, position: u32, cell: Cell) {
+  if position == cells.size { cells.push(cell) } else { cells[position] = cell }
 }
 
 // A claim's first justification becomes its support, and a later one leaves that as it is.
@@ -75,8 +88,8 @@ pub fn Network.justify(edit self, fact: Fact, premises: [Fact]) {
 }
 
 fn Network.add_justification(edit self, conclusion: NodeId) -> JustificationId {
-  id = JustificationId(@justifications.size)
-  @justifications.push(Justification { conclusion, previous: id, next: id })
+  id = @vacant_justifications.pop() else JustificationId(@justifications.size)
+  store(edit @justifications, u32(id), Justification { conclusion, previous: id, next: id })
 
   support = conclusion.support
   if support == no_justification {
@@ -95,17 +108,38 @@ fn Network.add_justification(edit self, conclusion: NodeId) -> JustificationId {
 // Puts a premise at the front of its justification's list, and of its fact's.
 fn Network.add_premise(edit self, justification: JustificationId, fact: NodeId) {
   next_use = fact.first_use
-  id = PremiseId(@premises.size)
-  @premises.push(Premise {
-    fact,
-    justification,
-    next_premise: justification.first_premise,
-    next_use,
-  })
-
+  next_premise = justification.first_premise
+  id = @vacant_premises.pop() else PremiseId(@premises.size)
+  store(edit @premises, u32(id), Premise { fact, justification, next_premise, next_use })
   if next_use != no_premise { next_use.previous_use = id }
   fact.first_use = id
   justification.first_premise = id
+}
+
+// Frees a justification and its premises. If it's a claim's support, that claim has to be falling.
+fn Network.remove_justification(edit self, justification: JustificationId) {
+  var premise = justification.first_premise
+  while premise != no_premise {
+    @remove_use(premise)
+    @vacant_premises.push(premise)
+    premise = premise.next_premise
+  }
+
+  (previous, next) = (justification.previous, justification.next)
+  previous.next = next
+  next.previous = previous
+  @vacant_justifications.push(justification)
+}
+
+fn Network.remove_use(edit self, premise: PremiseId) {
+  Premise { fact, previous_use, next_use, .. } = @premises[premise]
+  if previous_use == no_premise {
+    fact.first_use = next_use
+  } else {
+    previous_use.next_use = next_use
+  }
+
+  if next_use != no_premise { next_use.previous_use = previous_use }
 }
 
 // Lists the positions of each justification's premises, starting with the fact's support.

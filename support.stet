@@ -16,6 +16,7 @@ pub type Refusal =
   | gone(Fact)   // The fact has been withdrawn, or has fallen.
   | no_premises  // A claim that rested on nothing could never fall.
   | not_a_claim(Fact)
+  | not_evidence(Fact)
   | full
 
 Refusal is Shown {
@@ -24,10 +25,14 @@ Refusal is Shown {
       :gone(fact) => "{fact} no longer stands"
       :no_premises => "a justification needs at least one premise"
       :not_a_claim(fact) => "{fact} is evidence, and only a claim can be justified"
+      :not_evidence(fact) => "{fact} is a claim, and only evidence can be withdrawn"
       :full => "the heap can't hold more than {slots.max_count} facts, or as many premises"
     }
   }
 }
+
+// A fact that a withdrawal removed, with the value that the heap held for it.
+pub data Fallen<T: Owned> { fact: Fact, value: T }
 
 // Holds evidence and claims, each with a value of yours.
 pub type FactHeap<T: Owned> { values: Slots<T>, network: Network }
@@ -69,6 +74,23 @@ fn FactHeap.check_premises(self, premises: [Fact]) fails Refusal {
   }
 
   if not @network.has_room(premises.size) { fail :full }
+}
+
+// Withdraws evidence, and reclaims every claim that can't be built up without it. Returns all that
+// was removed: first the evidence, in the order given, and then the claims that fell with it.
+pub fn FactHeap.withdraw(edit self, evidence: [Fact]) -> List<Fallen<T>> fails Refusal {
+  for fact in evidence {
+    if not @has(fact) { fail :gone(fact) }
+    if not @network.is_evidence(fact) { fail :not_evidence(fact) }
+  }
+
+  var fallen = List<Fallen<T>>()
+  @network.withdraw(evidence, position => {
+    fact = @values.fact_at(position)
+    fallen.push(Fallen { fact, value: @values.remove(position) })
+  })
+
+  fallen
 }
 
 // Returns a fact's value, which can be changed in place, or none if the fact has fallen.

@@ -1,0 +1,97 @@
+// Works out what falls with withdrawn evidence. Every loop here follows links from a suspect, and
+// none recurses, so a chain of claims can be of any length.
+//
+// Between withdrawals nothing is a suspect, no justification has doubts, and following the supports
+// down from any claim ends in evidence. That last rule is why a claim whose support isn't touched
+// needs no second look.
+part of network
+
+// Removes the evidence and every claim that can't be built up without it. It calls on_fall with the
+// position of each, starting with the evidence.
+pub fn Network.withdraw(edit self, evidence: [Fact], on_fall: fn(u32)) {
+  @suspects.clear()
+  for fact in evidence {
+    node = NodeId(fact.position)
+    if not node.is_suspect { @suspect(node) }
+  }
+
+  @spread_suspicion()
+  @rescue_suspects()
+
+  // Each justification of a fallen claim has a fallen premise, so this frees those too.
+  for at in 0..@suspects.size {
+    node = @suspects[at]
+    if not node.is_suspect { continue }
+    while node.first_use != no_premise { @remove_justification(node.first_use.justification) }
+    on_fall(u32(node))
+  }
+}
+
+fn Network.suspect(edit self, node: NodeId) {
+  node.is_suspect = true
+  @suspects.push(node)
+}
+
+// Doubts every justification that uses a suspect, and suspects each claim that rested on one.
+fn Network.spread_suspicion(edit self) {
+  var at = 0
+  while at < @suspects.size {
+    var premise = @suspects[at].first_use
+    while premise != no_premise {
+      justification = premise.justification
+      justification.doubts += 1
+      conclusion = justification.conclusion
+      if conclusion.support == justification and not conclusion.is_suspect { @suspect(conclusion) }
+      premise = premise.next_use
+    }
+
+    at += 1
+  }
+}
+
+// Clears each suspect that can be built up from facts that aren't suspects. A circle is never
+// cleared from inside, since each of its members waits for another.
+fn Network.rescue_suspects(edit self) {
+  for at in 0..@suspects.size {
+    node = @suspects[at]
+    if node.is_suspect and @undoubted_justification(node) is some(justification) {
+      @rescue(justification)
+      @spread_rescue()
+    }
+  }
+}
+
+fn Network.undoubted_justification(self, node: NodeId) -> JustificationId? {
+  if node.support == no_justification { return none }
+
+  var justification = node.support
+  while justification.doubts > 0 {
+    justification = justification.next
+    if justification == node.support { return none }
+  }
+
+  justification
+}
+
+fn Network.rescue(edit self, justification: JustificationId) {
+  conclusion = justification.conclusion
+  conclusion.support = justification
+  conclusion.is_suspect = false
+  @rescued.push(conclusion)
+}
+
+// Takes back the doubts that each rescued claim caused, which may rescue others.
+fn Network.spread_rescue(edit self) {
+  while @rescued.pop() is some(node) {
+    var premise = node.first_use
+    while premise != no_premise {
+      justification = premise.justification
+      justification.doubts -= 1
+      if justification.doubts == 0 and justification.conclusion.is_suspect {
+        @rescue(justification)
+      }
+
+      premise = premise.next_use
+    }
+  }
+}
