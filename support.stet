@@ -34,6 +34,13 @@ Refusal is Shown {
 // A fact that a withdrawal removed, with the value that the heap held for it.
 pub data Fallen<T: Owned> { fact: Fact, value: T }
 
+// One row of a supporting tree. The root's depth is 0.
+pub data TreeRow { fact: Fact, depth: Size, basis: Basis }
+
+// What a row rests on: `evidence` needs nothing, `premises` is followed by a row one level deeper
+// for each premise, and `shown_above` is a claim whose own tree is complete in earlier rows.
+pub type Basis = network.Basis
+
 // Holds evidence and claims, each with a value of yours.
 pub type FactHeap<T: Owned> { values: Slots<T>, network: Network }
 
@@ -107,6 +114,19 @@ pub fn FactHeap.is_evidence(self, fact: Fact) -> Bool { @has(fact) and @network.
 pub fn FactHeap.justifications(self, fact: Fact) -> List<List<Fact>>? {
   if not @has(fact) { return none }
   @network.justifications_of(fact).map(positions => positions.map(at => @values.fact_at(at)))
+}
+
+// Returns the tree that supports a fact, in the order that an outline would print it, or none if
+// the fact has fallen. It takes time in proportion to its rows.
+pub fn FactHeap.supporting_tree(self, fact: Fact) -> List<TreeRow>? {
+  if not @has(fact) { return none }
+
+  var rows = List<TreeRow>()
+  @network.walk_tree(fact, (position, depth, basis) => {
+    rows.push(TreeRow { fact: @values.fact_at(position), depth, basis })
+  })
+
+  rows
 }
 
 // Counts the evidence and the claims that stand.

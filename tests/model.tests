@@ -1,7 +1,7 @@
 // Compares the package with a plain model, which is written from SPEC.md and shares no code with
 // it.
 import random
-import support { Fact, FactHeap }
+import support { Fact, FactHeap, TreeRow }
 
 // Facts are numbered in the order that they're added.
 data Rule { conclusion: Int, premises: List<Int> }
@@ -63,13 +63,46 @@ fn Pair.expect_agreement(self) {
   for number, fact in @facts {
     expect @heap.has(fact) == survivors.has(number)
     expect @heap.is_evidence(fact) == @model.standing_evidence.has(number)
+    expect (@heap.supporting_tree(fact) is not none) == survivors.has(number)
     kept = @heap.justifications(fact) else continue
     complete = @model.rules.filter(rule => {
       rule.conclusion == number and rule.premises.all(premise => survivors.has(premise))
     })
 
     expect kept.map(facts => @numbers(facts)).sorted() == complete.map(r => r.premises).sorted()
+    @expect_sound_tree(fact)
   }
+}
+
+fn Pair.expect_sound_tree(self, fact: Fact) {
+  rows = @heap.supporting_tree(fact) else []
+  var built = Set<Int>()
+  expect rows[0].fact == fact and rows[0].depth == 0
+  expect @check_subtree(rows, 0, edit built) == rows.size
+}
+
+// Builds up the fact in one row by the model's rules, and returns where its subtree ends. A claim
+// only counts as built after its premises are, so a circle can't pass.
+fn Pair.check_subtree(self, rows: [TreeRow], at: Int, edit built: Set<Int>) -> Int {
+  number = @numbers([rows[at].fact])[0]
+  var end = at + 1
+  match rows[at].basis {
+    :evidence => { expect @model.standing_evidence.has(number) }
+    :shown_above => { expect built.has(number) }
+    :premises => {
+      var premises = List<Fact>()
+      while end < rows.size and rows[end].depth == rows[at].depth + 1 {
+        premises.push(rows[end].fact)
+        end = @check_subtree(rows, end, edit built)
+      }
+
+      expect @model.rules.has(Rule { conclusion: number, premises: @numbers(premises) })
+      expect not built.has(number)
+      built.add(number)
+    }
+  }
+
+  end
 }
 
 // Picks one to three facts, and perhaps the same one twice.
