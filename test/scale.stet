@@ -1,0 +1,120 @@
+// Checks and times the package on heaps of a million claims, in the shapes that are hardest for it.
+// A withdrawal that looked beyond its neighborhood would take hours over these, and not a second.
+import random
+import support { Fact, FactHeap }
+
+const claim_count = 1_000_000
+const time_limit = 60s
+
+data Wrong { what: Text }
+
+fn ensure(holds: Bool, what: Str) {
+  if not holds { fail Wrong { what } }
+}
+
+fn timed<E>(title: Str, work: fn() fails E) {
+  start = Clock.monotonic()
+  work()
+  taken = Clock.monotonic() - start
+  Console.print("{taken.ms().with_commas().pad_start(6)} ms  {title}")
+  ensure(taken < time_limit, "too slow: {title}")
+}
+
+// Adds claims that each rest on the one before, and returns the last.
+fn add_chain(edit heap: FactHeap<Int>, base: Fact) -> Fact {
+  var top = base
+  for number in 1..claim_count { top = heap.add_claim(number, [top]) }
+  top
+}
+
+fn long_circle() {
+  var heap = FactHeap<Int>.new()
+  first_report = heap.add_evidence(0)
+  base = heap.add_claim(0, [first_report])
+  var top = base
+  timed("add a chain of claims", () => { top = add_chain(edit heap, base) })
+  heap.justify(base, [top])
+
+  timed("list the tree of its last claim", () => {
+    ensure(heap.supporting_tree(top)?.size == claim_count + 1, "the tree has the whole chain")
+  })
+
+  second_report = heap.add_evidence(0)
+  heap.justify(top, [second_report])
+  timed("rescue it as a circle, from its far end", () => {
+    ensure(heap.withdraw([first_report]).size == 1, "the circle is rescued")
+  })
+
+  timed("reclaim the circle", () => {
+    ensure(heap.withdraw([second_report]).size == claim_count + 1, "the circle falls")
+  })
+}
+
+fn shared_standard() {
+  var heap = FactHeap<Int>.new()
+  standard = heap.add_evidence(0)
+  reports = List.filled_by(claim_count, number => heap.add_evidence(number))
+  for report in reports { _ = heap.add_claim(0, [standard, report]) }
+
+  timed("withdraw each claim's own report in turn, when all share a standard", () => {
+    for report in reports { ensure(heap.withdraw([report]).size == 2, "one claim falls") }
+  })
+}
+
+fn many_alternatives() {
+  var heap = FactHeap<Int>.new()
+  reports = List.filled_by(claim_count, number => heap.add_evidence(number))
+  claims = reports.map(report => heap.add_claim(0, [report]))
+  any_one = heap.add_claim(0, [claims[0]])
+  for premise in reverse claims[1..] { heap.justify(any_one, [premise]) }
+  all_of_them = heap.add_claim(0, claims)
+  heap.justify(all_of_them, [any_one])
+
+  timed("withdraw all but one of a claim's million justifications in turn", () => {
+    for report in reports[..claim_count - 1] { _ = heap.withdraw([report]) }
+    ensure(heap.size() == 4 and heap.has(all_of_them), "one justification is enough")
+  })
+}
+
+// Each claim has two justifications of two premises, and the second may lead into a circle. Most
+// premises are in the claim's own dossier of a hundred, and a few are reports from anywhere.
+fn add_dossiers(edit heap: FactHeap<Int>, edit rng: random.Rng, reports: [Fact]) {
+  for own_reports in reports.chunks(20) {
+    var dossier = copy own_reports
+    dossier.push(reports[rng.below(reports.size)])
+    first_claim = dossier.size
+    for _ in 0..100 { dossier.push(heap.add_claim(0, pick_two(edit rng, dossier))) }
+    for conclusion in dossier[first_claim..] {
+      heap.justify(conclusion, pick_two(edit rng, dossier))
+    }
+  }
+}
+
+fn pick_two(edit rng: random.Rng, facts: [Fact]) -> [Fact; 2] {
+  [facts[rng.below(facts.size)], facts[rng.below(facts.size)]]
+}
+
+fn dossiers() {
+  var heap = FactHeap<Int>.new(), rng = random.new(1)
+  var reports = List.filled_by(claim_count / 5, number => heap.add_evidence(number))
+  timed("add claims in tangled dossiers", () => add_dossiers(edit heap, edit rng, reports))
+
+  rng.shuffle(edit reports)
+  doomed = reports[..reports.size / 2]
+  var at_once = copy heap
+  timed("withdraw 100,000 of their reports at once", () => { _ = at_once.withdraw(doomed) })
+  timed("withdraw the same reports in turn", () => {
+    for report in doomed { _ = heap.withdraw([report]) }
+  })
+
+  ensure(heap.facts() == at_once.facts(), "both ways leave the same survivors")
+  _ = heap.withdraw(reports[doomed.size..])
+  ensure(heap.size() == 0, "nothing outlives all of the evidence")
+}
+
+fn main() {
+  long_circle()
+  shared_standard()
+  many_alternatives()
+  dossiers()
+}
