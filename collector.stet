@@ -32,20 +32,29 @@ fn Network.suspect(edit self, node: NodeId) {
   @suspects.push(node)
 }
 
-// Doubts every justification that uses a suspect, and suspects each claim that rested on one.
+// Follows each piece of evidence to the end before it starts on the next. That keeps related claims
+// together among the suspects, so that a large withdrawal finds their cells in the cache.
 fn Network.spread_suspicion(edit self) {
-  var at = 0
-  while at < @suspects.size {
-    var premise = @suspects[at].first_use
-    while premise != no_premise {
-      justification = premise.justification
-      justification.doubts += 1
-      conclusion = justification.conclusion
-      if conclusion.support == justification and not conclusion.is_suspect { @suspect(conclusion) }
-      premise = premise.next_use
+  evidence_count = @suspects.size
+  var next_claim = evidence_count
+  for at in 0..evidence_count {
+    @doubt_uses(@suspects[at])
+    while next_claim < @suspects.size {
+      @doubt_uses(@suspects[next_claim])
+      next_claim += 1
     }
+  }
+}
 
-    at += 1
+// Doubts every justification that uses a suspect, and suspects each claim that rested on one.
+fn Network.doubt_uses(edit self, suspect: NodeId) {
+  var premise = suspect.first_use
+  while premise != no_premise {
+    justification = premise.justification
+    justification.doubts += 1
+    conclusion = justification.conclusion
+    if conclusion.support == justification and not conclusion.is_suspect { @suspect(conclusion) }
+    premise = premise.next_use
   }
 }
 
