@@ -1,9 +1,9 @@
 // Works out what falls with withdrawn evidence. Every loop here follows links from a suspect, and
 // none recurses, so a chain of claims can be of any length.
 //
-// Between withdrawals nothing is a suspect, no justification has doubts, and following the supports
-// down from any claim ends in evidence. That last rule is why a claim whose support isn't touched
-// needs no second look.
+// Between withdrawals nothing is a suspect, no justification has doubts, and each claim's rank is
+// higher than that of every premise of its support. So following the supports down from any claim
+// ends in evidence, and a claim whose support isn't touched needs no second look.
 part of network
 
 // Removes the evidence and every claim that can't be built up without it. It calls on_fall with the
@@ -12,7 +12,7 @@ pub fn Network.withdraw(edit self, evidence: [Fact], on_fall: fn(u32)) {
   @suspects.clear()
   for fact in evidence {
     node = NodeId(fact.position)
-    if not node.is_suspect { @suspect(node) }
+    if not @is_suspect(node) { @suspect(node) }
   }
 
   @spread_suspicion()
@@ -21,14 +21,16 @@ pub fn Network.withdraw(edit self, evidence: [Fact], on_fall: fn(u32)) {
   // Each justification of a fallen claim has a fallen premise, so this frees those too.
   for at in 0..@suspects.size {
     node = @suspects[at]
-    if not node.is_suspect { continue }
+    if not @is_suspect(node) { continue }
     while node.first_use != no_premise { @remove_justification(node.first_use.justification) }
     on_fall(u32(node))
   }
 }
 
+fn Network.is_suspect(self, node: NodeId) -> Bool { node.rank == suspect_rank }
+
 fn Network.suspect(edit self, node: NodeId) {
-  node.is_suspect = true
+  node.rank = suspect_rank
   @suspects.push(node)
 }
 
@@ -46,16 +48,47 @@ fn Network.spread_suspicion(edit self) {
   }
 }
 
-// Doubts every justification that uses a suspect, and suspects each claim that rested on one.
+// Doubts every justification that uses a suspect, and moves or suspects each claim that rested on
+// one.
 fn Network.doubt_uses(edit self, suspect: NodeId) {
   var premise = suspect.first_use
   while premise != no_premise {
     justification = premise.justification
     justification.doubts += 1
     conclusion = justification.conclusion
-    if conclusion.support == justification and not conclusion.is_suspect { @suspect(conclusion) }
+    if conclusion.support == justification and not @is_suspect(conclusion) {
+      if @older_justification(conclusion) is some(other) {
+        conclusion.support = other
+      } else {
+        @suspect(conclusion)
+      }
+    }
+
     premise = premise.next_use
   }
+}
+
+// Looks for another justification whose premises all rank below the claim. None of them can rest on
+// the claim, so it can move there without disturbing what rests on it. If one of them is suspected
+// later, the search goes on from there, so a withdrawal goes around the ring at most twice.
+fn Network.older_justification(self, node: NodeId) -> JustificationId? {
+  var justification = node.support.next
+  while justification != node.support {
+    if justification.doubts == 0 and @ranks_below(justification, node.rank) { return justification }
+    justification = justification.next
+  }
+
+  none
+}
+
+fn Network.ranks_below(self, justification: JustificationId, rank: Int) -> Bool {
+  var premise = justification.first_premise
+  while premise != no_premise {
+    if premise.fact.rank >= rank { return false }
+    premise = premise.next_premise
+  }
+
+  true
 }
 
 // Clears each suspect that can be built up from facts that aren't suspects. A circle is never
@@ -63,7 +96,7 @@ fn Network.doubt_uses(edit self, suspect: NodeId) {
 fn Network.rescue_suspects(edit self) {
   for at in 0..@suspects.size {
     node = @suspects[at]
-    if node.is_suspect and @undoubted_justification(node) is some(justification) {
+    if @is_suspect(node) and @undoubted_justification(node) is some(justification) {
       @rescue(justification)
       @spread_rescue()
     }
@@ -85,7 +118,7 @@ fn Network.undoubted_justification(self, node: NodeId) -> JustificationId? {
 fn Network.rescue(edit self, justification: JustificationId) {
   conclusion = justification.conclusion
   conclusion.support = justification
-  conclusion.is_suspect = false
+  conclusion.rank = @next_rank()
   @rescued.push(conclusion)
 }
 
@@ -96,7 +129,7 @@ fn Network.spread_rescue(edit self) {
     while premise != no_premise {
       justification = premise.justification
       justification.doubts -= 1
-      if justification.doubts == 0 and justification.conclusion.is_suspect {
+      if justification.doubts == 0 and @is_suspect(justification.conclusion) {
         @rescue(justification)
       }
 

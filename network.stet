@@ -14,6 +14,9 @@ type PremiseId = index of Network.premises
 const no_justification = JustificationId(max_count)
 const no_premise = PremiseId(max_count)
 
+// A suspect ranks above everything, so no claim can move to a justification that uses one.
+const suspect_rank = Int.max_value()
+
 type Node {
   // The justification that a claim rests on now, and the way in to the ring of all that it has.
   // Evidence has none.
@@ -21,7 +24,10 @@ type Node {
 
   // The start of the list of premises that name this fact.
   first_use: PremiseId = no_premise,
-  is_suspect: Bool = false,
+
+  // When a claim was added or last rescued. Evidence rests on nothing, so it ranks below every
+  // claim.
+  rank: Int = 0,
 }
 
 type Justification {
@@ -52,6 +58,7 @@ pub type Network {
   vacant_justifications: List<JustificationId> = [],
   vacant_premises: List<PremiseId> = [],
   max_premises: u32,
+  last_rank: Int = 0,
 
   // A withdrawal's work lists, which are kept so that the next one needn't allocate them.
   suspects: List<NodeId> = [],
@@ -72,8 +79,13 @@ pub fn Network.is_evidence(self, fact: Fact) -> Bool {
 pub fn Network.add_evidence(edit self, fact: Fact) { store(edit @nodes, fact.position, Node {}) }
 
 pub fn Network.add_claim(edit self, fact: Fact, premises: [Fact]) {
-  store(edit @nodes, fact.position, Node {})
+  store(edit @nodes, fact.position, Node { rank: @next_rank() })
   @justify(fact, premises)
+}
+
+fn Network.next_rank(edit self) -> Int {
+  @last_rank += 1
+  @last_rank
 }
 
 // Overwrites a vacant cell, or adds one at the end.

@@ -21,3 +21,30 @@ test "a steady turnover of facts needs no more memory" {
 
   expect (network.nodes.size, network.justifications.size, network.premises.size) == (4, 3, 5)
 }
+
+// Each of these facts has its place in the list as its position.
+fn new_facts(count: Size) -> List<Fact> {
+  var facts = Slots<Int>.new(max_count)
+  List.filled_by(count, number => facts.add(number))
+}
+
+fn suspected_by(edit network: Network, evidence: Fact) -> List<u32> {
+  network.withdraw([evidence], _ => {})
+  network.suspects.map(node => u32(node))
+}
+
+test "suspicion stops at a claim that has other support" {
+  [a, b, spare, x, y, z] = new_facts(6) else panic("there are six")
+  var network = Network.new(max_count)
+  for report in [a, b, spare] { network.add_evidence(report) }
+  network.add_claim(x, [a])
+  network.add_claim(y, [x])
+  network.add_claim(z, [y])
+  network.justify(x, [spare])
+  network.justify(y, [b])
+
+  // Nothing rests on the spare report, and y can move to b without z being disturbed.
+  expect suspected_by(edit network, spare) == [spare.position]
+  expect suspected_by(edit network, a) == [a.position, x.position]
+  expect suspected_by(edit network, b) == [b.position, y.position, z.position]
+}

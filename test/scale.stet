@@ -29,8 +29,8 @@ fn add_chain(edit heap: FactHeap<Int>, base: Fact) -> Fact {
 
 fn long_circle() {
   var heap = FactHeap<Int>.new()
-  first_report = heap.add_evidence(0)
-  base = heap.add_claim(0, [first_report])
+  var report = heap.add_evidence(0)
+  base = heap.add_claim(0, [report])
   var top = base
   timed("add a chain of claims", () => { top = add_chain(edit heap, base) })
   heap.justify(base, [top])
@@ -39,10 +39,18 @@ fn long_circle() {
     ensure(heap.supporting_tree(top)?.size == claim_count + 1, "the tree has the whole chain")
   })
 
+  timed("replace the report beneath it a million times", () => {
+    for _ in 0..claim_count {
+      outdated = replace(edit report, heap.add_evidence(0))
+      heap.justify(base, [report])
+      ensure(heap.withdraw([outdated]).size == 1, "only the outdated report goes")
+    }
+  })
+
   second_report = heap.add_evidence(0)
   heap.justify(top, [second_report])
   timed("rescue it as a circle, from its far end", () => {
-    ensure(heap.withdraw([first_report]).size == 1, "the circle is rescued")
+    ensure(heap.withdraw([report]).size == 1, "the circle is rescued")
   })
 
   timed("reclaim the circle", () => {
