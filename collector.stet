@@ -4,6 +4,8 @@
 // Between withdrawals nothing is a suspect, no justification has doubts, and each claim's rank is
 // higher than that of every premise of its support. So following the supports down from any claim
 // ends in evidence, and a claim whose support isn't touched needs no second look.
+//
+// In a large heap most of the time goes in waiting for memory, which the prefetches shorten.
 part of network
 
 // Removes the evidence and every claim that can't be built up without it. It calls on_fall with the
@@ -32,6 +34,7 @@ fn Network.is_suspect(self, node: NodeId) -> Bool { node.rank == suspect_rank }
 fn Network.suspect(edit self, node: NodeId) {
   node.rank = suspect_rank
   @suspects.push(node)
+  @premises.prefetch(Int(node.first_use))
 }
 
 // Follows each piece of evidence to the end before it starts on the next. That keeps related claims
@@ -53,6 +56,7 @@ fn Network.spread_suspicion(edit self) {
 fn Network.doubt_uses(edit self, suspect: NodeId) {
   var premise = suspect.first_use
   while premise != no_premise {
+    @premises.prefetch(Int(premise.next_use))
     justification = premise.justification
     justification.doubts += 1
     conclusion = justification.conclusion
