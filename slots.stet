@@ -25,6 +25,16 @@ pub type Slots<T: Owned> {
   capacity: u32,
   pub readonly size: Size,
 }
+  // Only empty slots are handed out, and none of them twice.
+  claim every position in @vacant { position < @slots.size and @slots[position].value is none }
+  claim every later in 0..@vacant.size {
+    every earlier in 0..later { @vacant[earlier] != @vacant[later] }
+  }
+
+// A spent handle is from an earlier generation of its slot, so it finds nothing.
+pub spec fn Slots.is_spent(self, fact: Fact) -> Bool {
+  fact.position < @slots.size and fact.generation < @slots[fact.position].generation
+}
 
 pub fn Slots.new(capacity: u32) -> Slots<T> { Slots { slots: [], vacant: [], capacity, size: 0 } }
 

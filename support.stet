@@ -43,6 +43,21 @@ pub type Basis = network.Basis
 
 // Holds evidence and claims, each with a value of yours.
 pub type FactHeap<T: Owned> { values: Slots<T>, network: Network }
+  // No call brings back a fact that fell, or gives its handle to another.
+  claim every pub method except [get] {
+    every fact: Fact {
+      if (old self).has_reclaimed(fact) { @has_reclaimed(fact) and not @has(fact) }
+    }
+  }
+
+pub spec fn FactHeap.has_reclaimed(self, fact: Fact) -> Bool { @values.is_spent(fact) }
+
+// The fact is new, and every other one is as it was.
+spec fn only_adds<T: Owned>(before: FactHeap<T>, after: FactHeap<T>, fact: Fact) -> Bool {
+  not before.has(fact) and every other: Fact {
+    other == fact or identical(after.get(other), before.get(other))
+  }
+}
 
 pub fn FactHeap.new() -> FactHeap<T> {
   FactHeap { values: Slots.new(slots.max_count), network: Network.new(slots.max_count) }
@@ -50,6 +65,12 @@ pub fn FactHeap.new() -> FactHeap<T> {
 
 // Adds a fact that needs no justification, and stands until it's withdrawn.
 pub fn FactHeap.add_evidence(edit self, take value: T) -> Fact fails Refusal {
+  claim fails == not (old @values).has_room()
+  claim if fails { identical(self, old self) }
+  claim if succeeds {
+    only_adds(old self, self, result) and identical(@get(result), some(old value))
+  }
+
   if not @values.has_room() { fail :full }
   fact = @values.add(value)
   @network.add_evidence(fact)
@@ -58,6 +79,12 @@ pub fn FactHeap.add_evidence(edit self, take value: T) -> Fact fails Refusal {
 
 // Adds a claim with its first justification, whose premises all have to stand.
 pub fn FactHeap.add_claim(edit self, take value: T, premises: [Fact]) -> Fact fails Refusal {
+  claim succeeds == ((old self).accepts(premises) and (old @values).has_room())
+  claim if fails { identical(self, old self) }
+  claim if succeeds {
+    only_adds(old self, self, result) and identical(@get(result), some(old value))
+  }
+
   @check_premises(premises)
   if not @values.has_room() { fail :full }
   fact = @values.add(value)
@@ -68,10 +95,20 @@ pub fn FactHeap.add_claim(edit self, take value: T, premises: [Fact]) -> Fact fa
 // Gives a claim another justification, whose premises all have to stand. They may themselves rest
 // on the claim, but such a circle never keeps it alive.
 pub fn FactHeap.justify(edit self, conclusion: Fact, premises: [Fact]) fails Refusal {
+  spec is_claim = (old self).has(conclusion) and not (old self).is_evidence(conclusion)
+
+  claim succeeds == (is_claim and (old self).accepts(premises))
+  claim if fails { identical(self, old self) }
+  claim identical(@values, old @values)
+
   if not @has(conclusion) { fail :gone(conclusion) }
   if @network.is_evidence(conclusion) { fail :not_a_claim(conclusion) }
   @check_premises(premises)
   @network.justify(conclusion, premises)
+}
+
+spec fn FactHeap.accepts(self, premises: [Fact]) -> Bool {
+  premises.size > 0 and @network.has_room(premises.size) and every fact in premises { @has(fact) }
 }
 
 fn FactHeap.check_premises(self, premises: [Fact]) fails Refusal {
@@ -86,6 +123,10 @@ fn FactHeap.check_premises(self, premises: [Fact]) fails Refusal {
 // Withdraws evidence, and reclaims every claim that can't be built up without it. Returns all that
 // was removed: first the evidence, in the order given, and then the claims that fell with it.
 pub fn FactHeap.withdraw(edit self, evidence: [Fact]) -> List<Fallen<T>> fails Refusal {
+  claim succeeds == every fact in evidence { (old self).is_evidence(fact) }
+  claim if fails { identical(self, old self) }
+  claim if succeeds { accounts_for(old @values, @values, result) }
+
   for fact in evidence {
     if not @has(fact) { fail :gone(fact) }
     if not @network.is_evidence(fact) { fail :not_evidence(fact) }
@@ -93,11 +134,26 @@ pub fn FactHeap.withdraw(edit self, evidence: [Fact]) -> List<Fallen<T>> fails R
 
   var fallen = List<Fallen<T>>()
   @network.withdraw(evidence, position => {
+    invariant accounts_for(old @values, @values, fallen)
+
     fact = @values.fact_at(position)
     fallen.push(Fallen { fact, value: @values.remove(position) })
   })
 
   fallen
+}
+
+// The list has exactly the facts that were removed, once each and with their values.
+spec fn accounts_for<T: Owned>(before: Slots<T>, after: Slots<T>, fallen: [Fallen<T>]) -> Bool {
+  (every one in fallen {
+    identical(before.get(one.fact), some(one.value)) and after.is_spent(one.fact)
+  })
+    and (every later in 0..fallen.size {
+      every earlier in 0..later { fallen[earlier].fact != fallen[later].fact }
+    })
+    and every fact: Fact {
+      identical(after.get(fact), before.get(fact)) or any one in fallen { one.fact == fact }
+    }
 }
 
 // Returns a fact's value, which can be changed in place, or none if the fact has fallen.
