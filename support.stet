@@ -50,6 +50,7 @@ pub type FactHeap<T: Owned> { values: Slots<T>, network: Network }
     }
   }
 
+// Whether the fact was once in the heap, and has been removed.
 pub spec fn FactHeap.has_reclaimed(self, fact: Fact) -> Bool { @values.is_spent(fact) }
 
 // The fact is new, and every other one is as it was.
@@ -145,15 +146,19 @@ pub fn FactHeap.withdraw(edit self, evidence: [Fact]) -> List<Fallen<T>> fails R
 
 // The list has exactly the facts that were removed, once each and with their values.
 spec fn accounts_for<T: Owned>(before: Slots<T>, after: Slots<T>, fallen: [Fallen<T>]) -> Bool {
-  (every one in fallen {
+  each_was_removed = every one in fallen {
     identical(before.get(one.fact), some(one.value)) and after.is_spent(one.fact)
-  })
-    and (every later in 0..fallen.size {
-      every earlier in 0..later { fallen[earlier].fact != fallen[later].fact }
-    })
-    and every fact: Fact {
-      identical(after.get(fact), before.get(fact)) or any one in fallen { one.fact == fact }
-    }
+  }
+
+  none_is_repeated = every later in 0..fallen.size {
+    every earlier in 0..later { fallen[earlier].fact != fallen[later].fact }
+  }
+
+  none_is_missing = every fact: Fact {
+    identical(after.get(fact), before.get(fact)) or any one in fallen { one.fact == fact }
+  }
+
+  each_was_removed and none_is_repeated and none_is_missing
 }
 
 // Returns a fact's value, which can be changed in place, or none if the fact has fallen.
