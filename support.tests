@@ -45,3 +45,12 @@ test "a heap with no room for a justification's premises refuses all of it" {
   heap.justify(safe, [report])
   expect heap.size() == 2 and heap.justifications(safe) == [[report, report], [report]]
 }
+
+test "a refusal says which fact it's about" {
+  var heap = FactHeap<Text>.new()
+  report = heap.add_evidence("report")
+  safe = heap.add_claim("safe", [report])
+  expect "{Refusal.gone(report)}" == "fact 0.0 no longer stands"
+  expect "{Refusal.not_a_claim(report)}".starts_with("fact 0.0 is evidence")
+  expect "{Refusal.not_evidence(safe)}".starts_with("fact 1.0 is a claim")
+}
