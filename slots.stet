@@ -30,6 +30,11 @@ pub type Slots<T: Owned> {
   claim every later in 0..@vacant.size {
     every earlier in 0..later { @vacant[earlier] != @vacant[later] }
   }
+  // A retired slot is never used again.
+  claim every position in @vacant { @slots[position].generation < last_generation }
+  claim every slot in @slots { slot.value is none or slot.generation < last_generation }
+  claim @size == @slots.count(slot => slot.value is not none)
+  claim @slots.size <= @capacity
 
 // A spent handle is from an earlier generation of its slot, so it finds nothing.
 pub spec fn Slots.is_spent(self, fact: Fact) -> Bool {
@@ -42,6 +47,7 @@ pub fn Slots.has_room(self) -> Bool { not @vacant.is_empty() or @slots.size < @c
 
 pub fn Slots.add(edit self, take value: T) -> Fact {
   require @has_room()
+  claim never panics
 
   position = @vacant.pop() else {
     @slots.push(Slot { generation: 0, value: none })
@@ -73,8 +79,16 @@ pub fn Slots.remove(edit self, position: u32) -> T {
 }
 
 pub fn Slots.facts(self) -> List<Fact> {
+  claim every fact: Fact { result.has(fact) == (@get(fact) is not none) }
+  claim result.size == @size
+
   var facts = List<Fact>()
   for position, slot in @slots {
+    invariant facts.size == @slots[..position].count(earlier => earlier.value is not none)
+    invariant every fact: Fact {
+      facts.has(fact) == (fact.position < position and @get(fact) is not none)
+    }
+
     if slot.value is not none { facts.push(@fact_at(u32(position))) }
   }
 

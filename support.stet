@@ -191,7 +191,17 @@ pub fn FactHeap.supporting_tree(self, fact: Fact) -> List<TreeRow>? {
 }
 
 // Counts the evidence and the claims that stand.
-pub fn FactHeap.size(self) -> Size { @values.size }
+pub fn FactHeap.size(self) -> Size {
+  claim result == @facts().size
+
+  @values.size
+}
 
 // Lists every fact that stands, in no particular order. Only this call looks at the whole heap.
-pub fn FactHeap.facts(self) -> List<Fact> { @values.facts() }
+pub fn FactHeap.facts(self) -> List<Fact> {
+  claim every fact: Fact { result.has(fact) == @has(fact) }
+  claim never panics
+  claim terminates
+
+  @values.facts()
+}
