@@ -84,9 +84,13 @@ pub fn Network.add_claim(edit self, fact: Fact, premises: [Fact]) {
 }
 
 fn Network.next_rank(edit self) -> Int {
+  if @last_rank >= suspect_rank - 1 { ranks_are_used_up() }
   @last_rank += 1
   @last_rank
 }
+
+// One more would make a claim look like a suspect. At a billion a second, that takes 290 years.
+pub fn ranks_are_used_up() -> never { panic("the heap has added or rescued 2^63 - 2 claims") }
 
 // Overwrites a vacant cell, or adds one at the end.
 fn store<Cell: Plain>(edit cells: List<Cell>, position: u32, cell: Cell) {

@@ -48,3 +48,11 @@ test "suspicion stops at a claim that has other support" {
   expect suspected_by(edit network, a) == [a.position, x.position]
   expect suspected_by(edit network, b) == [b.position, y.position, z.position]
 }
+
+test "a claim with the last rank isn't taken for a suspect" {
+  [report, x] = new_facts(2) else panic("there are two")
+  var network = Network { max_premises: 9, last_rank: suspect_rank - 2 }
+  network.add_evidence(report)
+  network.add_claim(x, [report])
+  expect not network.is_suspect(NodeId(x.position))
+}
