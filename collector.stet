@@ -8,25 +8,13 @@
 // In a large heap most of the time goes in waiting for memory, which the prefetches shorten.
 part of network
 
-// Removes the evidence and every claim that can't be built up without it. It calls on_fall with the
-// position of each, starting with the evidence.
-pub fn Network.withdraw(edit self, evidence: [Fact], on_fall: fn(u32)) {
-  @suspects.clear()
-  for fact in evidence {
-    node = NodeId(fact.position)
-    if not @is_suspect(node) { @suspect(node) }
-  }
-
+// Removes the evidence and every claim that can't be built up without it, and lists them in
+// `fallen`.
+pub fn Network.withdraw(edit self, evidence: [Fact]) {
+  @suspect_evidence(evidence)
   @spread_suspicion()
   @rescue_suspects()
-
-  // Each justification of a fallen claim has a fallen premise, so this frees those too.
-  for at in 0..@suspects.size {
-    node = @suspects[at]
-    if not @is_suspect(node) { continue }
-    while node.first_use != no_premise { @remove_justification(node.first_use.justification) }
-    on_fall(u32(node))
-  }
+  @reclaim_suspects()
 }
 
 fn Network.is_suspect(self, node: NodeId) -> Bool { node.rank == suspect_rank }
@@ -35,6 +23,14 @@ fn Network.suspect(edit self, node: NodeId) {
   node.rank = suspect_rank
   @suspects.push(node)
   @premises.prefetch(Int(node.first_use))
+}
+
+fn Network.suspect_evidence(edit self, evidence: [Fact]) {
+  @suspects.clear()
+  for fact in evidence {
+    node = NodeId(fact.position)
+    if not @is_suspect(node) { @suspect(node) }
+  }
 }
 
 // Follows each piece of evidence to the end before it starts on the next. That keeps related claims
@@ -139,5 +135,16 @@ fn Network.spread_rescue(edit self) {
 
       premise = premise.next_use
     }
+  }
+}
+
+// Each justification of a fallen claim has a fallen premise, so this frees those too.
+fn Network.reclaim_suspects(edit self) {
+  @fallen.clear()
+  for at in 0..@suspects.size {
+    node = @suspects[at]
+    if not @is_suspect(node) { continue }
+    while node.first_use != no_premise { @remove_justification(node.first_use.justification) }
+    @fallen.push(u32(node))
   }
 }

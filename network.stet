@@ -63,6 +63,9 @@ pub type Network {
   // A withdrawal's work lists, which are kept so that the next one needn't allocate them.
   suspects: List<NodeId> = [],
   rescued: List<NodeId> = [],
+
+  // The positions of what the last withdrawal removed, starting with the evidence.
+  pub readonly fallen: List<u32> = [],
 }
 
 pub fn Network.new(max_premises: u32) -> Network { Network { max_premises } }

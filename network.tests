@@ -15,7 +15,8 @@ test "a steady turnover of facts needs no more memory" {
     network.justify(x, [y, lasting])
     expect not network.has_room(1)
 
-    network.withdraw([report], position => { _ = facts.remove(position) })
+    network.withdraw([report])
+    for position in network.fallen { _ = facts.remove(position) }
     expect network.has_room(5) and network.nodes[lasting.position].first_use == no_premise
   }
 
@@ -29,7 +30,7 @@ fn new_facts(count: Size) -> List<Fact> {
 }
 
 fn suspected_by(edit network: Network, evidence: Fact) -> List<u32> {
-  network.withdraw([evidence], _ => {})
+  network.withdraw([evidence])
   network.suspects.map(node => u32(node))
 }
 

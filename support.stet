@@ -133,13 +133,15 @@ pub fn FactHeap.withdraw(edit self, evidence: [Fact]) -> List<Fallen<T>> fails R
     if not @network.is_evidence(fact) { fail :not_evidence(fact) }
   }
 
+  @network.withdraw(evidence)
+
   var fallen = List<Fallen<T>>()
-  @network.withdraw(evidence, position => {
+  for position in @network.fallen {
     invariant accounts_for(old @values, @values, fallen)
 
     fact = @values.fact_at(position)
     fallen.push(Fallen { fact, value: @values.remove(position) })
-  })
+  }
 
   fallen
 }
