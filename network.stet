@@ -2,7 +2,7 @@
 // that's freed can always be reused, and each link is made or cut in constant time.
 //
 // A fact's node has the position that its handle gives. The caller checks the handles.
-part collector, tree
+part collector, tree, proofs/links
 
 import ./slots { Fact, max_count }
 
@@ -66,7 +66,23 @@ pub type Network {
 
   // The positions of what the last withdrawal removed, starting with the evidence.
   pub readonly fallen: List<u32> = [],
+
+  // What the proofs know of each cell. A node's handle is that of the last fact to have it.
+  handles: ProofOnly<List<Fact>> = proof_only([]),
+  justification_notes: ProofOnly<List<JustificationNote>> = proof_only([]),
+  premise_notes: ProofOnly<List<PremiseNote>> = proof_only([]),
 }
+  claim @handles.size == @nodes.size <= max_count
+  claim @justification_notes.size == @justifications.size <= max_count
+  claim @premise_notes.size == @premises.size <= @max_premises
+  claim every premise in @premises {
+    Int(premise.fact) < @nodes.size and Int(premise.justification) < @justifications.size
+  }
+  claim every justification in @justifications { Int(justification.conclusion) < @nodes.size }
+  claim @links_uses()
+  claim @links_premises()
+  claim @links_rings()
+  claim @lists_vacancies()
 
 pub fn Network.new(max_premises: u32) -> Network { Network { max_premises } }
 
@@ -107,6 +123,16 @@ pub fn Network.justify(edit self, fact: Fact, premises: [Fact]) {
 }
 
 fn Network.add_justification(edit self, conclusion: NodeId) -> JustificationId {
+  proved require Int(conclusion) < @nodes.size
+  proved require @justifications.size - @vacant_justifications.size < max_count
+  proved require if @nodes[conclusion].support == no_justification {
+    every id: JustificationId { not @justifies(id, conclusion) }
+  } else {
+    @justifies(@nodes[conclusion].support, conclusion)
+  }
+
+  claim never panics
+
   id = @vacant_justifications.pop() else JustificationId(@justifications.size)
   store(edit @justifications, u32(id), Justification { conclusion, previous: id, next: id })
 
@@ -121,11 +147,16 @@ fn Network.add_justification(edit self, conclusion: NodeId) -> JustificationId {
     following.previous = id
   }
 
+  @justification_notes = proof_only((old self).notes_with_justification(id, support))
+
   id
 }
 
 // Puts a premise at the front of its justification's list, and of its fact's.
 fn Network.add_premise(edit self, justification: JustificationId, fact: NodeId) {
+  proved require @holds_justification(justification) and Int(fact) < @nodes.size and @has_room(1)
+  claim never panics
+
   next_use = fact.first_use
   next_premise = justification.first_premise
   id = @vacant_premises.pop() else PremiseId(@premises.size)
@@ -133,25 +164,37 @@ fn Network.add_premise(edit self, justification: JustificationId, fact: NodeId) 
   if next_use != no_premise { next_use.previous_use = id }
   fact.first_use = id
   justification.first_premise = id
+  @premise_notes = proof_only((old self).notes_with_premise(id, @premises[id]))
 }
 
 // Frees a justification and its premises. If it's a claim's support, that claim has to be falling.
 fn Network.remove_justification(edit self, justification: JustificationId) {
-  var premise = justification.first_premise
-  while premise != no_premise {
-    @remove_use(premise)
-    @vacant_premises.push(premise)
-    premise = premise.next_premise
+  proved require @holds_justification(justification)
+  claim never panics
+  claim terminates
+
+  while justification.first_premise != no_premise {
+    invariant @holds_justification(justification)
+    decreases @rest(@justifications[justification].first_premise).size
+
+    @remove_first_premise(justification)
   }
 
   (previous, next) = (justification.previous, justification.next)
   previous.next = next
   next.previous = previous
   @vacant_justifications.push(justification)
+  @justification_notes = proof_only((old self).notes_without_justification(justification))
 }
 
-fn Network.remove_use(edit self, premise: PremiseId) {
-  Premise { fact, previous_use, next_use, .. } = @premises[premise]
+fn Network.remove_first_premise(edit self, justification: JustificationId) {
+  proved require @holds_justification(justification)
+  proved require @justifications[justification].first_premise != no_premise
+  claim never panics
+
+  id = justification.first_premise
+  Premise { fact, next_premise, previous_use, next_use, .. } = @premises[id]
+  justification.first_premise = next_premise
   if previous_use == no_premise {
     fact.first_use = next_use
   } else {
@@ -159,6 +202,8 @@ fn Network.remove_use(edit self, premise: PremiseId) {
   }
 
   if next_use != no_premise { next_use.previous_use = previous_use }
+  @vacant_premises.push(id)
+  @premise_notes = proof_only((old self).notes_without_premise(id))
 }
 
 // Lists the positions of each justification's premises, starting with the fact's support.
