@@ -2,7 +2,7 @@
 // that's freed can always be reused, and each link is made or cut in constant time.
 //
 // A fact's node has the position that its handle gives. The caller checks the handles.
-part collector, tree, proofs/links
+part collector, tree, proofs/links, proofs/settled
 
 import ./slots { Fact, max_count }
 
@@ -73,6 +73,7 @@ pub type Network {
   premise_notes: ProofOnly<List<PremiseNote>> = proof_only([]),
 }
   claim @handles.size == @nodes.size <= max_count
+  claim every position, handle in @handles { handle.position == position }
   claim @justification_notes.size == @justifications.size <= max_count
   claim @premise_notes.size == @premises.size <= @max_premises
   claim every premise in @premises {
@@ -95,11 +96,31 @@ pub fn Network.is_evidence(self, fact: Fact) -> Bool {
   @nodes[fact.position].support == no_justification
 }
 
-pub fn Network.add_evidence(edit self, fact: Fact) { store(edit @nodes, fact.position, Node {}) }
+pub fn Network.add_evidence(edit self, fact: Fact) {
+  proved require @is_settled() and @has_place_for(fact)
+  claim @is_settled() and adds_fact(old self, self, fact) and @has_evidence(fact)
+  claim every rule: Rule { @holds(rule) == (old self).holds(rule) }
+
+  @add_node(fact, 0)
+}
 
 pub fn Network.add_claim(edit self, fact: Fact, premises: [Fact]) {
-  store(edit @nodes, fact.position, Node { rank: @next_rank() })
+  proved require @is_settled() and @has_place_for(fact) and @accepts(premises)
+  claim @is_settled() and adds_fact(old self, self, fact) and not @has_evidence(fact)
+  claim adds_rule(old self, self, Rule { conclusion: fact, premises })
+
+  @add_node(fact, @next_rank())
   @justify(fact, premises)
+}
+
+// The node counts as evidence until it's justified.
+fn Network.add_node(edit self, fact: Fact, rank: Int) {
+  proved require @is_settled() and @has_place_for(fact) and 0 <= rank <= @last_rank
+  claim @is_settled() and adds_fact(old self, self, fact) and @has_evidence(fact)
+  claim every id: JustificationId { @rule_of(id) == (old self).rule_of(id) }
+
+  store(edit @nodes, fact.position, Node { rank })
+  @handles = proof_only(with_note(@handles, fact.position, fact))
 }
 
 fn Network.next_rank(edit self) -> Int {
@@ -118,19 +139,60 @@ fn store<Cell: Plain>(edit cells: List<Cell>, position: u32, cell: Cell) {
 
 // A claim's first justification becomes its support, and a later one leaves that as it is.
 pub fn Network.justify(edit self, fact: Fact, premises: [Fact]) {
+  proved require @is_settled() and @has(fact) and @accepts(premises)
+  proved require if @has_evidence(fact) {
+    every premise in premises { @nodes[premise.position].rank < @nodes[fact.position].rank }
+  }
+
+  claim @is_settled() and @extent() == (old self).extent()
+  claim every other: Fact {
+    @has(other) == (old self).has(other)
+      and @has_evidence(other) == ((old self).has_evidence(other) and other != fact)
+  }
+
+  claim adds_rule(old self, self, Rule { conclusion: fact, premises })
+  claim never panics
+
+  proof justifications_fit(self)
   justification = @add_justification(NodeId(fact.position))
-  for premise in reverse premises { @add_premise(justification, NodeId(premise.position)) }
+  @add_premises(justification, premises)
+  proof premises_match_rule(self, justification)
+  prove @rule_of(justification) == Rule { conclusion: fact, premises }
+  prove (old self).rule_of(justification) is none
+  prove every id: JustificationId {
+    id == justification or @rule_of(id) == (old self).rule_of(id)
+  }
+
+  prove every id: JustificationId {
+    if @holds_justification(id) { @justifications[id].first_premise != no_premise }
+  } by {
+    prove if id != justification { (old self).rule_of(id) == @rule_of(id) }
+  }
+}
+
+fn Network.add_premises(edit self, justification: JustificationId, facts: [Fact]) {
+  proved require @holds_justification(justification) and @accepts(facts)
+  proved require @justifications[justification].first_premise == no_premise
+  claim lists_premises(old self, self, justification, facts)
+  claim never panics
+
+  for at, fact in reverse facts {
+    invariant lists_premises(old self, self, justification, facts[at..]) and @has_room(at)
+
+    @add_premise(justification, NodeId(fact.position))
+  }
 }
 
 fn Network.add_justification(edit self, conclusion: NodeId) -> JustificationId {
   proved require Int(conclusion) < @nodes.size
-  proved require @justifications.size - @vacant_justifications.size < max_count
+  proved require @has_room_for_justification()
   proved require if @nodes[conclusion].support == no_justification {
     every id: JustificationId { not @justifies(id, conclusion) }
   } else {
     @justifies(@nodes[conclusion].support, conclusion)
   }
 
+  claim opens_justification(old self, self, conclusion, result)
   claim never panics
 
   id = @vacant_justifications.pop() else JustificationId(@justifications.size)

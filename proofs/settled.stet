@@ -1,0 +1,273 @@
+// Says what the cells stand for, and what's true of them between withdrawals.
+part of network
+
+// A justification as its caller gave it.
+pub spec data Rule { conclusion: Fact, premises: List<Fact> }
+
+// The number of nodes, whether they're in use or not.
+pub spec fn Network.extent(self) -> Int { @nodes.size }
+
+// A node that has fallen keeps a suspect's rank until it's reused.
+spec fn Network.stands(self, node: NodeId) -> Bool {
+  Int(node) < @nodes.size and @nodes[node].rank != suspect_rank
+}
+
+pub spec fn Network.is_occupied(self, position: u32) -> Bool { @stands(NodeId(position)) }
+
+pub spec fn Network.has(self, fact: Fact) -> Bool {
+  @is_occupied(fact.position) and @handles[fact.position] == fact
+}
+
+pub spec fn Network.has_evidence(self, fact: Fact) -> Bool {
+  @has(fact) and @nodes[fact.position].support == no_justification
+}
+
+spec fn Network.rule_of(self, id: JustificationId) -> Rule? {
+  if not @holds_justification(id) { return none }
+  Justification { conclusion, first_premise, .. } = @justifications[id]
+  Rule { conclusion: @handles[Int(conclusion)], premises: @rest(first_premise) }
+}
+
+pub spec fn Network.holds(self, rule: Rule) -> Bool {
+  any id: JustificationId { @rule_of(id) == rule }
+}
+
+// Each node that stands has a rank that has been given out, and a claim's support is one of its own
+// justifications.
+spec fn Network.has_supports(self) -> Bool {
+  in_range = 0 <= @last_rank < suspect_rank
+
+  nodes_are_right = every node: NodeId {
+    if @stands(node) {
+      Node { support, rank, .. } = @nodes[node]
+      0 <= rank <= @last_rank and (support == no_justification or @justifies(support, node))
+    }
+  }
+
+  only_claims_are_justified = every id: JustificationId {
+    if @holds_justification(id) {
+      Justification { conclusion, first_premise, .. } = @justifications[id]
+      first_premise != no_premise and @nodes[conclusion].support != no_justification
+    }
+  }
+
+  in_range and nodes_are_right and only_claims_are_justified
+}
+
+// Each claim that stands ranks above every premise of its support, so those stand too. That's why
+// following the supports down from any claim ends in evidence.
+spec fn Network.is_ranked(self) -> Bool {
+  every id: PremiseId {
+    if @holds_premise(id) {
+      Premise { fact, justification, .. } = @premises[id]
+      conclusion = @justifications[justification].conclusion
+      if @stands(conclusion) and @nodes[conclusion].support == justification {
+        @nodes[fact].rank < @nodes[conclusion].rank
+      }
+    }
+  }
+}
+
+// What holds between withdrawals.
+pub spec fn Network.is_settled(self) -> Bool {
+  premises_stand = every id: PremiseId {
+    if @holds_premise(id) { @stands(@premises[id].fact) }
+  }
+
+  none_is_doubted = every id: JustificationId {
+    if @holds_justification(id) {
+      @justifications[id].doubts == 0 and @stands(@justifications[id].conclusion)
+    }
+  }
+
+  @has_supports() and @is_ranked() and premises_stand and none_is_doubted and @rescued.is_empty()
+}
+
+// A new fact takes a node that's vacant, or the next one.
+pub spec fn Network.has_place_for(self, fact: Fact) -> Bool {
+  fact.position <= @extent() and fact.position < max_count and not @is_occupied(fact.position)
+}
+
+pub spec fn Network.accepts(self, premises: [Fact]) -> Bool {
+  premises.size > 0 and @has_room(premises.size) and every fact in premises { @has(fact) }
+}
+
+// The fact is there now, and every other one is as it was.
+pub spec fn adds_fact(before: Network, after: Network, fact: Fact) -> Bool {
+  after.extent() == max(before.extent(), fact.position + 1)
+    and after.has(fact)
+    and every other: Fact {
+      other == fact
+        or (after.has(other) == before.has(other)
+          and after.has_evidence(other) == before.has_evidence(other))
+    }
+}
+
+pub spec fn adds_rule(before: Network, after: Network, added: Rule) -> Bool {
+  every rule: Rule { after.holds(rule) == (before.holds(rule) or rule == added) }
+}
+
+// The premise names the same fact for the same justification.
+spec fn keeps_premise(before: Network, after: Network, id: PremiseId) -> Bool {
+  before.holds_premise(id)
+    and after.is_use_of(id, before.premises[id].fact)
+    and after.is_premise_of(id, before.premises[id].justification)
+}
+
+// Links have been made or cut, but the facts are the same, with the same ranks and supports.
+spec fn only_relinks(before: Network, after: Network) -> Bool {
+  keeps_nodes = after.handles == before.handles and every at in 0..before.nodes.size {
+    after.nodes[at].rank == before.nodes[at].rank
+      and after.nodes[at].support == before.nodes[at].support
+  }
+
+  keeps_justifications = after.justifications.size == before.justifications.size
+    and every at in 0..before.justifications.size {
+      after.justifications[at].conclusion == before.justifications[at].conclusion
+        and after.justifications[at].doubts == before.justifications[at].doubts
+    }
+
+  keeps_nodes
+    and keeps_justifications
+    and after.last_rank == before.last_rank
+    and after.suspects == before.suspects
+    and after.rescued == before.rescued
+    and after.fallen == before.fallen
+}
+
+spec fn Network.has_room_for_justification(self) -> Bool {
+  not @vacant_justifications.is_empty() or @justifications.size < max_count
+}
+
+// Each justification has a first premise of its own.
+proof fn justifications_fit(network: Network) {
+  require network.has_supports() and network.has_room(1)
+  claim network.has_room_for_justification()
+
+  if network.vacant_justifications.is_empty() {
+    prove every at in 0..network.justifications.size {
+      network.holds_justification(JustificationId(at))
+    }
+
+    prove every at, cell in network.justifications {
+      network.is_premise_of(cell.first_premise, JustificationId(at))
+    }
+
+    pigeonhole_in_range(
+      network.justifications,
+      cell => Int(cell.first_premise),
+      0,
+      network.premises.size,
+    )
+    if network.vacant_premises.size > 0 {
+      prove not network.holds_premise(network.vacant_premises[0])
+    }
+  }
+}
+
+// The claim has a new justification, with no premises yet. It's the support if there was none.
+spec fn opens_justification(
+  before: Network,
+  after: Network,
+  conclusion: NodeId,
+  added: JustificationId,
+) -> Bool {
+  is_new = not before.holds_justification(added)
+    and after.justifies(added, conclusion)
+    and after.justifications[added].first_premise == no_premise
+    and after.justifications[added].doubts == 0
+
+  keeps_others = every id: JustificationId {
+    if id != added {
+      after.rule_of(id) == before.rule_of(id)
+        and if before.holds_justification(id) {
+          after.justifies(id, before.justifications[id].conclusion)
+            and after.justifications[id].doubts == before.justifications[id].doubts
+            and after.justifications[id].first_premise == before.justifications[id].first_premise
+        }
+    }
+  }
+
+  keeps_nodes = after.handles == before.handles and every at in 0..before.nodes.size {
+    Node { support, rank, .. } = before.nodes[at]
+    is_first = at == Int(conclusion) and support == no_justification
+    after.nodes[at].rank == rank
+      and after.nodes[at].support == if is_first { added } else { support }
+  }
+
+  is_new and keeps_others and keeps_nodes and identical(after, Network {
+    ..before,
+    nodes: after.nodes,
+    justifications: after.justifications,
+    vacant_justifications: after.vacant_justifications,
+    justification_notes: after.justification_notes,
+  })
+}
+
+// The justification now has these premises, and nothing else has changed.
+spec fn lists_premises(
+  before: Network,
+  after: Network,
+  justification: JustificationId,
+  facts: [Fact],
+) -> Bool {
+  is_listed = after.holds_justification(justification)
+    and after.rest(after.justifications[justification].first_premise) == facts
+
+  keeps_others = every id: JustificationId {
+    id == justification or after.rule_of(id) == before.rule_of(id)
+  }
+
+  adds_no_others = every id: PremiseId {
+    if after.holds_premise(id) and not after.is_premise_of(id, justification) {
+      keeps_premise(before, after, id)
+    }
+  }
+
+  only_relinks(before, after)
+    and after.justification_notes == before.justification_notes
+    and is_listed
+    and keeps_others
+    and adds_no_others
+}
+
+// A justification's premises name just the facts that its rule does.
+proof fn premises_match_rule(network: Network, justification: JustificationId) {
+  require network.holds_justification(justification)
+
+  spec first = network.justifications[justification].first_premise
+  claim every id: PremiseId {
+    if network.is_premise_of(id, justification) {
+      network.rest(first).has(network.handles[Int(network.premises[id].fact)])
+    }
+  }
+
+  claim every fact in network.rest(first) {
+    network.handles.get(fact.position) == fact and any id: PremiseId {
+      network.is_premise_of(id, justification) and network.is_use_of(id, NodeId(fact.position))
+    }
+  }
+
+  premises_match_rest(network, justification, first)
+}
+
+proof fn premises_match_rest(network: Network, justification: JustificationId, from: PremiseId) {
+  require from == no_premise or network.is_premise_of(from, justification)
+  decreases network.rest(from).size
+  claim every id: PremiseId {
+    if network.is_premise_of(id, justification)
+        and network.rest(id).size <= network.rest(from).size {
+      network.rest(from).has(network.handles[Int(network.premises[id].fact)])
+    }
+  }
+
+  claim every fact in network.rest(from) {
+    network.handles.get(fact.position) == fact and any id: PremiseId {
+      network.is_premise_of(id, justification) and network.is_use_of(id, NodeId(fact.position))
+    }
+  }
+
+  if from != no_premise {
+    premises_match_rest(network, justification, network.premises[from].next_premise)
+  }
+}
