@@ -26,8 +26,15 @@ fn Network.suspect(edit self, node: NodeId) {
 }
 
 fn Network.suspect_evidence(edit self, evidence: [Fact]) {
+  proved require @is_settled() and every fact in evidence { @has_evidence(fact) }
+  claim suspects_evidence(old self, self, evidence)
+  claim never panics
+
   @suspects.clear()
-  for fact in evidence {
+  @doubting = proof_only(@premises.map(_ => no_justification))
+  for at, fact in evidence {
+    invariant suspects_evidence(old self, self, evidence[..at])
+
     node = NodeId(fact.position)
     if not @is_suspect(node) { @suspect(node) }
   }
@@ -36,35 +43,92 @@ fn Network.suspect_evidence(edit self, evidence: [Fact]) {
 // Follows each piece of evidence to the end before it starts on the next. That keeps related claims
 // together among the suspects, so that a large withdrawal finds their cells in the cache.
 fn Network.spread_suspicion(edit self) {
+  proved require @is_suspecting() and @has_spread(0, 0, 0)
+  claim @is_suspecting() and suspects_more(old self, self)
+  claim every id: PremiseId {
+    if @holds_premise(id) { @is_doubted(id) == not @stands(@premises[id].fact) }
+  }
+
+  claim never panics
+  claim terminates
+
   evidence_count = @suspects.size
   var next_claim = evidence_count
   for at in 0..evidence_count {
+    invariant @is_suspecting() and suspects_more(old self, self)
+    invariant next_claim == @suspects.size and @has_spread(at, evidence_count, next_claim)
+
     @doubt_uses(@suspects[at])
     while next_claim < @suspects.size {
+      invariant @is_suspecting() and suspects_more(old self, self)
+      invariant evidence_count <= next_claim <= @suspects.size
+        and @has_spread(at + 1, evidence_count, next_claim)
+      decreases @nodes.size - next_claim
+
+      proof suspects_fit(self)
       @doubt_uses(@suspects[next_claim])
       next_claim += 1
     }
   }
 }
 
-// Doubts every justification that uses a suspect, and moves or suspects each claim that rested on
-// one.
 fn Network.doubt_uses(edit self, suspect: NodeId) {
+  proved require @is_suspecting() and @suspects.has(suspect)
+  proved require every id: PremiseId {
+    if @is_use_of(id, suspect) { not @is_doubted(id) }
+  }
+
+  claim @is_suspecting() and suspects_more(old self, self)
+  claim every id: PremiseId {
+    @is_doubted(id) == ((old self).is_doubted(id) or @is_use_of(id, suspect))
+  }
+
+  claim never panics
+  claim terminates
+
   var premise = suspect.first_use
   while premise != no_premise {
-    @premises.prefetch(Int(premise.next_use))
-    justification = premise.justification
-    justification.doubts += 1
-    conclusion = justification.conclusion
-    if conclusion.support == justification and not @is_suspect(conclusion) {
-      if @older_justification(conclusion) is some(other) {
-        conclusion.support = other
-      } else {
-        @suspect(conclusion)
-      }
+    invariant @is_suspecting() and suspects_more(old self, self)
+    invariant premise == no_premise or @is_use_of(premise, suspect)
+    invariant every id: PremiseId {
+      @is_doubted(id)
+        == ((old self).is_doubted(id)
+          or (@is_use_of(id, suspect) and @height(id) > @height(premise)))
     }
 
+    decreases @height(premise)
+
+    @premises.prefetch(Int(premise.next_use))
+    @doubt(premise)
     premise = premise.next_use
+  }
+}
+
+// Doubts a justification that uses a suspect, and moves or suspects the claim if it rested on that.
+fn Network.doubt(edit self, premise: PremiseId) {
+  proved require @is_suspecting() and @holds_premise(premise) and not @is_doubted(premise)
+  proved require not @stands(@premises[premise].fact)
+  claim @is_suspecting() and suspects_more(old self, self)
+  claim every id: PremiseId {
+    @is_doubted(id) == ((old self).is_doubted(id) or id == premise)
+  }
+
+  claim never panics
+  claim terminates
+
+  justification = premise.justification
+  @doubting = proof_only(@doubting.with_item_at(Int(premise), justification))
+  prove @doubting.count_of(justification) <= @premises.size
+  justification.doubts += 1
+  prove @counts_doubts()
+  conclusion = justification.conclusion
+  if conclusion.support == justification and not @is_suspect(conclusion) {
+    if @older_justification(conclusion) is some(other) {
+      proof doubts_are_premises(self, other)
+      conclusion.support = other
+    } else {
+      @suspect(conclusion)
+    }
   }
 }
 
@@ -72,8 +136,19 @@ fn Network.doubt_uses(edit self, suspect: NodeId) {
 // the claim, so it can move there without disturbing what rests on it. If one of them is suspected
 // later, the search goes on from there, so a withdrawal goes around the ring at most twice.
 fn Network.older_justification(self, node: NodeId) -> JustificationId? {
+  proved require Int(node) < @nodes.size and @justifies(@nodes[node].support, node)
+  claim if result is some(id) {
+    @justifies(id, node) and @justifications[id].doubts == 0 and @is_below(id, @nodes[node].rank)
+  }
+
+  claim never panics
+  claim terminates
+
   var justification = node.support.next
   while justification != node.support {
+    invariant @justifies(justification, node)
+    decreases (@laps_left(@nodes[node].support, justification), @seat(justification))
+
     if justification.doubts == 0 and @ranks_below(justification, node.rank) { return justification }
     justification = justification.next
   }
@@ -82,8 +157,22 @@ fn Network.older_justification(self, node: NodeId) -> JustificationId? {
 }
 
 fn Network.ranks_below(self, justification: JustificationId, rank: Int) -> Bool {
+  proved require @holds_justification(justification)
+  claim result == @is_below(justification, rank)
+  claim never panics
+  claim terminates
+
   var premise = justification.first_premise
   while premise != no_premise {
+    invariant premise == no_premise or @is_premise_of(premise, justification)
+    invariant every id: PremiseId {
+      if @is_premise_of(id, justification) and @rest(id).size > @rest(premise).size {
+        @nodes[@premises[id].fact].rank < rank
+      }
+    }
+
+    decreases @rest(premise).size
+
     if premise.fact.rank >= rank { return false }
     premise = premise.next_premise
   }

@@ -2,7 +2,7 @@
 // that's freed can always be reused, and each link is made or cut in constant time.
 //
 // A fact's node has the position that its handle gives. The caller checks the handles.
-part collector, tree, proofs/links, proofs/settled
+part collector, tree, proofs/links, proofs/settled, proofs/suspicion
 
 import ./slots { Fact, max_count }
 
@@ -71,6 +71,9 @@ pub type Network {
   handles: ProofOnly<List<Fact>> = proof_only([]),
   justification_notes: ProofOnly<List<JustificationNote>> = proof_only([]),
   premise_notes: ProofOnly<List<PremiseNote>> = proof_only([]),
+
+  // During a withdrawal, the justification whose doubts include each premise, if there is one.
+  doubting: ProofOnly<List<JustificationId>> = proof_only([]),
 }
   claim @handles.size == @nodes.size <= max_count
   claim every position, handle in @handles { handle.position == position }

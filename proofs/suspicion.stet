@@ -1,0 +1,162 @@
+// Says what holds while suspicion spreads.
+part of network
+
+// Whether the premise is among its justification's doubts.
+spec fn Network.is_doubted(self, id: PremiseId) -> Bool {
+  Int(id) < @doubting.size and @doubting[Int(id)] != no_justification
+}
+
+spec fn Network.counts_doubts(self) -> Bool {
+  doubts_its_own = every id: PremiseId {
+    if @is_doubted(id) { @is_premise_of(id, @doubting[Int(id)]) }
+  }
+
+  adds_up = every id: JustificationId {
+    if @holds_justification(id) { @justifications[id].doubts == @doubting.count_of(id) }
+  }
+
+  @doubting.size == @premises.size and doubts_its_own and adds_up
+}
+
+// Every node that has been suspected is listed once, and still has its ring.
+spec fn Network.lists_suspects(self) -> Bool {
+  have_rings = every node in @suspects {
+    Int(node) < @nodes.size
+      and (@nodes[node].support == no_justification or @justifies(@nodes[node].support, node))
+  }
+
+  has_premises = every id: PremiseId {
+    if @holds_premise(id) {
+      @stands(@premises[id].fact) or @suspects.has(@premises[id].fact)
+    }
+  }
+
+  has_conclusions = every id: JustificationId {
+    if @holds_justification(id) {
+      @stands(@justifications[id].conclusion) or @suspects.has(@justifications[id].conclusion)
+    }
+  }
+
+  @suspects.all_distinct(node => node) and have_rings and has_premises and has_conclusions
+}
+
+// A claim that isn't a suspect rests on an undoubted justification. Each premise of that is older
+// than the claim, or is a suspect whose uses haven't been doubted yet.
+spec fn Network.is_suspecting(self) -> Bool {
+  doubts_only_suspects = every id: PremiseId {
+    if @holds_premise(id) and @is_doubted(id) { not @stands(@premises[id].fact) }
+  }
+
+  supports_are_undoubted = every id: PremiseId {
+    if @holds_premise(id) {
+      Premise { fact, justification, .. } = @premises[id]
+      conclusion = @justifications[justification].conclusion
+      if @stands(conclusion) and @nodes[conclusion].support == justification {
+        not @is_doubted(id) and (@nodes[fact].rank < @nodes[conclusion].rank or not @stands(fact))
+      }
+    }
+  }
+
+  none_is_cleared = @rescued.is_empty() and every node in @suspects { not @stands(node) }
+
+  @has_supports()
+    and @counts_doubts()
+    and @lists_suspects()
+    and doubts_only_suspects
+    and supports_are_undoubted
+    and none_is_cleared
+}
+
+// Ranks, supports and doubts may have changed, but no link has, and evidence is still evidence.
+spec fn keeps_links(before: Network, after: Network) -> Bool {
+  keeps_nodes = after.handles == before.handles and every at in 0..before.nodes.size {
+    after.nodes[at].first_use == before.nodes[at].first_use
+      and (after.nodes[at].support == no_justification)
+        == (before.nodes[at].support == no_justification)
+  }
+
+  keeps_justifications = after.justification_notes == before.justification_notes
+    and every at in 0..before.justifications.size {
+      after.justifications[at].conclusion == before.justifications[at].conclusion
+        and after.justifications[at].first_premise == before.justifications[at].first_premise
+    }
+
+  keeps_nodes
+    and keeps_justifications
+    and after.premises == before.premises
+    and after.premise_notes == before.premise_notes
+}
+
+// Some claims that stood have joined the end of the suspects, and nothing else has changed its
+// standing.
+spec fn suspects_more(before: Network, after: Network) -> Bool {
+  adds_claims = before.suspects.size <= after.suspects.size and every at, node in after.suspects {
+    if at < before.suspects.size {
+      node == before.suspects[at]
+    } else {
+      before.stands(node) and before.nodes[node].support != no_justification
+    }
+  }
+
+  keeps_the_rest = every node: NodeId {
+    after.stands(node) == (before.stands(node) and not after.suspects.has(node))
+  }
+
+  keeps_links(before, after) and adds_claims and keeps_the_rest
+}
+
+// Just this evidence is suspected, and nothing is doubted yet.
+spec fn suspects_evidence(before: Network, after: Network, evidence: [Fact]) -> Bool {
+  lists_evidence = every node: NodeId {
+    after.suspects.has(node) == any fact in evidence { fact.position == u32(node) }
+  }
+
+  keeps_the_rest = every node: NodeId {
+    after.stands(node) == (before.stands(node) and not after.suspects.has(node))
+  }
+
+  doubts_nothing = every id: PremiseId { not after.is_doubted(id) }
+
+  after.is_suspecting()
+    and keeps_links(before, after)
+    and lists_evidence
+    and keeps_the_rest
+    and doubts_nothing
+}
+
+// The uses that are doubted are those of the suspects before `done`, and of those in `from..to`.
+spec fn Network.has_spread(self, done: Int, from: Int, to: Int) -> Bool {
+  every at, node in @suspects {
+    every id: PremiseId {
+      if @is_use_of(id, node) { @is_doubted(id) == (at < done or from <= at < to) }
+    }
+  }
+}
+
+spec fn Network.is_below(self, justification: JustificationId, rank: Int) -> Bool {
+  every id: PremiseId {
+    if @is_premise_of(id, justification) { @nodes[@premises[id].fact].rank < rank }
+  }
+}
+
+proof fn suspects_fit(network: Network) {
+  require network.lists_suspects()
+  claim network.suspects.size <= network.nodes.size
+
+  pigeonhole_in_range(network.suspects, node => Int(node), 0, network.nodes.size)
+}
+
+// A justification has no doubts just when none of its premises is doubted.
+proof fn doubts_are_premises(network: Network, justification: JustificationId) {
+  require network.counts_doubts() and network.holds_justification(justification)
+  claim (network.justifications[justification].doubts == 0) == every id: PremiseId {
+    if network.is_premise_of(id, justification) { not network.is_doubted(id) }
+  }
+
+  if network.doubting.find(justification) is some(at) { prove network.is_doubted(PremiseId(at)) }
+}
+
+// How far a walk around a ring has to go to get back to its start, for a loop's `decreases`.
+spec fn Network.laps_left(self, start: JustificationId, id: JustificationId) -> Int {
+  if @seat(id) < @seat(start) { 1 } else { 0 }
+}
