@@ -183,7 +183,18 @@ fn Network.ranks_below(self, justification: JustificationId, rank: Int) -> Bool 
 // Clears each suspect that can be built up from facts that aren't suspects. A circle is never
 // cleared from inside, since each of its members waits for another.
 fn Network.rescue_suspects(edit self) {
+  proved require @is_rescuing() and @rescued.is_empty() and @has_no_stale_doubts()
+  claim @is_decided() and rescues_some(old self, self)
+  claim never panics except [ranks_are_used_up]
+  claim terminates
+
   for at in 0..@suspects.size {
+    invariant @is_rescuing() and @rescued.is_empty() and @has_no_stale_doubts()
+    invariant rescues_some(old self, self)
+    invariant every id: JustificationId {
+      if @overlooks(id) { not @suspects[..at].has(@justifications[id].conclusion) }
+    }
+
     node = @suspects[at]
     if @is_suspect(node) and @undoubted_justification(node) is some(justification) {
       @rescue(justification)
@@ -193,10 +204,32 @@ fn Network.rescue_suspects(edit self) {
 }
 
 fn Network.undoubted_justification(self, node: NodeId) -> JustificationId? {
+  proved require @has_supports() and @lists_suspects() and @suspects.has(node)
+  claim if result is some(id) {
+    @justifies(id, node) and @justifications[id].doubts == 0
+  } else {
+    every id: JustificationId {
+      if @justifies(id, node) { @justifications[id].doubts > 0 }
+    }
+  }
+
+  claim never panics
+  claim terminates
+
   if node.support == no_justification { return none }
 
+  spec start = @nodes[node].support
   var justification = node.support
   while justification.doubts > 0 {
+    invariant @justifies(justification, node)
+    invariant every id: JustificationId {
+      if @justifies(id, node) and @is_passed(start, id, justification) {
+        @justifications[id].doubts > 0
+      }
+    }
+
+    decreases (Int(justification == start), @laps_left(start, justification), @seat(justification))
+
     justification = justification.next
     if justification == node.support { return none }
   }
@@ -205,6 +238,15 @@ fn Network.undoubted_justification(self, node: NodeId) -> JustificationId? {
 }
 
 fn Network.rescue(edit self, justification: JustificationId) {
+  proved require @is_rescuing() and @overlooks(justification)
+  claim @is_rescuing()
+    and rescues_some(old self, self)
+    and @stands(@justifications[justification].conclusion)
+  claim @doubting == old @doubting and @rescues_left() == (old self).rescues_left()
+  claim every node: NodeId { @is_in_doubt(node) == (old self).is_in_doubt(node) }
+  claim never panics except [ranks_are_used_up]
+
+  proof doubts_are_premises(self, justification)
   conclusion = justification.conclusion
   conclusion.support = justification
   conclusion.rank = @next_rank()
@@ -213,18 +255,57 @@ fn Network.rescue(edit self, justification: JustificationId) {
 
 // Takes back the doubts that each rescued claim caused, which may rescue others.
 fn Network.spread_rescue(edit self) {
-  while @rescued.pop() is some(node) {
-    var premise = node.first_use
-    while premise != no_premise {
-      justification = premise.justification
-      justification.doubts -= 1
-      if justification.doubts == 0 and @is_suspect(justification.conclusion) {
-        @rescue(justification)
-      }
+  proved require @is_rescuing() and @has_no_stale_doubts()
+  claim @is_rescuing() and @rescued.is_empty() and @has_no_stale_doubts()
+  claim rescues_some(old self, self)
+  claim never panics except [ranks_are_used_up]
+  claim terminates
 
-      premise = premise.next_use
-    }
+  while @rescued.pop() is some(node) {
+    invariant @is_rescuing() and @has_no_stale_doubts() and rescues_some(old self, self)
+    decreases @rescues_left()
+
+    @clear_uses(node)
   }
+}
+
+fn Network.clear_uses(edit self, node: NodeId) {
+  proved require @is_rescuing() and @stands(node)
+  proved require every id: PremiseId { @is_stale(id) == @is_use_of(id, node) }
+  claim @is_rescuing() and @has_no_stale_doubts() and rescues_some(old self, self)
+  claim @rescues_left() == (old self).rescues_left()
+  claim never panics except [ranks_are_used_up]
+  claim terminates
+
+  var premise = node.first_use
+  while premise != no_premise {
+    invariant @is_rescuing() and rescues_some(old self, self)
+    invariant @rescues_left() == (old self).rescues_left()
+    invariant premise == no_premise or @is_use_of(premise, node)
+    invariant every id: PremiseId {
+      @is_stale(id) == (@is_use_of(id, node) and @height(id) <= @height(premise))
+    }
+
+    decreases @height(premise)
+
+    @clear(premise)
+    premise = premise.next_use
+  }
+}
+
+// Takes back one doubt, and rescues the claim if that was all that held it back.
+fn Network.clear(edit self, premise: PremiseId) {
+  proved require @is_rescuing() and @is_stale(premise)
+  claim @is_rescuing() and rescues_some(old self, self)
+  claim @rescues_left() == (old self).rescues_left()
+  claim every id: PremiseId { @is_stale(id) == ((old self).is_stale(id) and id != premise) }
+  claim never panics except [ranks_are_used_up]
+
+  justification = premise.justification
+  proof doubts_are_premises(self, justification)
+  @doubting = proof_only(@doubting.with_item_at(Int(premise), no_justification))
+  justification.doubts -= 1
+  if justification.doubts == 0 and @is_suspect(justification.conclusion) { @rescue(justification) }
 }
 
 // Each justification of a fallen claim has a fallen premise, so this frees those too.

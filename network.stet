@@ -2,7 +2,7 @@
 // that's freed can always be reused, and each link is made or cut in constant time.
 //
 // A fact's node has the position that its handle gives. The caller checks the handles.
-part collector, tree, proofs/links, proofs/settled, proofs/suspicion
+part collector, tree, proofs/links, proofs/settled, proofs/suspicion, proofs/rescue
 
 import ./slots { Fact, max_count }
 

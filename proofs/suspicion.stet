@@ -155,8 +155,3 @@ proof fn doubts_are_premises(network: Network, justification: JustificationId) {
 
   if network.doubting.find(justification) is some(at) { prove network.is_doubted(PremiseId(at)) }
 }
-
-// How far a walk around a ring has to go to get back to its start, for a loop's `decreases`.
-spec fn Network.laps_left(self, start: JustificationId, id: JustificationId) -> Int {
-  if @seat(id) < @seat(start) { 1 } else { 0 }
-}

@@ -1,0 +1,71 @@
+// Says what holds while suspects are rescued.
+part of network
+
+// The claims that stand are soundly supported. Every use of a suspect is doubted, and so is every
+// use of a claim that's waiting in `rescued`.
+spec fn Network.is_rescuing(self) -> Bool {
+  doubts_all_it_should = every id: PremiseId {
+    if @holds_premise(id) and @is_in_doubt(@premises[id].fact) { @is_doubted(id) }
+  }
+
+  waits_once = @rescued.all_distinct(node => node) and every node in @rescued { @stands(node) }
+
+  @has_supports()
+    and @is_ranked()
+    and @counts_doubts()
+    and @lists_suspects()
+    and doubts_all_it_should
+    and waits_once
+}
+
+spec fn Network.is_in_doubt(self, node: NodeId) -> Bool { not @stands(node) or @rescued.has(node) }
+
+// The premise is doubted though its fact has been cleared, so that doubt has to be taken back.
+spec fn Network.is_stale(self, id: PremiseId) -> Bool {
+  @holds_premise(id) and @is_doubted(id) and not @is_in_doubt(@premises[id].fact)
+}
+
+spec fn Network.has_no_stale_doubts(self) -> Bool {
+  every id: PremiseId { not @is_stale(id) }
+}
+
+// The justification would rescue its claim, but hasn't been used to.
+spec fn Network.overlooks(self, id: JustificationId) -> Bool {
+  @holds_justification(id)
+    and @justifications[id].doubts == 0
+    and not @stands(@justifications[id].conclusion)
+}
+
+// Some claims among the suspects have been cleared, and none that could be is newly overlooked.
+spec fn rescues_some(before: Network, after: Network) -> Bool {
+  clears_only_claims = every node: NodeId {
+    if after.stands(node) != before.stands(node) {
+      after.stands(node)
+        and before.suspects.has(node)
+        and before.nodes[node].support != no_justification
+    }
+  }
+
+  overlooks_no_more = every id: JustificationId {
+    if after.overlooks(id) { before.overlooks(id) }
+  }
+
+  keeps_links(before, after)
+    and after.suspects == before.suspects
+    and clears_only_claims
+    and overlooks_no_more
+}
+
+// Rescuing a claim leaves this as it is, and taking one from `rescued` makes it smaller.
+spec fn Network.rescues_left(self) -> Int {
+  @nodes.count(node => node.rank == suspect_rank) + @rescued.size
+}
+
+// Every suspect that can be rescued has been, and a justification has doubts just if it uses one
+// of the others.
+spec fn Network.is_decided(self) -> Bool {
+  @is_rescuing()
+    and @rescued.is_empty()
+    and @has_no_stale_doubts()
+    and every id: JustificationId { not @overlooks(id) }
+}
