@@ -11,9 +11,25 @@ part of network
 // Removes the evidence and every claim that can't be built up without it, and lists them in
 // `fallen`.
 pub fn Network.withdraw(edit self, evidence: [Fact]) {
+  proved require @is_settled() and every fact in evidence { @has_evidence(fact) }
+  claim @is_settled() and @extent() == (old self).extent()
+  claim every fact: Fact {
+    if @has(fact) { (old self).has(fact) }
+  }
+
+  claim every fact: Fact {
+    @has_evidence(fact) == ((old self).has_evidence(fact) and not evidence.has(fact))
+  }
+
+  claim drops_broken_rules(old self, self) and lists_fallen(old self, self)
+  claim never panics except [ranks_are_used_up]
+  claim terminates
+
   @suspect_evidence(evidence)
   @spread_suspicion()
   @rescue_suspects()
+  prove keeps_links(old self, self)
+  prove every id: JustificationId { @rule_of(id) == (old self).rule_of(id) }
   @reclaim_suspects()
 }
 
@@ -310,11 +326,53 @@ fn Network.clear(edit self, premise: PremiseId) {
 
 // Each justification of a fallen claim has a fallen premise, so this frees those too.
 fn Network.reclaim_suspects(edit self) {
+  proved require @is_decided()
+  claim @is_settled() and only_relinks(old self, self) and drops_broken_rules(old self, self)
+  claim @lists_unrescued(@suspects)
+  claim never panics
+  claim terminates
+
+  proof decided_doubts_match(self)
   @fallen.clear()
   for at in 0..@suspects.size {
+    invariant only_removes_doubted(old self, self) and @lists_unrescued(@suspects[..at])
+    invariant every id: PremiseId {
+      if @holds_premise(id) { not @fallen.has(u32(@premises[id].fact)) }
+    }
+
     node = @suspects[at]
     if not @is_suspect(node) { continue }
-    while node.first_use != no_premise { @remove_justification(node.first_use.justification) }
+    @remove_uses(node)
     @fallen.push(u32(node))
+  }
+
+  prove every id: PremiseId {
+    if @holds_premise(id) { @stands(@premises[id].fact) }
+  }
+
+  prove every id: JustificationId {
+    if @holds_justification(id) { @justifications[id].doubts == 0 }
+  }
+
+  prove @is_settled()
+  proof doubted_rules_are_broken(old self, self)
+}
+
+fn Network.remove_uses(edit self, node: NodeId) {
+  proved require Int(node) < @nodes.size
+  proved require every id: PremiseId {
+    if @is_use_of(id, node) { @justifications[@premises[id].justification].doubts > 0 }
+  }
+
+  claim only_removes_doubted(old self, self) and @fallen == old @fallen
+  claim every id: PremiseId { not @is_use_of(id, node) }
+  claim never panics
+  claim terminates
+
+  while node.first_use != no_premise {
+    invariant only_removes_doubted(old self, self)
+    decreases @height(@nodes[node].first_use)
+
+    @remove_justification(node.first_use.justification)
   }
 }

@@ -2,7 +2,7 @@
 // that's freed can always be reused, and each link is made or cut in constant time.
 //
 // A fact's node has the position that its handle gives. The caller checks the handles.
-part collector, tree, proofs/links, proofs/settled, proofs/suspicion, proofs/rescue
+part collector, tree, proofs/links, proofs/settled, proofs/suspicion, proofs/rescue, proofs/reclaim
 
 import ./slots { Fact, max_count }
 
@@ -235,11 +235,16 @@ fn Network.add_premise(edit self, justification: JustificationId, fact: NodeId) 
 // Frees a justification and its premises. If it's a claim's support, that claim has to be falling.
 fn Network.remove_justification(edit self, justification: JustificationId) {
   proved require @holds_justification(justification)
+  claim only_removes(old self, self)
+  claim every id: JustificationId {
+    @holds_justification(id) == ((old self).holds_justification(id) and id != justification)
+  }
+
   claim never panics
   claim terminates
 
   while justification.first_premise != no_premise {
-    invariant @holds_justification(justification)
+    invariant shortens(old self, self, justification)
     decreases @rest(@justifications[justification].first_premise).size
 
     @remove_first_premise(justification)

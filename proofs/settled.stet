@@ -132,7 +132,6 @@ spec fn only_relinks(before: Network, after: Network) -> Bool {
     and after.last_rank == before.last_rank
     and after.suspects == before.suspects
     and after.rescued == before.rescued
-    and after.fallen == before.fallen
 }
 
 spec fn Network.has_room_for_justification(self) -> Bool {

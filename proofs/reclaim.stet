@@ -1,0 +1,149 @@
+// Says what holds while the remaining suspects are reclaimed.
+part of network
+
+// Some justifications have been removed whole, and those that are left are as they were.
+spec fn only_removes(before: Network, after: Network) -> Bool {
+  keeps_rules = every id: JustificationId {
+    if after.holds_justification(id) {
+      before.holds_justification(id)
+        and after.justifications[id].first_premise == before.justifications[id].first_premise
+        and after.rule_of(id) == before.rule_of(id)
+    }
+  }
+
+  keeps_premises = every id: PremiseId {
+    after.holds_premise(id)
+        == (before.holds_premise(id)
+          and after.holds_justification(before.premises[id].justification))
+      and if after.holds_premise(id) {
+        keeps_premise(before, after, id) and after.height(id) == before.height(id)
+      }
+  }
+
+  only_relinks(before, after) and keeps_rules and keeps_premises
+}
+
+spec fn only_removes_doubted(before: Network, after: Network) -> Bool {
+  only_removes(before, after) and every id: JustificationId {
+    if before.holds_justification(id) and before.justifications[id].doubts == 0 {
+      after.holds_justification(id)
+    }
+  }
+}
+
+// The justification has lost its first few premises, and nothing else has changed.
+spec fn shortens(before: Network, after: Network, justification: JustificationId) -> Bool {
+  keeps_others = every id: JustificationId {
+    if id != justification and before.holds_justification(id) {
+      after.justifications[id].first_premise == before.justifications[id].first_premise
+    }
+  }
+
+  keeps_premises = every id: PremiseId {
+    if after.holds_premise(id) {
+      keeps_premise(before, after, id)
+        and after.height(id) == before.height(id)
+        and after.rest(id) == before.rest(id)
+    } else {
+      not before.holds_premise(id) or before.is_premise_of(id, justification)
+    }
+  }
+
+  only_relinks(before, after)
+    and after.justification_notes == before.justification_notes
+    and keeps_others
+    and keeps_premises
+}
+
+// A justification has doubts just if it uses a suspect, which is so of all that a suspect has.
+spec fn Network.doubts_match_suspects(self) -> Bool {
+  doubts_each_use = every id: PremiseId {
+    if @holds_premise(id) and not @stands(@premises[id].fact) {
+      @justifications[@premises[id].justification].doubts > 0
+    }
+  }
+
+  doubts_nothing_else = every id: JustificationId {
+    if @holds_justification(id) and @justifications[id].doubts > 0 {
+      any premise: PremiseId {
+        @is_premise_of(premise, id) and not @stands(@premises[premise].fact)
+      }
+    }
+  }
+
+  doubts_each_use and doubts_nothing_else
+}
+
+proof fn decided_doubts_match(network: Network) {
+  require network.is_decided()
+  claim network.doubts_match_suspects()
+
+  prove every id: JustificationId {
+    if network.holds_justification(id) {
+      (network.justifications[id].doubts == 0) == every premise: PremiseId {
+        if network.is_premise_of(premise, id) { network.stands(network.premises[premise].fact) }
+      }
+    }
+  } by {
+    doubts_are_premises(network, id)
+  }
+}
+
+// `fallen` has the position of each of these suspects that wasn't rescued, once.
+spec fn Network.lists_unrescued(self, suspects: [NodeId]) -> Bool {
+  @fallen.all_distinct(position => position) and every position: u32 {
+    @fallen.has(position) == (suspects.has(NodeId(position)) and not @is_occupied(position))
+  }
+}
+
+// `fallen` has the position of each fact that's gone, once.
+pub spec fn lists_fallen(before: Network, after: Network) -> Bool {
+  after.fallen.all_distinct(position => position) and every position: u32 {
+    after.fallen.has(position) == (before.is_occupied(position) and not after.is_occupied(position))
+  }
+}
+
+// Just the justifications that lost a premise are gone.
+pub spec fn drops_broken_rules(before: Network, after: Network) -> Bool {
+  every rule: Rule {
+    after.holds(rule) == (before.holds(rule) and every fact in rule.premises { after.has(fact) })
+  }
+}
+
+// Every justification that's held is about facts that stand, and concludes a claim.
+pub proof fn held_rules_stand(network: Network, rule: Rule) {
+  require network.is_settled() and network.holds(rule)
+  claim network.has(rule.conclusion) and not network.has_evidence(rule.conclusion)
+  claim rule.premises.size > 0 and every fact in rule.premises { network.has(fact) }
+
+  prove every id: JustificationId {
+    if network.rule_of(id) == rule {
+      rule.premises.size > 0 and every fact in rule.premises { network.has(fact) }
+    }
+  } by {
+    premises_match_rule(network, id)
+  }
+}
+
+proof fn doubted_rules_are_broken(before: Network, after: Network) {
+  require before.doubts_match_suspects()
+    and only_removes_doubted(before, after)
+    and after.is_settled()
+  claim drops_broken_rules(before, after)
+
+  prove every rule: Rule {
+    if after.holds(rule) {
+      every fact in rule.premises { after.has(fact) }
+    }
+  } by {
+    held_rules_stand(after, rule)
+  }
+
+  prove every id: JustificationId {
+    if before.rule_of(id) is some(rule) and every fact in rule.premises { after.has(fact) } {
+      after.holds_justification(id)
+    }
+  } by {
+    premises_match_rule(before, id)
+  }
+}
