@@ -2,8 +2,16 @@
 // that's freed can always be reused, and each link is made or cut in constant time.
 //
 // A fact's node has the position that its handle gives. The caller checks the handles.
-part collector, tree, proofs/links, proofs/settled, proofs/suspicion, proofs/rescue, proofs/reclaim
+part collector
+part tree
+part proofs/links
+part proofs/settled
+part proofs/suspicion
+part proofs/rescue
+part proofs/reclaim
+part proofs/survivors
 
+import ./ledger { Depth, Ledger, Rule }
 import ./slots { Fact, max_count }
 
 type NodeId = index of Network.nodes

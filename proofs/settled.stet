@@ -1,9 +1,6 @@
 // Says what the cells stand for, and what's true of them between withdrawals.
 part of network
 
-// A justification as its caller gave it.
-pub spec data Rule { conclusion: Fact, premises: List<Fact> }
-
 // The number of nodes, whether they're in use or not.
 pub spec fn Network.extent(self) -> Int { @nodes.size }
 
