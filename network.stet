@@ -156,6 +156,7 @@ pub fn Network.justify(edit self, fact: Fact, premises: [Fact]) {
   }
 
   claim @is_settled() and @extent() == (old self).extent()
+  claim every position: u32 { @is_occupied(position) == (old self).is_occupied(position) }
   claim every other: Fact {
     @has(other) == (old self).has(other)
       and @has_evidence(other) == ((old self).has_evidence(other) and other != fact)

@@ -41,6 +41,13 @@ pub spec fn Slots.is_spent(self, fact: Fact) -> Bool {
   fact.position < @slots.size and fact.generation < @slots[fact.position].generation
 }
 
+// The number of positions, whether they're in use or not.
+pub spec fn Slots.extent(self) -> Int { @slots.size }
+
+pub spec fn Slots.is_occupied(self, position: u32) -> Bool {
+  position < @slots.size and @slots[position].value is not none
+}
+
 pub fn Slots.new(capacity: u32) -> Slots<T> { Slots { slots: [], vacant: [], capacity, size: 0 } }
 
 pub fn Slots.has_room(self) -> Bool { not @vacant.is_empty() or @slots.size < @capacity }

@@ -3,8 +3,11 @@
 
 pub module
 
+import ./ledger
 import ./network { Network }
 import ./slots { Slots }
+
+pub type Rule = ledger.Rule
 
 // A handle for a piece of evidence or a claim, which can be copied, compared and used as a key.
 // Once its fact has fallen, it never finds anything again. Use it only with the heap that it came
@@ -41,14 +44,44 @@ pub data TreeRow { fact: Fact, depth: Size, basis: Basis }
 // for each premise, and `shown_above` is a claim whose own tree is complete in earlier rows.
 pub type Basis = network.Basis
 
+// What a heap has been told, for claims to use: its standing evidence, and every justification that
+// it was ever given.
+pub type Ledger = ledger.Ledger
+
 // Holds evidence and claims, each with a value of yours.
-pub type FactHeap<T: Owned> { values: Slots<T>, network: Network }
+pub type FactHeap<T: Owned> {
+  values: Slots<T>,
+  network: Network,
+  pub readonly ledger: ProofOnly<Ledger> = proof_only(Ledger {}),
+}
+  // The values, the network and the ledger are about the same facts.
+  claim are_in_step(@values, @network, @ledger)
+  // A fact stands exactly when it can be built up from standing evidence.
+  claim every fact: Fact { @has(fact) == @ledger.builds(fact) }
+  claim every fact: Fact { @is_evidence(fact) == @ledger.evidence.has(fact) }
   // No call brings back a fact that fell, or gives its handle to another.
   claim every pub method except [get] {
     every fact: Fact {
       if (old self).has_reclaimed(fact) { @has_reclaimed(fact) and not @has(fact) }
     }
   }
+
+spec fn are_in_step<T: Owned>(values: Slots<T>, links: Network, record: Ledger) -> Bool {
+  same_positions = values.extent() == links.extent()
+    and every position: u32 { values.is_occupied(position) == links.is_occupied(position) }
+  same_facts = every fact: Fact { (values.get(fact) is not none) == links.has(fact) }
+
+  // So a new fact can't complete an old justification.
+  names_no_future_fact = every rule in record.rules {
+    every fact in rule.premises { links.has(fact) or values.is_spent(fact) }
+  }
+
+  links.is_settled()
+    and links.follows(record)
+    and same_positions
+    and same_facts
+    and names_no_future_fact
+}
 
 // Whether the fact was once in the heap, and has been removed.
 pub spec fn FactHeap.has_reclaimed(self, fact: Fact) -> Bool { @values.is_spent(fact) }
@@ -61,6 +94,9 @@ spec fn only_adds<T: Owned>(before: FactHeap<T>, after: FactHeap<T>, fact: Fact)
 }
 
 pub fn FactHeap.new() -> FactHeap<T> {
+  claim result.ledger == Ledger {}
+  claim never panics
+
   FactHeap { values: Slots.new(slots.max_count), network: Network.new(slots.max_count) }
 }
 
@@ -72,9 +108,15 @@ pub fn FactHeap.add_evidence(edit self, take value: T) -> Fact fails Refusal {
     only_adds(old self, self, result) and identical(@get(result), some(old value))
   }
 
+  claim if succeeds { @ledger == (old @ledger).with_evidence(result) }
+  claim never panics
+  claim terminates
+
   if not @values.has_room() { fail :full }
   fact = @values.add(value)
   @network.add_evidence(fact)
+  @ledger = proof_only(@ledger.with_evidence(fact))
+  proof network.survivors_are_built(@network, @ledger)
   fact
 }
 
@@ -86,10 +128,16 @@ pub fn FactHeap.add_claim(edit self, take value: T, premises: [Fact]) -> Fact fa
     only_adds(old self, self, result) and identical(@get(result), some(old value))
   }
 
+  claim if succeeds { @ledger == (old @ledger).with_rule(result, premises) }
+  claim never panics except [network.ranks_are_used_up]
+  claim terminates
+
   @check_premises(premises)
   if not @values.has_room() { fail :full }
   fact = @values.add(value)
   @network.add_claim(fact, premises)
+  @ledger = proof_only(@ledger.with_rule(fact, premises))
+  proof network.survivors_are_built(@network, @ledger)
   fact
 }
 
@@ -101,11 +149,16 @@ pub fn FactHeap.justify(edit self, conclusion: Fact, premises: [Fact]) fails Ref
   claim succeeds == (is_claim and (old self).accepts(premises))
   claim if fails { identical(self, old self) }
   claim identical(@values, old @values)
+  claim if succeeds { @ledger == (old @ledger).with_rule(conclusion, premises) }
+  claim never panics
+  claim terminates
 
   if not @has(conclusion) { fail :gone(conclusion) }
   if @network.is_evidence(conclusion) { fail :not_a_claim(conclusion) }
   @check_premises(premises)
   @network.justify(conclusion, premises)
+  @ledger = proof_only(@ledger.with_rule(conclusion, premises))
+  proof network.survivors_are_built(@network, @ledger)
 }
 
 spec fn FactHeap.accepts(self, premises: [Fact]) -> Bool {
@@ -126,7 +179,10 @@ fn FactHeap.check_premises(self, premises: [Fact]) fails Refusal {
 pub fn FactHeap.withdraw(edit self, evidence: [Fact]) -> List<Fallen<T>> fails Refusal {
   claim succeeds == every fact in evidence { (old self).is_evidence(fact) }
   claim if fails { identical(self, old self) }
+  claim if succeeds { @ledger == (old @ledger).without(evidence) }
   claim if succeeds { accounts_for(old @values, @values, result) }
+  claim never panics except [network.ranks_are_used_up]
+  claim terminates
 
   for fact in evidence {
     if not @has(fact) { fail :gone(fact) }
@@ -134,16 +190,45 @@ pub fn FactHeap.withdraw(edit self, evidence: [Fact]) -> List<Fallen<T>> fails R
   }
 
   @network.withdraw(evidence)
+  @ledger = proof_only(@ledger.without(evidence))
+  proof network.survivors_are_built(@network, @ledger)
+  remove_values(edit @values, @network.fallen)
+}
+
+fn remove_values<T: Owned>(edit values: Slots<T>, positions: [u32]) -> List<Fallen<T>> {
+  proved require positions.all_distinct(position => position)
+  proved require every position in positions { values.is_occupied(position) }
+  claim accounts_for(old values, values, result) and vacates(old values, values, positions)
+  claim never panics
 
   var fallen = List<Fallen<T>>()
-  for position in @network.fallen {
-    invariant accounts_for(old @values, @values, fallen)
+  for at, position in positions {
+    invariant accounts_for(old values, values, fallen)
+      and vacates(old values, values, positions[..at])
 
-    fact = @values.fact_at(position)
-    fallen.push(Fallen { fact, value: @values.remove(position) })
+    fact = values.fact_at(position)
+    fallen.push(Fallen { fact, value: values.remove(position) })
   }
 
   fallen
+}
+
+// Just these positions have been emptied.
+spec fn vacates<T: Owned>(before: Slots<T>, after: Slots<T>, positions: [u32]) -> Bool {
+  by_position = every position: u32 {
+    after.is_occupied(position) == (before.is_occupied(position) and not positions.has(position))
+  }
+
+  by_fact = every fact: Fact {
+    (after.get(fact) is not none)
+        == (before.get(fact) is not none and not positions.has(fact.position))
+      and if before.is_spent(fact)
+          or (before.get(fact) is not none and positions.has(fact.position)) {
+            after.is_spent(fact)
+          }
+  }
+
+  after.extent() == before.extent() and by_position and by_fact
 }
 
 // The list has exactly the facts that were removed, once each and with their values.

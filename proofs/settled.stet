@@ -91,13 +91,19 @@ pub spec fn Network.accepts(self, premises: [Fact]) -> Bool {
 
 // The fact is there now, and every other one is as it was.
 pub spec fn adds_fact(before: Network, after: Network, fact: Fact) -> Bool {
-  after.extent() == max(before.extent(), fact.position + 1)
-    and after.has(fact)
-    and every other: Fact {
-      other == fact
-        or (after.has(other) == before.has(other)
-          and after.has_evidence(other) == before.has_evidence(other))
+  takes_its_place = after.extent() == max(before.extent(), fact.position + 1)
+    and every position: u32 {
+      after.is_occupied(position) == (before.is_occupied(position) or position == fact.position)
     }
+
+  keeps_others = every other: Fact {
+    if other != fact {
+      after.has(other) == before.has(other)
+        and after.has_evidence(other) == before.has_evidence(other)
+    }
+  }
+
+  after.has(fact) and takes_its_place and keeps_others
 }
 
 pub spec fn adds_rule(before: Network, after: Network, added: Rule) -> Bool {
