@@ -12,7 +12,7 @@ part proofs/reclaim
 part proofs/survivors
 
 import ./ledger { Depth, Ledger, Rule }
-import ./slots { Fact, max_count }
+import ./slots { Fact, Slots, max_count }
 
 type NodeId = index of Network.nodes
 type JustificationId = index of Network.justifications
@@ -285,25 +285,64 @@ fn Network.remove_first_premise(edit self, justification: JustificationId) {
   @premise_notes = proof_only((old self).notes_without_premise(id))
 }
 
-// Lists the positions of each justification's premises, starting with the fact's support.
-pub fn Network.justifications_of(self, fact: Fact) -> List<List<u32>> {
+// Lists the premises of each of a fact's justifications, starting with its support.
+pub fn Network.justifications_of<T: Owned>(self, fact: Fact, values: Slots<T>) -> List<List<Fact>> {
+  proved require @is_settled() and @matches(values) and @has(fact)
+  claim every premises in result { @holds(Rule { conclusion: fact, premises }) }
+  claim every rule: Rule {
+    if @holds(rule) and rule.conclusion == fact { result.has(rule.premises) }
+  }
+
+  claim never panics
+  claim terminates
+
   support = @nodes[fact.position].support
   if support == no_justification { return [] }
 
-  var found = List<List<u32>>(), justification = support
+  spec node = NodeId(fact.position)
+  var found = List<List<Fact>>(), justification = support
   loop {
-    found.push(@premises_of(justification))
+    invariant @justifies(justification, node)
+    invariant every premises in found { @holds(Rule { conclusion: fact, premises }) }
+    invariant every id: JustificationId {
+      if @justifies(id, node) and @is_passed(support, id, justification) {
+        found.has(@rest(@justifications[id].first_premise))
+      }
+    }
+
+    decreases (
+      Int(justification == support),
+      @laps_left(support, justification),
+      @seat(justification),
+    )
+
+    prove @rule_of(justification)
+      == Rule { conclusion: fact, premises: @rest(@justifications[justification].first_premise) }
+    found.push(@premises_of(justification, values))
     justification = justification.next
     if justification == support { return found }
   }
 }
 
-fn Network.premises_of(self, justification: JustificationId) -> List<u32> {
-  var positions = List<u32>(), premise = justification.first_premise
+fn Network.premises_of<T: Owned>(
+  self,
+  justification: JustificationId,
+  values: Slots<T>,
+) -> List<Fact> {
+  proved require @is_settled() and @matches(values) and @holds_justification(justification)
+  claim result == @rest(@justifications[justification].first_premise)
+  claim never panics
+  claim terminates
+
+  var facts = List<Fact>(), premise = justification.first_premise
   while premise != no_premise {
-    positions.push(u32(premise.fact))
+    invariant premise == no_premise or @holds_premise(premise)
+    invariant facts + @rest(premise) == @rest(@justifications[justification].first_premise)
+    decreases @rest(premise).size
+
+    facts.push(values.fact_at(u32(premise.fact)))
     premise = premise.next_premise
   }
 
-  positions
+  facts
 }

@@ -1,5 +1,3 @@
-import ./slots { Slots }
-
 test "a steady turnover of facts needs no more memory" {
   var facts = Slots<Int>.new(max_count), network = Network.new(5)
   lasting = facts.add(0)

@@ -67,20 +67,12 @@ pub type FactHeap<T: Owned> {
   }
 
 spec fn are_in_step<T: Owned>(values: Slots<T>, links: Network, record: Ledger) -> Bool {
-  same_positions = values.extent() == links.extent()
-    and every position: u32 { values.is_occupied(position) == links.is_occupied(position) }
-  same_facts = every fact: Fact { (values.get(fact) is not none) == links.has(fact) }
-
   // So a new fact can't complete an old justification.
   names_no_future_fact = every rule in record.rules {
     every fact in rule.premises { links.has(fact) or values.is_spent(fact) }
   }
 
-  links.is_settled()
-    and links.follows(record)
-    and same_positions
-    and same_facts
-    and names_no_future_fact
+  links.is_settled() and links.follows(record) and links.matches(values) and names_no_future_fact
 }
 
 // Whether the fact was once in the heap, and has been removed.
@@ -260,8 +252,20 @@ pub fn FactHeap.is_evidence(self, fact: Fact) -> Bool { @has(fact) and @network.
 // Lists the premises of each complete justification that a fact has, starting with the one that it
 // rests on now. The list is empty for evidence, and there's none if the fact has fallen.
 pub fn FactHeap.justifications(self, fact: Fact) -> List<List<Fact>>? {
+  claim (result is not none) == @has(fact)
+  claim if result is some(found) {
+    every premises: List<Fact> {
+      found.has(premises)
+        == (@ledger.rules.has(Rule { conclusion: fact, premises })
+          and every premise in premises { @has(premise) })
+    }
+  }
+
+  claim never panics
+  claim terminates
+
   if not @has(fact) { return none }
-  @network.justifications_of(fact).map(positions => positions.map(at => @values.fact_at(at)))
+  @network.justifications_of(fact, @values)
 }
 
 // Returns the tree that supports a fact, in the order that an outline would print it, or none if

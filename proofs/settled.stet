@@ -19,6 +19,14 @@ pub spec fn Network.has_evidence(self, fact: Fact) -> Bool {
   @has(fact) and @nodes[fact.position].support == no_justification
 }
 
+// The slots hold a value for just the facts that stand.
+pub spec fn Network.matches<T: Owned>(self, values: Slots<T>) -> Bool {
+  same_positions = values.extent() == @extent()
+    and every position: u32 { values.is_occupied(position) == @is_occupied(position) }
+  same_facts = every fact: Fact { (values.get(fact) is not none) == @has(fact) }
+  same_positions and same_facts
+}
+
 spec fn Network.rule_of(self, id: JustificationId) -> Rule? {
   if not @holds_justification(id) { return none }
   Justification { conclusion, first_premise, .. } = @justifications[id]
