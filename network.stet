@@ -12,6 +12,7 @@ part proofs/reclaim
 part proofs/survivors
 
 import ./ledger { Depth, Ledger, Rule }
+import ./outline { Basis, TreeRow }
 import ./slots { Fact, Slots, max_count }
 
 type NodeId = index of Network.nodes

@@ -5,6 +5,7 @@ pub module
 
 import ./ledger
 import ./network { Network }
+import ./outline
 import ./slots { Slots }
 
 pub type Rule = ledger.Rule
@@ -37,12 +38,12 @@ Refusal is Shown {
 // A fact that a withdrawal removed, with the value that the heap held for it.
 pub data Fallen<T: Owned> { fact: Fact, value: T }
 
-// One row of a supporting tree. The root's depth is 0.
-pub data TreeRow { fact: Fact, depth: Size, basis: Basis }
+// One row of a supporting tree, with a `fact`, a `depth` and a `basis`. The root's depth is 0.
+pub type TreeRow = outline.TreeRow
 
 // What a row rests on: `evidence` needs nothing, `premises` is followed by a row one level deeper
 // for each premise, and `shown_above` is a claim whose own tree is complete in earlier rows.
-pub type Basis = network.Basis
+pub type Basis = outline.Basis
 
 // What a heap has been told, for claims to use: its standing evidence, and every justification that
 // it was ever given.
@@ -272,13 +273,7 @@ pub fn FactHeap.justifications(self, fact: Fact) -> List<List<Fact>>? {
 // the fact has fallen. It takes time in proportion to its rows.
 pub fn FactHeap.supporting_tree(self, fact: Fact) -> List<TreeRow>? {
   if not @has(fact) { return none }
-
-  var rows = List<TreeRow>()
-  @network.walk_tree(fact, (position, depth, basis) => {
-    rows.push(TreeRow { fact: @values.fact_at(position), depth, basis })
-  })
-
-  rows
+  @network.tree_of(fact, @values)
 }
 
 // Counts the evidence and the claims that stand.

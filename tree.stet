@@ -1,29 +1,39 @@
 // Unfolds a fact's supports into a tree.
 part of network
 
-pub type Basis = evidence | premises | shown_above
-
-// Calls visit with the position, depth and basis of each row, parents first. A claim is unfolded
-// only once, since a tree in which claims share premises can be exponentially larger than the heap.
-pub fn Network.walk_tree(self, root: Fact, visit: fn(u32, Size, Basis)) {
-  var unfolded = Set<NodeId>()
+type Walk {
+  rows: List<TreeRow> = [],
+  unfolded: Set<NodeId> = Set(),
 
   // Each claim on the way down from the root has an entry here, which is its next premise to show.
-  var path = List<PremiseId>()
-  var node = NodeId(root.position)
-  loop {
-    if node.support == no_justification {
-      visit(u32(node), path.size, :evidence)
-    } else if unfolded.add(node) {
-      visit(u32(node), path.size, :premises)
-      path.push(node.support.first_premise)
-    } else {
-      visit(u32(node), path.size, :shown_above)
-    }
+  path: List<PremiseId> = [],
+}
 
-    while path.last() == no_premise { _ = path.pop() }
-    premise = path.pop() else return
-    path.push(premise.next_premise)
-    node = premise.fact
+// Returns the rows, parents first. A claim is unfolded only once, since a tree in which claims
+// share premises can be exponentially larger than the heap.
+pub fn Network.tree_of<T: Owned>(self, root: Fact, values: Slots<T>) -> List<TreeRow> {
+  var walk = Walk {}
+  @show(edit walk, root)
+  while walk.path.pop() is some(premise) {
+    if premise == no_premise { continue }
+    walk.path.push(premise.next_premise)
+    @show(edit walk, values.fact_at(u32(premise.fact)))
   }
+
+  walk.rows
+}
+
+// Adds a row beneath the last claim on the path.
+fn Network.show(self, edit walk: Walk, fact: Fact) {
+  node = NodeId(fact.position)
+  basis: Basis = if node.support == no_justification {
+    :evidence
+  } else if walk.unfolded.add(node) {
+    :premises
+  } else {
+    :shown_above
+  }
+
+  walk.rows.push(TreeRow { fact, depth: walk.path.size, basis })
+  if basis == :premises { walk.path.push(node.support.first_premise) }
 }
