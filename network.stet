@@ -10,9 +10,12 @@ part proofs/suspicion
 part proofs/rescue
 part proofs/reclaim
 part proofs/survivors
+part proofs/walk
 
 import ./ledger { Depth, Ledger, Rule }
-import ./outline { Basis, TreeRow }
+import ./outline {
+  Basis, TreeRow, children, has_no_circle, is_beneath, is_outline, is_sound_tree, unfolds,
+}
 import ./slots { Fact, Slots, max_count }
 
 type NodeId = index of Network.nodes

@@ -272,6 +272,14 @@ pub fn FactHeap.justifications(self, fact: Fact) -> List<List<Fact>>? {
 // Returns the tree that supports a fact, in the order that an outline would print it, or none if
 // the fact has fallen. It takes time in proportion to its rows.
 pub fn FactHeap.supporting_tree(self, fact: Fact) -> List<TreeRow>? {
+  claim (result is not none) == @has(fact)
+  claim if result is some(rows) {
+    outline.is_sound_tree(@ledger, fact, rows) and every row in rows { @has(row.fact) }
+  }
+
+  claim never panics
+  claim terminates
+
   if not @has(fact) { return none }
   @network.tree_of(fact, @values)
 }

@@ -12,15 +12,56 @@ type Walk {
 // Returns the rows, parents first. A claim is unfolded only once, since a tree in which claims
 // share premises can be exponentially larger than the heap.
 pub fn Network.tree_of<T: Owned>(self, root: Fact, values: Slots<T>) -> List<TreeRow> {
+  proved require @is_settled() and @matches(values) and @has(root)
+  claim every record: Ledger {
+    if @follows(record) { is_sound_tree(record, root, result) }
+  }
+
+  claim every row in result { @has(row.fact) }
+  claim never panics
+  claim terminates
+
   var walk = Walk {}
   @show(edit walk, root)
-  while walk.path.pop() is some(premise) {
-    if premise == no_premise { continue }
-    walk.path.push(premise.next_premise)
-    @show(edit walk, values.fact_at(u32(premise.fact)))
+  while not walk.path.is_empty() {
+    invariant @is_walking(root, walk)
+    decreases (@nodes.size - walk.unfolded.size, @steps_left(walk.path))
+
+    proof unfolded_fit(self, walk.unfolded)
+    @advance(edit walk, proof_only(root), values)
+  }
+
+  prove every record: Ledger {
+    if @follows(record) { is_sound_tree(record, root, walk.rows) }
+  } by {
+    finished_walk_is_sound(self, root, walk, record)
   }
 
   walk.rows
+}
+
+// Shows the next premise of the last claim on the path, or leaves that claim if it has no more.
+fn Network.advance<T: Owned>(self, edit walk: Walk, root: ProofOnly<Fact>, values: Slots<T>) {
+  proved require @is_settled()
+    and @matches(values)
+    and @is_walking(root, walk)
+    and walk.path.size > 0
+  claim @is_walking(root, walk)
+  claim walk.unfolded.size > old walk.unfolded.size
+    or (walk.unfolded.size == old walk.unfolded.size
+      and @steps_left(walk.path) < @steps_left(old walk.path))
+  claim never panics
+
+  level = walk.path.size - 1
+  premise = walk.path[level]
+  if premise == no_premise {
+    walk.path.truncate(level)
+    return
+  }
+
+  walk.path[level] = premise.next_premise
+  @show(edit walk, values.fact_at(u32(premise.fact)))
+  proof one_more_row(old walk.rows, walk.rows[walk.rows.size - 1])
 }
 
 // Adds a row beneath the last claim on the path.
