@@ -1,0 +1,124 @@
+// Laws about several calls, and about the harm that must never happen. This file is only here for
+// its proofs, and the package's users can't import it.
+import ./ledger { Depth }
+import ./support { Fact, FactHeap, Ledger, Refusal }
+
+spec fn names(batches: [List<Fact>], fact: Fact) -> Bool {
+  any batch in batches { batch.has(fact) }
+}
+
+// The ledger has lost just the evidence that these batches name.
+spec fn loses(before: Ledger, after: Ledger, batches: [List<Fact>]) -> Bool {
+  after.rules == before.rules and every fact: Fact {
+    after.evidence.has(fact) == (before.evidence.has(fact) and not names(batches, fact))
+  }
+}
+
+fn withdraw_in_turn(edit heap: FactHeap<Int>, batches: [List<Fact>]) fails Refusal {
+  claim if succeeds { loses(old heap.ledger, heap.ledger, batches) }
+
+  for at, batch in batches {
+    invariant loses(old heap.ledger, heap.ledger, batches[..at])
+
+    _ = heap.withdraw(batch)
+  }
+}
+
+// The order of withdrawals never changes the final survivors, and nor does how they're batched.
+pub fn withdraw_in_two_orders(
+  heap: FactHeap<Int>,
+  one_order: [List<Fact>],
+  other_order: [List<Fact>],
+) -> (FactHeap<Int>, FactHeap<Int>) fails Refusal {
+  proved require every fact: Fact { names(one_order, fact) == names(other_order, fact) }
+  claim if succeeds {
+    every fact: Fact { result.0.has(fact) == result.1.has(fact) }
+  }
+
+  claim if succeeds { loses(heap.ledger, result.0.ledger, one_order) }
+
+  var one = copy heap, other = copy heap
+  withdraw_in_turn(edit one, one_order)
+  withdraw_in_turn(edit other, other_order)
+  prove every fact: Fact {
+    every depth: Depth {
+      one.ledger.builds_within(fact, depth.levels) == other.ledger.builds_within(fact, depth.levels)
+    }
+  } by {
+    evidence_has_no_order(one.ledger, other.ledger, depth.levels)
+  }
+
+  (one, other)
+}
+
+proof fn evidence_has_no_order(one: Ledger, other: Ledger, levels: Int) {
+  require one.rules == other.rules
+    and every fact: Fact { one.evidence.has(fact) == other.evidence.has(fact) }
+  decreases levels
+  claim every fact: Fact {
+    one.builds_within(fact, levels) == other.builds_within(fact, levels)
+  }
+
+  if levels > 0 { evidence_has_no_order(one, other, levels - 1) }
+}
+
+// Each justification that any of these claims was given needs another of them, or a fact that's
+// gone.
+spec fn have_only_one_another(heap: FactHeap<Int>, claims: [Fact]) -> Bool {
+  (every fact in claims { not heap.is_evidence(fact) }) and every rule in heap.ledger.rules {
+    if claims.has(rule.conclusion) {
+      any premise in rule.premises { claims.has(premise) or not heap.has(premise) }
+    }
+  }
+}
+
+// Claims that only justify one another all fall, and a justification that's missing even one
+// premise supports nothing.
+pub proof fn circles_fall(heap: FactHeap<Int>, claims: [Fact]) {
+  require have_only_one_another(heap, claims)
+  claim every fact in claims { not heap.has(fact) }
+
+  prove every depth: Depth {
+    every fact in claims { not heap.ledger.builds_within(fact, depth.levels) }
+  } by {
+    circle_is_not_built(heap, claims, depth)
+  }
+}
+
+proof fn circle_is_not_built(heap: FactHeap<Int>, claims: [Fact], depth: Depth) {
+  require have_only_one_another(heap, claims)
+  decreases depth.levels
+  claim every fact in claims { not heap.ledger.builds_within(fact, depth.levels) }
+
+  if depth.levels > 0 {
+    lower = Depth { levels: depth.levels - 1 }
+    circle_is_not_built(heap, claims, lower)
+    prove every fact: Fact {
+      if heap.ledger.builds_within(fact, lower.levels) { heap.has(fact) }
+    }
+  }
+}
+
+// No claim is ever lost while one of its justifications has every premise.
+pub proof fn supported_claims_stand(heap: FactHeap<Int>) {
+  claim every rule in heap.ledger.rules {
+    if every premise in rule.premises { heap.has(premise) } { heap.has(rule.conclusion) }
+  }
+}
+
+// The lookups agree about whether a fact stands, and no handle makes one panic or loop, even if it
+// came from another heap.
+pub fn lookups_agree(heap: FactHeap<Int>, fact: Fact) -> Bool {
+  claim result
+  claim never panics
+  claim terminates
+
+  stands = heap.has(fact)
+  facts = heap.facts()
+  facts.has(fact) == stands
+    and facts.size == heap.size()
+    and (heap.get(fact) is not none) == stands
+    and (heap.justifications(fact) is not none) == stands
+    and (heap.supporting_tree(fact) is not none) == stands
+    and (stands or not heap.is_evidence(fact))
+}
