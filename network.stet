@@ -104,6 +104,8 @@ pub fn Network.new(max_premises: u32) -> Network { Network { max_premises } }
 
 // Every justification has a premise, so the premises are the first to run out.
 pub fn Network.has_room(self, premise_count: Size) -> Bool {
+  claim result == (@premise_notes.count(note => note.is_held) + premise_count <= @max_premises)
+
   @premises.size - @vacant_premises.size + premise_count <= @max_premises
 }
 

@@ -34,7 +34,12 @@ pub type Slots<T: Owned> {
   claim every position in @vacant { @slots[position].generation < last_generation }
   claim every slot in @slots { slot.value is none or slot.generation < last_generation }
   claim @size == @slots.count(slot => slot.value is not none)
-  claim @slots.size <= @capacity
+  // Every empty slot is handed out again, unless it's retired.
+  claim @size + @vacant.size + retired_count(@slots) == @slots.size <= @capacity
+
+spec fn retired_count<T: Owned>(slots: [Slot<T>]) -> Int {
+  slots.count(slot => slot.generation == last_generation)
+}
 
 // A spent handle is from an earlier generation of its slot, so it finds nothing.
 pub spec fn Slots.is_spent(self, fact: Fact) -> Bool {
@@ -50,10 +55,15 @@ pub spec fn Slots.is_occupied(self, position: u32) -> Bool {
 
 pub fn Slots.new(capacity: u32) -> Slots<T> { Slots { slots: [], vacant: [], capacity, size: 0 } }
 
-pub fn Slots.has_room(self) -> Bool { not @vacant.is_empty() or @slots.size < @capacity }
+pub fn Slots.has_room(self) -> Bool {
+  claim result == (@size + retired_count(@slots) < @capacity)
+
+  not @vacant.is_empty() or @slots.size < @capacity
+}
 
 pub fn Slots.add(edit self, take value: T) -> Fact {
   require @has_room()
+  claim if not (old @vacant).is_empty() { @extent() == (old self).extent() }
   claim never panics
 
   position = @vacant.pop() else {

@@ -79,6 +79,17 @@ spec fn are_in_step<T: Owned>(values: Slots<T>, links: Network, record: Ledger) 
 // Whether the fact was once in the heap, and has been removed.
 pub spec fn FactHeap.has_reclaimed(self, fact: Fact) -> Bool { @values.is_spent(fact) }
 
+// What a refusal says is true, of a call that named these facts and gave this list.
+spec fn FactHeap.explains(self, why: Refusal, named: [Fact], list: [Fact]) -> Bool {
+  match why {
+    :gone(fact) => named.has(fact) and not @has(fact)
+    :no_premises => list.is_empty()
+    :not_a_claim(fact) => named.has(fact) and @is_evidence(fact)
+    :not_evidence(fact) => named.has(fact) and @has(fact) and not @is_evidence(fact)
+    :full => not (@values.has_room() and @network.has_room(list.size))
+  }
+}
+
 // The fact is new, and every other one is as it was.
 spec fn only_adds<T: Owned>(before: FactHeap<T>, after: FactHeap<T>, fact: Fact) -> Bool {
   not before.has(fact) and every other: Fact {
@@ -96,7 +107,7 @@ pub fn FactHeap.new() -> FactHeap<T> {
 // Adds a fact that needs no justification, and stands until it's withdrawn.
 pub fn FactHeap.add_evidence(edit self, take value: T) -> Fact fails Refusal {
   claim fails == not (old @values).has_room()
-  claim if fails { identical(self, old self) }
+  claim if fails { fails :full and identical(self, old self) }
   claim if succeeds {
     only_adds(old self, self, result) and identical(@get(result), some(old value))
   }
@@ -116,7 +127,10 @@ pub fn FactHeap.add_evidence(edit self, take value: T) -> Fact fails Refusal {
 // Adds a claim with its first justification, whose premises all have to stand.
 pub fn FactHeap.add_claim(edit self, take value: T, premises: [Fact]) -> Fact fails Refusal {
   claim succeeds == ((old self).accepts(premises) and (old @values).has_room())
-  claim if fails { identical(self, old self) }
+  claim if fails why {
+    identical(self, old self) and @explains(why, premises, premises)
+  }
+
   claim if succeeds {
     only_adds(old self, self, result) and identical(@get(result), some(old value))
   }
@@ -140,7 +154,10 @@ pub fn FactHeap.justify(edit self, conclusion: Fact, premises: [Fact]) fails Ref
   spec is_claim = (old self).has(conclusion) and not (old self).is_evidence(conclusion)
 
   claim succeeds == (is_claim and (old self).accepts(premises))
-  claim if fails { identical(self, old self) }
+  claim if fails why {
+    identical(self, old self) and @explains(why, [conclusion] + premises, premises)
+  }
+
   claim identical(@values, old @values)
   claim if succeeds { @ledger == (old @ledger).with_rule(conclusion, premises) }
   claim never panics
@@ -171,7 +188,10 @@ fn FactHeap.check_premises(self, premises: [Fact]) fails Refusal {
 // was removed: first the evidence, in the order given, and then the claims that fell with it.
 pub fn FactHeap.withdraw(edit self, evidence: [Fact]) -> List<Fallen<T>> fails Refusal {
   claim succeeds == every fact in evidence { (old self).is_evidence(fact) }
-  claim if fails { identical(self, old self) }
+  claim if fails why {
+    identical(self, old self) and @explains(why, evidence, evidence)
+  }
+
   claim if succeeds { @ledger == (old @ledger).without(evidence) }
   claim if succeeds { accounts_for(old @values, @values, result) }
   claim never panics except [network.ranks_are_used_up]
