@@ -22,11 +22,13 @@ pub fn Network.withdraw(edit self, evidence: [Fact]) {
   }
 
   claim drops_broken_rules(old self, self) and lists_fallen(old self, self)
+  claim suspects_only_dependents(old self, self, evidence)
   claim never panics except [ranks_are_used_up]
   claim terminates
 
   @suspect_evidence(evidence)
   @spread_suspicion()
+  prove suspects_only_dependents(old self, self, evidence)
   @rescue_suspects()
   prove keeps_links(old self, self)
   prove every id: JustificationId { @rule_of(id) == (old self).rule_of(id) }
@@ -123,7 +125,7 @@ fn Network.doubt_uses(edit self, suspect: NodeId) {
 // Doubts a justification that uses a suspect, and moves or suspects the claim if it rested on that.
 fn Network.doubt(edit self, premise: PremiseId) {
   proved require @is_suspecting() and @holds_premise(premise) and not @is_doubted(premise)
-  proved require not @stands(@premises[premise].fact)
+  proved require @suspects.has(@premises[premise].fact)
   claim @is_suspecting() and suspects_more(old self, self)
   claim every id: PremiseId {
     @is_doubted(id) == ((old self).is_doubted(id) or id == premise)

@@ -72,6 +72,13 @@ spec fn Network.justifies(self, id: JustificationId, node: NodeId) -> Bool {
   @holds_justification(id) and @justifications[id].conclusion == node
 }
 
+// The claim that a premise helps to justify.
+spec fn Network.user_of(self, id: PremiseId) -> NodeId {
+  require Int(id) < @premises.size
+
+  @justifications[@premises[id].justification].conclusion
+}
+
 // Each node's list has exactly the premises that name it.
 spec fn Network.links_uses(self) -> Bool {
   starts_right = every at, node in @nodes {

@@ -87,6 +87,20 @@ spec fn keeps_links(before: Network, after: Network) -> Bool {
     and after.premise_notes == before.premise_notes
 }
 
+// Whether one of a claim's justifications names one of these facts.
+spec fn Network.uses_any(self, node: NodeId, facts: [NodeId]) -> Bool {
+  any id: PremiseId {
+    @holds_premise(id) and @user_of(id) == node and facts.has(@premises[id].fact)
+  }
+}
+
+// Each suspect is the evidence, or a claim that uses an earlier suspect.
+pub spec fn suspects_only_dependents(before: Network, after: Network, evidence: [Fact]) -> Bool {
+  every at, node in after.suspects {
+    evidence.any(fact => fact.position == u32(node)) or before.uses_any(node, after.suspects[..at])
+  }
+}
+
 // Some claims that stood have joined the end of the suspects, and nothing else has changed its
 // standing.
 spec fn suspects_more(before: Network, after: Network) -> Bool {
@@ -94,7 +108,9 @@ spec fn suspects_more(before: Network, after: Network) -> Bool {
     if at < before.suspects.size {
       node == before.suspects[at]
     } else {
-      before.stands(node) and before.nodes[node].support != no_justification
+      before.stands(node)
+        and before.nodes[node].support != no_justification
+        and before.uses_any(node, after.suspects[..at])
     }
   }
 

@@ -12,13 +12,6 @@ spec fn Network.is_support_premise(self, id: PremiseId) -> Bool {
   @holds_premise(id) and @nodes[@user_of(id)].support == @premises[id].justification
 }
 
-// The claim that a premise helps to justify.
-spec fn Network.user_of(self, id: PremiseId) -> NodeId {
-  require Int(id) < @premises.size
-
-  @justifications[@premises[id].justification].conclusion
-}
-
 // The rows are a sound tree so far, and the path has the premises that they still owe.
 spec fn Network.is_walking(self, root: Fact, walk: Walk) -> Bool {
   Walk { rows, unfolded, path } = walk
