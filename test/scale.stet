@@ -69,6 +69,28 @@ fn shared_standard() {
   })
 }
 
+// Each claim's spare justification is newer than the claim, so it takes a rescue to get there.
+fn small_neighborhoods() {
+  var heap = FactHeap<Int>.new()
+  reports = List.filled_by(claim_count / 2, number => heap.add_evidence(number))
+  claims = reports.map(report => heap.add_claim(0, [report]))
+  standard = heap.add_evidence(0)
+  for conclusion in claims { heap.justify(conclusion, [heap.add_claim(0, [standard])]) }
+
+  timed("rescue half a million claims in turn", () => {
+    for report in reports {
+      ensure(heap.withdraw([report]).size == 1, "the claim is rescued")
+    }
+  })
+
+  timed("list the tree and the justifications of each", () => {
+    for conclusion in claims {
+      ensure(heap.supporting_tree(conclusion)?.size == 3, "the tree has the spare claim")
+      ensure(heap.justifications(conclusion)?.size == 1, "only the spare justification is left")
+    }
+  })
+}
+
 fn many_alternatives() {
   var heap = FactHeap<Int>.new()
   reports = List.filled_by(claim_count, number => heap.add_evidence(number))
@@ -123,6 +145,7 @@ fn dossiers() {
 fn main() {
   long_circle()
   shared_standard()
+  small_neighborhoods()
   many_alternatives()
   dossiers()
 }

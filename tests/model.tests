@@ -53,6 +53,9 @@ fn Pair.withdraw(edit self, evidence: [Int]) {
   fallen = @heap.withdraw(@handles(evidence))
   expect fallen.map(one => one.value).sorted() == before.filter(number => not after.has(number))
   expect fallen.all(one => one.fact == @facts[one.value])
+
+  named = Set.of(evidence).keys()
+  expect fallen[..named.size].map(one => one.value) == named
   @expect_agreement()
 }
 
@@ -79,6 +82,10 @@ fn Pair.expect_sound_tree(self, fact: Fact) {
   var built = Set<Int>()
   expect rows[0].fact == fact and rows[0].depth == 0
   expect @check_subtree(rows, 0, edit built) == rows.size
+
+  // The tree uses the justification that's listed first.
+  listed = @heap.justifications(fact) else []
+  expect rows.filter(row => row.depth == 1).map(row => row.fact) == (listed.first() else [])
 }
 
 // Builds up the fact in one row by the model's rules, and returns where its subtree ends. A claim
