@@ -1,9 +1,10 @@
 // Works out what falls with withdrawn evidence. Every loop here follows links from a suspect, and
 // none recurses, so a chain of claims can be of any length.
 //
-// Between withdrawals nothing is a suspect, no justification has doubts, and each claim's rank is
-// higher than that of every premise of its support. So following the supports down from any claim
-// ends in evidence, and a claim whose support isn't touched needs no second look.
+// Between withdrawals the network `is_settled`: nothing is a suspect, no justification has doubts,
+// and each claim's rank is higher than that of every premise of its support. So following the
+// supports down from any claim ends in evidence, and a claim whose support isn't touched needs no
+// second look. What holds within each stage is defined in proofs/.
 //
 // In a large heap most of the time goes in waiting for memory, which the prefetches shorten.
 part of network
@@ -28,7 +29,6 @@ pub fn Network.withdraw(edit self, evidence: [Fact]) {
 
   @suspect_evidence(evidence)
   @spread_suspicion()
-  prove suspects_only_dependents(old self, self, evidence)
   @rescue_suspects()
   prove keeps_links(old self, self)
   prove every id: JustificationId { @rule_of(id) == (old self).rule_of(id) }
@@ -142,7 +142,6 @@ fn Network.doubt(edit self, premise: PremiseId) {
   conclusion = justification.conclusion
   if conclusion.support == justification and not @is_suspect(conclusion) {
     if @older_justification(conclusion) is some(other) {
-      proof doubts_are_premises(self, other)
       conclusion.support = other
     } else {
       @suspect(conclusion)
@@ -207,8 +206,8 @@ fn Network.rescue_suspects(edit self) {
   claim terminates
 
   for at in 0..@suspects.size {
+    // Of the suspects so far, none that could be rescued has been left.
     invariant @is_rescuing() and @rescued.is_empty() and @has_no_stale_doubts()
-    invariant rescues_some(old self, self)
     invariant every id: JustificationId {
       if @overlooks(id) { not @suspects[..at].has(@justifications[id].conclusion) }
     }
@@ -264,6 +263,7 @@ fn Network.rescue(edit self, justification: JustificationId) {
   claim every node: NodeId { @is_in_doubt(node) == (old self).is_in_doubt(node) }
   claim never panics except [ranks_are_used_up]
 
+  // With no doubts, none of its premises is a suspect, so they all rank below the new rank.
   proof doubts_are_premises(self, justification)
   conclusion = justification.conclusion
   conclusion.support = justification
@@ -297,8 +297,6 @@ fn Network.clear_uses(edit self, node: NodeId) {
 
   var premise = node.first_use
   while premise != no_premise {
-    invariant @is_rescuing() and rescues_some(old self, self)
-    invariant @rescues_left() == (old self).rescues_left()
     invariant premise == no_premise or @is_use_of(premise, node)
     invariant every id: PremiseId {
       @is_stale(id) == (@is_use_of(id, node) and @height(id) <= @height(premise))
@@ -320,7 +318,6 @@ fn Network.clear(edit self, premise: PremiseId) {
   claim never panics except [ranks_are_used_up]
 
   justification = premise.justification
-  proof doubts_are_premises(self, justification)
   @doubting = proof_only(@doubting.with_item_at(Int(premise), no_justification))
   justification.doubts -= 1
   if justification.doubts == 0 and @is_suspect(justification.conclusion) { @rescue(justification) }
@@ -356,7 +353,6 @@ fn Network.reclaim_suspects(edit self) {
     if @holds_justification(id) { @justifications[id].doubts == 0 }
   }
 
-  prove @is_settled()
   proof doubted_rules_are_broken(old self, self)
 }
 

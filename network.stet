@@ -175,8 +175,6 @@ pub fn Network.justify(edit self, fact: Fact, premises: [Fact]) {
   justification = @add_justification(NodeId(fact.position))
   @add_premises(justification, premises)
   proof premises_match_rule(self, justification)
-  prove @rule_of(justification) == Rule { conclusion: fact, premises }
-  prove (old self).rule_of(justification) is none
   prove every id: JustificationId {
     id == justification or @rule_of(id) == (old self).rule_of(id)
   }

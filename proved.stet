@@ -17,11 +17,7 @@ spec fn loses(before: Ledger, after: Ledger, batches: [List<Fact>]) -> Bool {
 fn withdraw_in_turn(edit heap: FactHeap<Int>, batches: [List<Fact>]) fails Refusal {
   claim if succeeds { loses(old heap.ledger, heap.ledger, batches) }
 
-  for at, batch in batches {
-    invariant loses(old heap.ledger, heap.ledger, batches[..at])
-
-    _ = heap.withdraw(batch)
-  }
+  for batch in batches { _ = heap.withdraw(batch) }
 }
 
 // The order of withdrawals never changes the final survivors, and nor does how they're batched.
@@ -93,9 +89,6 @@ proof fn circle_is_not_built(heap: FactHeap<Int>, claims: [Fact], depth: Depth) 
   if depth.levels > 0 {
     lower = Depth { levels: depth.levels - 1 }
     circle_is_not_built(heap, claims, lower)
-    prove every fact: Fact {
-      if heap.ledger.builds_within(fact, lower.levels) { heap.has(fact) }
-    }
   }
 }
 

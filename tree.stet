@@ -60,6 +60,10 @@ fn Network.advance<T: Owned>(self, edit walk: Walk, root: ProofOnly<Fact>, value
   }
 
   walk.path[level] = premise.next_premise
+
+  // The path is a premise shorter, and only grows again if a new claim is unfolded.
+  prove @rest(@premises[premise].next_premise).size < @rest(premise).size
+  prove @steps_left(walk.path) < @steps_left(old walk.path)
   @show(edit walk, values.fact_at(u32(premise.fact)))
   proof one_more_row(old walk.rows, walk.rows[walk.rows.size - 1])
 }

@@ -169,6 +169,8 @@ proof fn justifications_fit(network: Network) {
       0,
       network.premises.size,
     )
+
+    // If there are as many justifications as premises, then no premise is vacant either.
     if network.vacant_premises.size > 0 {
       prove not network.holds_premise(network.vacant_premises[0])
     }

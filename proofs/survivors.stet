@@ -21,7 +21,6 @@ pub proof fn survivors_are_built(network: Network, record: Ledger) {
   } by {
     depth = Depth { levels: network.rank_of(fact) }
     survivor_is_built(network, record, fact, depth.levels)
-    is_built(record, fact, depth)
   }
 
   prove every fact: Fact {
@@ -31,11 +30,6 @@ pub proof fn survivors_are_built(network: Network, record: Ledger) {
   } by {
     built_fact_survives(network, record, fact, depth.levels)
   }
-}
-
-proof fn is_built(record: Ledger, fact: Fact, depth: Depth) {
-  require record.builds_within(fact, depth.levels)
-  claim record.builds(fact)
 }
 
 spec fn Network.rank_of(self, fact: Fact) -> Int {
@@ -90,6 +84,7 @@ proof fn built_fact_survives(network: Network, record: Ledger, fact: Fact, level
       built_fact_survives(network, record, premise, levels - 1)
     }
 
+    // This is where the rescue counts: it left no complete justification with a fallen claim.
     prove every rule in record.rules {
       if network.holds(rule) { network.has(rule.conclusion) }
     } by {

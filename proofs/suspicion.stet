@@ -168,6 +168,4 @@ proof fn doubts_are_premises(network: Network, justification: JustificationId) {
   claim (network.justifications[justification].doubts == 0) == every id: PremiseId {
     if network.is_premise_of(id, justification) { not network.is_doubted(id) }
   }
-
-  if network.doubting.find(justification) is some(at) { prove network.is_doubted(PremiseId(at)) }
 }

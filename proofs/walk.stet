@@ -78,8 +78,6 @@ proof fn one_more_row(rows: [TreeRow], row: TreeRow) {
   }
 
   claim children(longer, rows.size) == []
-
-  prove longer[..rows.size] == rows
 }
 
 proof fn unfolded_fit(network: Network, unfolded: Set<NodeId>) {
@@ -95,6 +93,7 @@ proof fn finished_walk_is_sound(network: Network, root: Fact, walk: Walk, record
   require network.follows(record)
   claim is_sound_tree(record, root, walk.rows)
 
+  // The children of each claim are all of its support, which is a justification that was given.
   prove every at, row in walk.rows {
     if row.basis == :premises {
       network.holds(Rule { conclusion: row.fact, premises: children(walk.rows, at) })
