@@ -53,6 +53,23 @@ pub spec fn Slots.is_occupied(self, position: u32) -> Bool {
   position < @slots.size and @slots[position].value is not none
 }
 
+// Just these positions have been emptied, and the handles that they had are spent.
+pub spec fn vacates<T: Owned>(before: Slots<T>, after: Slots<T>, positions: [u32]) -> Bool {
+  by_position = every position: u32 {
+    after.is_occupied(position) == (before.is_occupied(position) and not positions.has(position))
+  }
+
+  by_fact = every fact: Fact {
+    was_held = before.get(fact) is not none
+    is_removed = was_held and positions.has(fact.position)
+    is_held = after.get(fact) is not none
+    is_held == (was_held and not is_removed)
+      and if is_removed or before.is_spent(fact) { after.is_spent(fact) }
+  }
+
+  after.extent() == before.extent() and by_position and by_fact
+}
+
 pub fn Slots.new(capacity: u32) -> Slots<T> { Slots { slots: [], vacant: [], capacity, size: 0 } }
 
 pub fn Slots.has_room(self) -> Bool {

@@ -8,8 +8,6 @@ import ./network { Network }
 import ./outline
 import ./slots { Slots }
 
-pub type Rule = ledger.Rule
-
 // A handle for a piece of evidence or a claim, which can be copied, compared and used as a key.
 // Once its fact has fallen, it never finds anything again. Use it only with the heap that it came
 // from.
@@ -49,6 +47,9 @@ pub type Basis = outline.Basis
 // it was ever given.
 pub type Ledger = ledger.Ledger
 
+// One of a ledger's justifications, with its `conclusion` and its `premises`.
+pub type Rule = ledger.Rule
+
 // Holds evidence and claims, each with a value of yours.
 pub type FactHeap<T: Owned> {
   values: Slots<T>,
@@ -59,6 +60,7 @@ pub type FactHeap<T: Owned> {
   claim are_in_step(@values, @network, @ledger)
   // A fact stands exactly when it can be built up from standing evidence.
   claim every fact: Fact { @has(fact) == @ledger.builds(fact) }
+  // Evidence stands until it's withdrawn, and nothing else counts as evidence.
   claim every fact: Fact { @is_evidence(fact) == @ledger.evidence.has(fact) }
   // No call brings back a fact that fell, or gives its handle to another.
   claim every pub method except [get] {
@@ -211,37 +213,19 @@ pub fn FactHeap.withdraw(edit self, evidence: [Fact]) -> List<Fallen<T>> fails R
 fn remove_values<T: Owned>(edit values: Slots<T>, positions: [u32]) -> List<Fallen<T>> {
   proved require positions.all_distinct(position => position)
   proved require every position in positions { values.is_occupied(position) }
-  claim accounts_for(old values, values, result) and vacates(old values, values, positions)
+  claim accounts_for(old values, values, result) and slots.vacates(old values, values, positions)
   claim never panics
 
   var fallen = List<Fallen<T>>()
   for at, position in positions {
     invariant accounts_for(old values, values, fallen)
-      and vacates(old values, values, positions[..at])
+      and slots.vacates(old values, values, positions[..at])
 
     fact = values.fact_at(position)
     fallen.push(Fallen { fact, value: values.remove(position) })
   }
 
   fallen
-}
-
-// Just these positions have been emptied.
-spec fn vacates<T: Owned>(before: Slots<T>, after: Slots<T>, positions: [u32]) -> Bool {
-  by_position = every position: u32 {
-    after.is_occupied(position) == (before.is_occupied(position) and not positions.has(position))
-  }
-
-  by_fact = every fact: Fact {
-    (after.get(fact) is not none)
-        == (before.get(fact) is not none and not positions.has(fact.position))
-      and if before.is_spent(fact)
-          or (before.get(fact) is not none and positions.has(fact.position)) {
-            after.is_spent(fact)
-          }
-  }
-
-  after.extent() == before.extent() and by_position and by_fact
 }
 
 // The list has exactly the facts that were removed, once each and with their values.
