@@ -13,6 +13,8 @@
 5. A withdrawal touches only the affected neighborhood, however large the rest of the heap is.
 6. What fell is reclaimed, and its handle never finds another fact.
 7. A call that's refused changes nothing.
+8. Evidence stands until it's withdrawn, and a justification is kept until it loses a premise.
+9. No call panics or runs forever, short of running out of memory or making 2^63 - 2 additions and rescues.
 
 ## Other rules
 - Only evidence can be withdrawn, and only a claim can be given a justification.

@@ -77,16 +77,31 @@ These times are from test/scale.stet, on one core of a small virtual machine, wi
 | The same, in one call | 1.4 s |
 
 ## What's proved
-The proofs are checked for a heap of Ints, and cover the calls that return.
+The claims are in support.stet and proved.stet, and are about the real code, links and all. They compare a heap with its *ledger*: the evidence that hasn't been withdrawn, and every justification that was ever given. ledger.stet defines what can be built up from one, and outline.stet what makes a tree sound. Those four files are all that you need to read, since proofs/ only holds the reasons.
+
+- **A claim stands exactly when it can be built up from standing evidence,** after every call. So claims that only justify one another all fall, a justification that's missing a premise supports nothing, and no claim falls while it has a complete one.
+- **The order of withdrawals never changes the survivors,** and nor does how they're batched.
+- **Whatever stands has a sound tree.** It uses only justifications that were given, with all of their premises in order, has no circle, ends in standing evidence, and unfolds no claim twice.
+- `add_evidence` makes evidence, and `add_claim` makes a claim. Evidence stands until a withdrawal names it.
+- `justifications` lists a justification from when it's given until it loses a premise, and lists no other.
 - A withdrawal lists exactly the facts that it removed, once each and with their values, and leaves every other value as it was.
-- No later call brings back a fact that fell, or gives its handle to another.
+- No later call brings back a fact that fell, or gives its handle to another. The memory that it and its justifications took is listed for reuse, except that a fact's slot is retired after 2^32 - 1 uses.
 - An added value is found under a handle that wasn't in use, and adding a fact or a justification removes or changes no other value.
-- A call that's refused changes nothing, and a call is refused only for the reasons above. Telling evidence from claims, and counting the room that's left, are only tested.
+- `has`, `get`, `facts` and `size` agree about what stands.
+- A call that's refused changes nothing. It's refused only for the reasons above, and what the refusal says is true.
+- **Every call ends, and none panics,** whatever handles it's given. The one exception is a deliberate panic once a heap has added or rescued 2^63 - 2 claims.
+- A withdrawal only suspects the evidence, and claims that have a justification which uses another suspect.
+
+Where the proofs stop:
+- They're checked for a heap of Ints. The code never looks inside a value, and a claim of your own has them checked for your type.
+- They assume that memory doesn't run out, and say nothing of time.
+- A handle from another heap may be taken for one of this heap's own. The rules then hold of the fact that it was taken for.
+- `:full` is proved against the limits that a heap keeps. That those are 2^32 - 1, and that the panic comes no earlier than it says, isn't claimed.
 
 ## What's only tested
-**Which claims fall is tested, and not proved.** tests/model.tests compares the package with a plain model that builds everything up from the evidence afresh, on random histories and on every one of a family of small heaps. It checks that:
-- a claim survives exactly when it can be built up from standing evidence, so circles fall and an incomplete justification supports nothing
-- the order of withdrawals never changes the survivors
-- each survivor's tree uses only justifications that were given, has no circle, and ends in standing evidence.
+- **That a call's work stays in its neighborhood.** test/scale.stet makes up to a million small withdrawals, rescues and trees in a heap of a million claims, under a time limit. network.tests checks that suspicion stops at a claim that can move to an older justification.
+- The order of what's listed: a withdrawal starts with the evidence, and `justifications` with the one that the tree uses.
+- That a justification which was given twice is listed twice.
+- The wording of a refusal. If a call has several faults, nothing says which one it's refused for.
 
-Other tests check that memory is reused, and that a withdrawal stays in its neighborhood. The indexes of the heap's internal links are checked at run time.
+tests/model.tests also compares the package with a plain model that shares nothing with the claims, on random histories and on every one of a family of small heaps. The indexes of the heap's internal links are still checked at run time, though they're proved to be in range.

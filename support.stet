@@ -102,6 +102,7 @@ spec fn only_adds<T: Owned>(before: FactHeap<T>, after: FactHeap<T>, fact: Fact)
 pub fn FactHeap.new() -> FactHeap<T> {
   claim result.ledger == Ledger {}
   claim never panics
+  claim terminates
 
   FactHeap { values: Slots.new(slots.max_count), network: Network.new(slots.max_count) }
 }
