@@ -77,7 +77,7 @@ These times are from test/scale.stet, on one core of a small virtual machine, wi
 | The same, in one call | 1.4 s |
 
 ## What's proved
-The claims are in support.stet and proved.stet, and are about the real code, links and all. They compare a heap with its *ledger*: the evidence that hasn't been withdrawn, and every justification that was ever given. ledger.stet defines what can be built up from one, and outline.stet what makes a tree sound. Those four files are all that you need to read, since proofs/ only holds the reasons.
+The main claims are in support.stet and proved.stet, and are about the real code, links and all. They compare a heap with its *ledger*: the evidence that hasn't been withdrawn, and every justification that was ever given. ledger.stet defines what can be built up from one, and outline.stet what makes a tree sound. The invariants and lemmas behind them are in proofs/.
 
 - **A claim stands exactly when it can be built up from standing evidence,** after every call. So claims that only justify one another all fall, a justification that's missing a premise supports nothing, and no claim falls while it has a complete one.
 - **The order of withdrawals never changes the survivors,** and nor does how they're batched.
@@ -93,7 +93,7 @@ The claims are in support.stet and proved.stet, and are about the real code, lin
 - A withdrawal only suspects the evidence, and claims that have a justification which uses another suspect.
 
 Where the proofs stop:
-- They're checked for a heap of Ints. The code never looks inside a value, and a claim of your own has them checked for your type.
+- They're checked for a heap of Ints. The code never looks inside a value, and if a claim of your own relies on some, your release proves those for your type.
 - They assume that memory doesn't run out, and say nothing of time.
 - A handle from another heap may be taken for one of this heap's own. The rules then hold of the fact that it was taken for.
 - `:full` is proved against the limits that a heap keeps. That those are 2^32 - 1, and that the panic comes no earlier than it says, isn't claimed.

@@ -66,6 +66,24 @@ fn Network.advance<T: Owned>(self, edit walk: Walk, root: ProofOnly<Fact>, value
   prove @steps_left(walk.path) < @steps_left(old walk.path)
   @show(edit walk, values.fact_at(u32(premise.fact)))
   proof one_more_row(old walk.rows, walk.rows[walk.rows.size - 1])
+
+  // The new row ranks below every claim on the path, and is the child that the last one was owed.
+  prove every at, row in old walk.rows {
+    if is_open(walk.rows, at, walk.path.size) {
+      is_open(old walk.rows, at, level + 1)
+        and @nodes[@premises[premise].fact].rank < @rank_of(row.fact)
+    }
+  }
+
+  // If it's unfolded, its own premises come next.
+  prove if walk.path.size > level + 1 {
+    first = walk.path[level + 1]
+    @is_support_premise(first) and @user_of(first) == @premises[premise].fact
+  }
+
+  // So the walk is still sound.
+  prove has_no_circle(walk.rows) and @descends(walk.rows, walk.path)
+  prove @owes_path(walk.rows, walk.path)
 }
 
 // Adds a row beneath the last claim on the path.
