@@ -87,8 +87,6 @@ proof fn built_fact_survives(network: Network, record: Ledger, fact: Fact, level
     // This is where the rescue counts: it left no complete justification with a fallen claim.
     prove every rule in record.rules {
       if network.holds(rule) { network.has(rule.conclusion) }
-    } by {
-      held_rules_stand(network, rule)
     }
   }
 }

@@ -98,7 +98,5 @@ proof fn finished_walk_is_sound(network: Network, root: Fact, walk: Walk, record
     if row.basis == :premises {
       network.holds(Rule { conclusion: row.fact, premises: children(walk.rows, at) })
     }
-  } by {
-    support_is_older(network, row.fact)
   }
 }
