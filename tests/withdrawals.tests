@@ -78,6 +78,20 @@ test "evidence that's named twice is withdrawn once, and none changes nothing" {
   expect heap.withdraw([b, a, b]).map(fallen => fallen.value) == ["b", "a", "twice"]
 }
 
+test "two withdrawals that share a report leave the same survivors in either order" {
+  var heap = FactHeap<Text>.new()
+  [a, b, c, d] = ["a", "b", "c", "d"].map(name => heap.add_evidence(name)) else panic("four")
+  _ = heap.add_claim("on b", [b])
+  _ = heap.add_claim("on c", [c])
+
+  (first, second) = each(([a, b], [a, c]), ([a, c], [a, b]))
+  for notice in [first, second] {
+    _ = heap.withdraw(notice) catch _ {}
+  }
+
+  expect heap.facts() == [d]
+}
+
 test "a withdrawal that names a claim, or what's gone, withdraws nothing" {
   var heap = FactHeap<Text>.new()
   a = heap.add_evidence("a")
