@@ -1,7 +1,7 @@
 // Laws about several calls, and about the harm that must never happen. This file is only here for
 // its proofs, and the package's users can't import it.
 import ./ledger { Depth }
-import ./support { Fact, FactHeap, Ledger, Refusal }
+import ./support { Fact, FactHeap, Ledger }
 
 spec fn names(batches: [List<Fact>], fact: Fact) -> Bool {
   any batch in batches { batch.has(fact) }
@@ -14,10 +14,27 @@ spec fn loses(before: Ledger, after: Ledger, batches: [List<Fact>]) -> Bool {
   }
 }
 
-fn withdraw_in_turn(edit heap: FactHeap<Int>, batches: [List<Fact>]) fails Refusal {
-  claim if succeeds { loses(old heap.ledger, heap.ledger, batches) }
+// The same calls are made, whatever they name.
+spec fn are_reordered(one: [List<Fact>], other: [List<Fact>]) -> Bool {
+  (every batch in one { other.has(batch) }) and every batch in other { one.has(batch) }
+}
 
-  for batch in batches { _ = heap.withdraw(batch) }
+// The same standing evidence is named, however it's split into calls or repeated.
+spec fn are_rebatched(heap: FactHeap<Int>, one: [List<Fact>], other: [List<Fact>]) -> Bool {
+  every fact: Fact {
+    names(one, fact) == names(other, fact) and if names(one, fact) { heap.is_evidence(fact) }
+  }
+}
+
+// Makes every call, even if an earlier one is refused.
+fn withdraw_in_turn(edit heap: FactHeap<Int>, batches: [List<Fact>]) {
+  claim if are_rebatched(old heap, batches, batches) {
+    loses(old heap.ledger, heap.ledger, batches)
+  }
+
+  for batch in batches {
+    _ = heap.withdraw(batch) catch _ {}
+  }
 }
 
 // The order of withdrawals never changes the final survivors, and nor does how they're batched.
@@ -25,13 +42,15 @@ pub fn withdraw_in_two_orders(
   heap: FactHeap<Int>,
   one_order: [List<Fact>],
   other_order: [List<Fact>],
-) -> (FactHeap<Int>, FactHeap<Int>) fails Refusal {
-  proved require every fact: Fact { names(one_order, fact) == names(other_order, fact) }
-  claim if succeeds {
-    every fact: Fact { result.0.has(fact) == result.1.has(fact) }
-  }
+) -> (FactHeap<Int>, FactHeap<Int>) {
+  proved require are_reordered(one_order, other_order)
+    or are_rebatched(heap, one_order, other_order)
+  claim every fact: Fact { result.0.has(fact) == result.1.has(fact) }
 
-  claim if succeeds { loses(heap.ledger, result.0.ledger, one_order) }
+  // No evidence is left standing because another call had named some of the same.
+  claim if are_rebatched(heap, one_order, other_order) {
+    loses(heap.ledger, result.0.ledger, one_order)
+  }
 
   var one = copy heap, other = copy heap
   withdraw_in_turn(edit one, one_order)

@@ -160,6 +160,33 @@ test "the order of withdrawals never changes the survivors" (seed: u64) {
   }
 }
 
+test "withdrawals that overlap, or that are refused, can come in any order too" (seed: u64) {
+  var rng = random.new(seed), pair = Pair {}
+  for _ in 0..60 { pair.add_at_random(edit rng) }
+  evidence = copy pair.model.standing_evidence
+  anything = pair.model.survivors()
+  var batches = List.filled_by(6, _ => {
+    pick_few(edit rng, if rng.chance(0.5) { evidence } else { anything })
+  })
+
+  // A call takes effect unless it names a claim, even one that has fallen by then.
+  for batch in batches {
+    if batch.all(number => evidence.has(number)) {
+      pair.model.standing_evidence.retain(number => not batch.has(number))
+    }
+  }
+
+  for _ in 0..5 {
+    rng.shuffle(edit batches)
+    var heap = copy pair.heap
+    for batch in batches {
+      _ = heap.withdraw(pair.handles(batch)) catch _ {}
+    }
+
+    expect pair.numbers(heap.facts()).sorted() == pair.model.survivors()
+  }
+}
+
 // Lists every choice of one or two premises among the first few facts.
 fn small_justifications(fact_count: Int) -> List<List<Int>> {
   var choices = List<List<Int>>()
