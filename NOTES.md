@@ -7,7 +7,7 @@
 
 ## What must always hold
 1. A claim survives exactly when it can be built up from standing evidence. So claims that only justify one another in a circle all fall, and a justification that's missing even one premise supports nothing.
-2. The order of withdrawals never changes the final survivors.
+2. The order of withdrawals never changes the final survivors, even if they overlap or some are refused.
 3. A withdrawal lists everything that fell, once each, and nothing else.
 4. Anything that's left has a supporting tree, which uses only justifications that were given, has no circle, and ends in standing evidence.
 5. A withdrawal touches only the affected neighborhood, however large the rest of the heap is.
@@ -18,6 +18,7 @@
 
 ## Other rules
 - Only evidence can be withdrawn, and only a claim can be given a justification.
-- Withdrawing evidence that's already gone is refused. Naming it twice in one call withdraws it once.
+- Evidence that's named twice, in one call or in several, is withdrawn and listed once.
+- A withdrawal that names a claim is refused whole, even if that claim has fallen.
 - A justification may name a premise twice, repeat another justification, or name its own claim. Each is kept as it was given.
 - A justification that loses a premise is dropped for good, even if its claim survives.

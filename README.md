@@ -38,14 +38,14 @@ lost: the mount is airworthy
 demo/main.stet is a longer example, with a circle of claims. Build it with `stet build demo/main.stet -o tmp/demo`, and run `tmp/demo`.
 
 ## Calls
-A `FactHeap<T>` keeps a value of your type `T` for each fact. A `Fact` is a handle of eight bytes, which can be a Map's key. Use it only with the heap that it came from, since another heap may take it for one of its own.
+A `FactHeap<T>` keeps a value of your type `T` for each fact. A `Fact` is a handle of twelve bytes, which can be a Map's key. Use it only with the heap that it came from, since another heap may take it for one of its own.
 
 | Call | What it does |
 |-|-|
 | `add_evidence(value)` | Adds a fact that stands until it's withdrawn. |
 | `add_claim(value, premises)` | Adds a claim with its first justification. |
 | `justify(claim, premises)` | Gives a claim another justification, which may close a circle. |
-| `withdraw(evidence)` | Withdraws a list of evidence. Returns the handle and value of all that was removed, starting with the evidence. |
+| `withdraw(evidence)` | Withdraws a list of evidence, and skips any that's already withdrawn. Returns the handle and value of all that was removed, starting with the evidence. |
 | `supporting_tree(fact)` | Returns the rows of an outline, each with a `fact`, a `depth` and a `basis`. A claim that's used again is marked `:shown_above`, and isn't unfolded twice. |
 | `justifications(fact)` | Lists the complete justifications, starting with the one that the tree uses. |
 | `get(fact)` | Returns the value, which you can change in place. |
@@ -54,7 +54,7 @@ A `FactHeap<T>` keeps a value of your type `T` for each fact. A `Fact` is a hand
 
 `get`, `supporting_tree` and `justifications` return none for a fact that has fallen. A fall is final: adding the evidence again doesn't bring a claim back.
 
-The first four calls fail with a `Refusal` if they're given a fact that's `:gone`, a justification with `:no_premises`, or a fact of the wrong kind (`:not_a_claim`, `:not_evidence`). A heap is `:full` at 2^32 - 1 facts, or as many premises.
+The first four calls fail with a `Refusal` if they're given a fact that's `:gone` (other than evidence that's withdrawn again), a justification with `:no_premises`, or a fact of the wrong kind (`:not_a_claim`, `:not_evidence`). A heap is `:full` at 2^32 - 1 facts, or as many premises.
 
 ## How it works
 Each claim rests on one of its justifications, its *support*, and the supports never form a circle. A withdrawal has three steps (collector.stet).
@@ -80,7 +80,8 @@ These times are from test/scale.stet, on one core of a small virtual machine, wi
 The main claims are in support.stet and proved.stet, and are about the real code, links and all. They compare a heap with its *ledger*: the evidence that hasn't been withdrawn, and every justification that was ever given. ledger.stet defines what can be built up from one, and outline.stet what makes a tree sound. The invariants and lemmas behind them are in proofs/.
 
 - **A claim stands exactly when it can be built up from standing evidence,** after every call. So claims that only justify one another all fall, a justification that's missing a premise supports nothing, and no claim falls while it has a complete one.
-- **The order of withdrawals never changes the survivors,** and nor does how they're batched.
+- **The order of withdrawals never changes the survivors,** even if they overlap or some are refused. Nor does how standing evidence is split among them.
+- Whether a withdrawal is refused doesn't depend on the others. One that names only this heap's evidence never is, and leaves none of it standing.
 - **Whatever stands has a sound tree.** It uses only justifications that were given, with all of their premises in order, has no circle, ends in standing evidence, and unfolds no claim twice.
 - `add_evidence` makes evidence, and `add_claim` makes a claim. Evidence stands until a withdrawal names it.
 - `justifications` lists a justification from when it's given until it loses a premise, and lists no other.

@@ -109,10 +109,6 @@ pub fn Network.has_room(self, premise_count: Size) -> Bool {
   @premises.size - @vacant_premises.size + premise_count <= @max_premises
 }
 
-pub fn Network.is_evidence(self, fact: Fact) -> Bool {
-  @nodes[fact.position].support == no_justification
-}
-
 pub fn Network.add_evidence(edit self, fact: Fact) {
   proved require @is_settled() and @has_place_for(fact)
   claim @is_settled() and adds_fact(old self, self, fact) and @has_evidence(fact)

@@ -1,14 +1,14 @@
 test "a steady turnover of facts needs no more memory" {
   var facts = Slots<Int>.new(max_count), network = Network.new(5)
-  lasting = facts.add(0)
+  lasting = facts.add(0, is_evidence: true)
   network.add_evidence(lasting)
 
   for _ in 0..100 {
-    report = facts.add(1)
+    report = facts.add(1, is_evidence: true)
     network.add_evidence(report)
-    x = facts.add(2)
+    x = facts.add(2, is_evidence: false)
     network.add_claim(x, [lasting, report])
-    y = facts.add(3)
+    y = facts.add(3, is_evidence: false)
     network.add_claim(y, [x])
     network.justify(x, [y, lasting])
     expect not network.has_room(1)
@@ -21,10 +21,10 @@ test "a steady turnover of facts needs no more memory" {
   expect (network.nodes.size, network.justifications.size, network.premises.size) == (4, 3, 5)
 }
 
-// Each of these facts has its place in the list as its position.
+// Each of these facts has its place in the list as its position. A network ignores their kinds.
 fn new_facts(count: Size) -> List<Fact> {
   var facts = Slots<Int>.new(max_count)
-  List.filled_by(count, number => facts.add(number))
+  List.filled_by(count, number => facts.add(number, is_evidence: true))
 }
 
 fn suspected_by(edit network: Network, evidence: Fact) -> List<u32> {

@@ -7,10 +7,17 @@ spec fn names(batches: [List<Fact>], fact: Fact) -> Bool {
   any batch in batches { batch.has(fact) }
 }
 
-// The ledger has lost just the evidence that these batches name.
-spec fn loses(before: Ledger, after: Ledger, batches: [List<Fact>]) -> Bool {
-  after.rules == before.rules and every fact: Fact {
-    after.evidence.has(fact) == (before.evidence.has(fact) and not names(batches, fact))
+// One of these calls names the fact, along with nothing but evidence.
+spec fn withdraws(heap: FactHeap<Int>, batches: [List<Fact>], fact: Fact) -> Bool {
+  any batch in batches {
+    batch.has(fact) and every named in batch { heap.can_withdraw(named) }
+  }
+}
+
+// The heap has lost just the evidence that these calls withdraw.
+spec fn loses(before: FactHeap<Int>, after: FactHeap<Int>, batches: [List<Fact>]) -> Bool {
+  after.ledger.rules == before.ledger.rules and every fact: Fact {
+    after.is_evidence(fact) == (before.is_evidence(fact) and not withdraws(before, batches, fact))
   }
 }
 
@@ -28,11 +35,12 @@ spec fn are_rebatched(heap: FactHeap<Int>, one: [List<Fact>], other: [List<Fact>
 
 // Makes every call, even if an earlier one is refused.
 fn withdraw_in_turn(edit heap: FactHeap<Int>, batches: [List<Fact>]) {
-  claim if are_rebatched(old heap, batches, batches) {
-    loses(old heap.ledger, heap.ledger, batches)
-  }
+  claim loses(old heap, heap, batches)
 
-  for batch in batches {
+  for at, batch in batches {
+    invariant loses(old heap, heap, batches[..at])
+    invariant every fact: Fact { heap.can_withdraw(fact) == (old heap).can_withdraw(fact) }
+
     _ = heap.withdraw(batch) catch _ {}
   }
 }
@@ -47,14 +55,19 @@ pub fn withdraw_in_two_orders(
     or are_rebatched(heap, one_order, other_order)
   claim every fact: Fact { result.0.has(fact) == result.1.has(fact) }
 
+  claim loses(heap, result.0, one_order)
+
   // No evidence is left standing because another call had named some of the same.
   claim if are_rebatched(heap, one_order, other_order) {
-    loses(heap.ledger, result.0.ledger, one_order)
+    every fact: Fact {
+      if names(one_order, fact) { not result.0.has(fact) }
+    }
   }
 
   var one = copy heap, other = copy heap
   withdraw_in_turn(edit one, one_order)
   withdraw_in_turn(edit other, other_order)
+  proof withdraw_the_same(heap, one_order, other_order)
   prove every fact: Fact {
     every depth: Depth {
       one.ledger.builds_within(fact, depth.levels) == other.ledger.builds_within(fact, depth.levels)
@@ -64,6 +77,16 @@ pub fn withdraw_in_two_orders(
   }
 
   (one, other)
+}
+
+proof fn withdraw_the_same(heap: FactHeap<Int>, one: [List<Fact>], other: [List<Fact>]) {
+  require are_reordered(one, other) or are_rebatched(heap, one, other)
+  claim every fact: Fact { withdraws(heap, one, fact) == withdraws(heap, other, fact) }
+
+  if are_rebatched(heap, one, other) {
+    prove every fact: Fact { withdraws(heap, one, fact) == names(one, fact) }
+    prove every fact: Fact { withdraws(heap, other, fact) == names(other, fact) }
+  }
 }
 
 proof fn evidence_has_no_order(one: Ledger, other: Ledger, levels: Int) {

@@ -7,8 +7,9 @@ pub const max_count: u32 = 0xffff_ffff
 // A slot that reaches this generation is retired, since starting over would revive old handles.
 const last_generation: u32 = 0xffff_ffff
 
-// A handle for a piece of evidence or a claim. Use it only with the heap that it came from.
-pub type Fact { internal position: u32, generation: u32 }
+// A handle for a piece of evidence or a claim. Use it only with the heap that it came from. It
+// carries its fact's kind, since nothing else remembers that once the slot has been reused.
+pub type Fact { internal position: u32, generation: u32, internal is_evidence: Bool }
 
 Fact is Equal
 
@@ -17,7 +18,7 @@ Fact is Shown {
 }
 
 // The generation counts the facts that have been removed from the slot.
-type Slot<T: Owned> { generation: u32, value: T? }
+type Slot<T: Owned> { generation: u32, is_evidence: Bool, value: T? }
 
 pub type Slots<T: Owned> {
   slots: List<Slot<T>>,
@@ -46,6 +47,13 @@ pub spec fn Slots.is_spent(self, fact: Fact) -> Bool {
   fact.position < @slots.size and fact.generation < @slots[fact.position].generation
 }
 
+// Whether the handle's slot holds a fact of its generation, or once did.
+pub fn Slots.has_issued(self, fact: Fact) -> Bool {
+  slot = @slots.get(fact.position) else return false
+  fact.generation < slot.generation
+    or (fact.generation == slot.generation and slot.value is not none)
+}
+
 // The number of positions, whether they're in use or not.
 pub spec fn Slots.extent(self) -> Int { @slots.size }
 
@@ -64,6 +72,7 @@ pub spec fn vacates<T: Owned>(before: Slots<T>, after: Slots<T>, positions: [u32
     is_removed = was_held and positions.has(fact.position)
     is_held = after.get(fact) is not none
     is_held == (was_held and not is_removed)
+      and after.has_issued(fact) == before.has_issued(fact)
       and if is_removed or before.is_spent(fact) { after.is_spent(fact) }
   }
 
@@ -78,16 +87,17 @@ pub fn Slots.has_room(self) -> Bool {
   not @vacant.is_empty() or @slots.size < @capacity
 }
 
-pub fn Slots.add(edit self, take value: T) -> Fact {
+pub fn Slots.add(edit self, take value: T, is_evidence: Bool) -> Fact {
   require @has_room()
   claim if not (old @vacant).is_empty() { @extent() == (old self).extent() }
   claim never panics
 
   position = @vacant.pop() else {
-    @slots.push(Slot { generation: 0, value: none })
+    @slots.push(Slot { generation: 0, is_evidence, value: none })
     u32(@slots.size - 1)
   }
 
+  @slots[position].is_evidence = is_evidence
   @slots[position].value = value
   @size += 1
   @fact_at(position)
@@ -95,12 +105,14 @@ pub fn Slots.add(edit self, take value: T) -> Fact {
 
 // Returns the handle of the fact that has this position now.
 pub fn Slots.fact_at(self, position: u32) -> Fact {
-  Fact { position, generation: @slots[position].generation }
+  Slot { generation, is_evidence, .. } = @slots[position]
+  Fact { position, generation, is_evidence }
 }
 
 pub fn Slots.get(self, fact: Fact) -> edit T? {
   edit slot = try @slots.get(fact.position)
-  if slot.generation == fact.generation { try slot.value } else { none }
+  is_its_own = slot.generation == fact.generation and slot.is_evidence == fact.is_evidence
+  if is_its_own { try slot.value } else { none }
 }
 
 pub fn Slots.remove(edit self, position: u32) -> T {

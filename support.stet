@@ -75,11 +75,25 @@ spec fn are_in_step<T: Owned>(values: Slots<T>, links: Network, record: Ledger) 
     every fact in rule.premises { links.has(fact) or values.is_spent(fact) }
   }
 
-  links.is_settled() and links.follows(record) and links.matches(values) and names_no_future_fact
+  kinds_agree = every fact: Fact {
+    links.has_evidence(fact) == (links.has(fact) and fact.is_evidence)
+  }
+
+  links.is_settled()
+    and links.follows(record)
+    and links.matches(values)
+    and names_no_future_fact
+    and kinds_agree
 }
 
 // Whether the fact was once in the heap, and has been removed.
 pub spec fn FactHeap.has_reclaimed(self, fact: Fact) -> Bool { @values.is_spent(fact) }
+
+// Whether the fact is this heap's evidence, standing or not. No withdrawal changes that, so none
+// changes whether another is refused.
+pub spec fn FactHeap.can_withdraw(self, fact: Fact) -> Bool {
+  fact.is_evidence and @values.has_issued(fact)
+}
 
 // What a refusal says is true, of a call that named these facts and gave this list.
 spec fn FactHeap.explains(self, why: Refusal, named: [Fact], list: [Fact]) -> Bool {
@@ -120,7 +134,7 @@ pub fn FactHeap.add_evidence(edit self, take value: T) -> Fact fails Refusal {
   claim terminates
 
   if not @values.has_room() { fail :full }
-  fact = @values.add(value)
+  fact = @values.add(value, is_evidence: true)
   @network.add_evidence(fact)
   @ledger = proof_only(@ledger.with_evidence(fact))
   proof network.survivors_are_built(@network, @ledger)
@@ -144,7 +158,7 @@ pub fn FactHeap.add_claim(edit self, take value: T, premises: [Fact]) -> Fact fa
 
   @check_premises(premises)
   if not @values.has_room() { fail :full }
-  fact = @values.add(value)
+  fact = @values.add(value, is_evidence: false)
   @network.add_claim(fact, premises)
   @ledger = proof_only(@ledger.with_rule(fact, premises))
   proof network.survivors_are_built(@network, @ledger)
@@ -167,7 +181,7 @@ pub fn FactHeap.justify(edit self, conclusion: Fact, premises: [Fact]) fails Ref
   claim terminates
 
   if not @has(conclusion) { fail :gone(conclusion) }
-  if @network.is_evidence(conclusion) { fail :not_a_claim(conclusion) }
+  if conclusion.is_evidence { fail :not_a_claim(conclusion) }
   @check_premises(premises)
   @network.justify(conclusion, premises)
   @ledger = proof_only(@ledger.with_rule(conclusion, premises))
@@ -189,10 +203,16 @@ fn FactHeap.check_premises(self, premises: [Fact]) fails Refusal {
 
 // Withdraws evidence, and reclaims every claim that can't be built up without it. Returns all that
 // was removed: first the evidence, in the order given, and then the claims that fell with it.
+// Evidence that's already withdrawn is skipped, so calls that overlap can come in any order.
 pub fn FactHeap.withdraw(edit self, evidence: [Fact]) -> List<Fallen<T>> fails Refusal {
-  claim succeeds == every fact in evidence { (old self).is_evidence(fact) }
+  claim succeeds == every fact in evidence { (old self).can_withdraw(fact) }
+  claim every fact: Fact { @can_withdraw(fact) == (old self).can_withdraw(fact) }
   claim if fails why {
     identical(self, old self) and @explains(why, evidence, evidence)
+  }
+
+  claim if succeeds {
+    every fact in evidence { not @has(fact) }
   }
 
   claim if succeeds { @ledger == (old @ledger).without(evidence) }
@@ -201,11 +221,12 @@ pub fn FactHeap.withdraw(edit self, evidence: [Fact]) -> List<Fallen<T>> fails R
   claim terminates
 
   for fact in evidence {
-    if not @has(fact) { fail :gone(fact) }
-    if not @network.is_evidence(fact) { fail :not_evidence(fact) }
+    if fact.is_evidence and @values.has_issued(fact) { continue }
+    if @has(fact) { fail :not_evidence(fact) }
+    fail :gone(fact)
   }
 
-  @network.withdraw(evidence)
+  @network.withdraw(evidence.filter(fact => @has(fact)))
   @ledger = proof_only(@ledger.without(evidence))
   proof network.survivors_are_built(@network, @ledger)
   remove_values(edit @values, @network.fallen)
@@ -253,7 +274,7 @@ pub fn FactHeap.get(self, fact: Fact) -> edit T? { @values.get(fact) }
 pub fn FactHeap.has(self, fact: Fact) -> Bool { @values.get(fact) is not none }
 
 // Says whether a fact is evidence that still stands.
-pub fn FactHeap.is_evidence(self, fact: Fact) -> Bool { @has(fact) and @network.is_evidence(fact) }
+pub fn FactHeap.is_evidence(self, fact: Fact) -> Bool { @has(fact) and fact.is_evidence }
 
 // Lists the premises of each complete justification that a fact has, starting with the one that it
 // rests on now. The list is empty for evidence, and there's none if the fact has fallen.

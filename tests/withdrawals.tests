@@ -85,22 +85,41 @@ test "two withdrawals that share a report leave the same survivors in either ord
   _ = heap.add_claim("on c", [c])
 
   (first, second) = each(([a, b], [a, c]), ([a, c], [a, b]))
-  for notice in [first, second] {
-    _ = heap.withdraw(notice) catch _ {}
-  }
-
+  expect heap.withdraw(first).size == 3 and heap.withdraw(second).size == 2
   expect heap.facts() == [d]
 }
 
-test "a withdrawal that names a claim, or what's gone, withdraws nothing" {
+test "a withdrawal that names a claim, even one that has fallen, withdraws nothing" {
   var heap = FactHeap<Text>.new()
   a = heap.add_evidence("a")
   b = heap.add_evidence("b")
   safe = heap.add_claim("safe", [a])
+  light = heap.add_claim("light", [b])
   _ = heap.withdraw([b])
   expect heap.withdraw([a, safe]) fails :not_evidence(safe)
-  expect heap.withdraw([a, b]) fails :gone(b)
+  expect heap.withdraw([a, light]) fails :gone(light)
   expect heap.facts() == [a, safe]
+}
+
+test "a withdrawal that names evidence which this heap never had withdraws nothing" {
+  var heap = FactHeap<Text>.new(), other = FactHeap<Text>.new()
+  a = heap.add_evidence("a")
+  _ = other.add_evidence("x")
+  stranger = other.add_evidence("y")
+  expect heap.withdraw([a, stranger]) fails :gone(stranger)
+  expect heap.facts() == [a]
+}
+
+test "another heap's evidence that has a claim's position doesn't make the order matter" {
+  var heap = FactHeap<Text>.new(), other = FactHeap<Text>.new()
+  a = heap.add_evidence("a")
+  _ = heap.add_claim("safe", [a])
+  b = heap.add_evidence("b")
+  _ = other.add_evidence("x")
+  stranger = other.add_evidence("y")
+
+  (first, second) = each(([a, a], [stranger, b]), ([stranger, b], [a, a]))
+  expect heap.withdraw(first).size + heap.withdraw(second).size == 3
 }
 
 test "what fell can't be used again, even once its memory has been" {
@@ -115,5 +134,6 @@ test "what fell can't be used again, even once its memory has been" {
   expect heap.add_claim("light", [report, old_report]) fails :gone(old_report)
   expect heap.justify(safe, [old_claim]) fails :gone(old_claim)
   expect heap.justify(old_claim, [report]) fails :gone(old_claim)
-  expect heap.withdraw([old_report]) fails :gone(old_report)
+  expect heap.withdraw([old_claim]) fails :gone(old_claim)
+  expect heap.withdraw([old_report]).is_empty() and heap.has(report) and heap.has(safe)
 }
