@@ -89,20 +89,20 @@ The main claims are in support.stet and proved.stet, and are about the real code
 - No later call brings back a fact that fell, or gives its handle to another. The memory that it and its justifications took is listed for reuse, except that a fact's slot is retired after 2^32 - 1 uses.
 - An added value is found under a handle that wasn't in use, and adding a fact or a justification removes or changes no other value.
 - `has`, `get`, `facts` and `size` agree about what stands.
-- A call that's refused changes nothing. It's refused only for the reasons above, and what the refusal says is true.
-- **Every call ends, and none panics,** whatever handles it's given. The one exception is a deliberate panic once a heap has added or rescued 2^63 - 2 claims.
+- A call that's refused changes nothing. It's refused only for the reasons above, and what the refusal says is true. A heap is only `:full` at 2^32 - 1 facts and retired slots, or as many premises.
+- **Every call ends, and none panics,** whatever handles it's given. The one exception is a deliberate panic once a heap's count of added and rescued claims has reached 2^63 - 2.
 - A withdrawal only suspects the evidence, and claims that have a justification which uses another suspect.
 
 Where the proofs stop:
 - They're checked for a heap of Ints. The code never looks inside a value, and if a claim of your own relies on some, your release proves those for your type.
 - They assume that memory doesn't run out, and say nothing of time.
 - A handle from another heap may be taken for one of this heap's own. The rules then hold of the fact that it was taken for.
-- `:full` is proved against the limits that a heap keeps. That those are 2^32 - 1, and that the panic comes no earlier than it says, isn't claimed.
 
 ## What's only tested
 - **That a call's work stays in its neighborhood.** test/scale.stet makes up to a million small withdrawals, rescues and trees in a heap of a million claims, under a time limit. network.tests checks that suspicion stops at a claim that can move to an older justification.
 - The order of what's listed: a withdrawal starts with the evidence, and `justifications` with the one that the tree uses.
 - That a justification which was given twice is listed twice.
+- That the count which leads to the panic only goes up by one for each added or rescued claim.
 - The wording of a refusal. If a call has several faults, nothing says which one it's refused for.
 
 tests/model.tests also compares the package with a plain model that shares nothing with the claims, on random histories and on every one of a family of small heaps. The indexes of the heap's internal links are still checked at run time, though they're proved to be in range.

@@ -24,7 +24,7 @@ pub fn Network.withdraw(edit self, evidence: [Fact]) {
 
   claim drops_broken_rules(old self, self) and lists_fallen(old self, self)
   claim suspects_only_dependents(old self, self, evidence)
-  claim never panics except [ranks_are_used_up]
+  claim never panics except [Network.ranks_are_used_up]
   claim terminates
 
   @suspect_evidence(evidence)
@@ -202,7 +202,7 @@ fn Network.ranks_below(self, justification: JustificationId, rank: Int) -> Bool 
 fn Network.rescue_suspects(edit self) {
   proved require @is_rescuing() and @rescued.is_empty() and @has_no_stale_doubts()
   claim @is_decided() and rescues_some(old self, self)
-  claim never panics except [ranks_are_used_up]
+  claim never panics except [Network.ranks_are_used_up]
   claim terminates
 
   for at in 0..@suspects.size {
@@ -261,7 +261,7 @@ fn Network.rescue(edit self, justification: JustificationId) {
     and @stands(@justifications[justification].conclusion)
   claim @doubting == old @doubting and @rescues_left() == (old self).rescues_left()
   claim every node: NodeId { @is_in_doubt(node) == (old self).is_in_doubt(node) }
-  claim never panics except [ranks_are_used_up]
+  claim never panics except [Network.ranks_are_used_up]
 
   // With no doubts, none of its premises is a suspect, so they all rank below the new rank.
   proof doubts_are_premises(self, justification)
@@ -276,7 +276,7 @@ fn Network.spread_rescue(edit self) {
   proved require @is_rescuing() and @has_no_stale_doubts()
   claim @is_rescuing() and @rescued.is_empty() and @has_no_stale_doubts()
   claim rescues_some(old self, self)
-  claim never panics except [ranks_are_used_up]
+  claim never panics except [Network.ranks_are_used_up]
   claim terminates
 
   while @rescued.pop() is some(node) {
@@ -292,7 +292,7 @@ fn Network.clear_uses(edit self, node: NodeId) {
   proved require every id: PremiseId { @is_stale(id) == @is_use_of(id, node) }
   claim @is_rescuing() and @has_no_stale_doubts() and rescues_some(old self, self)
   claim @rescues_left() == (old self).rescues_left()
-  claim never panics except [ranks_are_used_up]
+  claim never panics except [Network.ranks_are_used_up]
   claim terminates
 
   var premise = node.first_use
@@ -315,7 +315,7 @@ fn Network.clear(edit self, premise: PremiseId) {
   claim @is_rescuing() and rescues_some(old self, self)
   claim @rescues_left() == (old self).rescues_left()
   claim every id: PremiseId { @is_stale(id) == ((old self).is_stale(id) and id != premise) }
-  claim never panics except [ranks_are_used_up]
+  claim never panics except [Network.ranks_are_used_up]
 
   justification = premise.justification
   @doubting = proof_only(@doubting.with_item_at(Int(premise), no_justification))

@@ -69,7 +69,7 @@ pub type Network {
   premises: List<Premise> = [],
   vacant_justifications: List<JustificationId> = [],
   vacant_premises: List<PremiseId> = [],
-  max_premises: u32,
+  pub readonly max_premises: u32,
   last_rank: Int = 0,
 
   // A withdrawal's work lists, which are kept so that the next one needn't allocate them.
@@ -137,13 +137,17 @@ fn Network.add_node(edit self, fact: Fact, rank: Int) {
 }
 
 fn Network.next_rank(edit self) -> Int {
-  if @last_rank >= suspect_rank - 1 { ranks_are_used_up() }
+  if @last_rank >= suspect_rank - 1 { @ranks_are_used_up() }
   @last_rank += 1
   @last_rank
 }
 
 // One more would make a claim look like a suspect. At a billion a second, that takes 290 years.
-pub fn ranks_are_used_up() -> never { panic("the heap has added or rescued 2^63 - 2 claims") }
+pub fn Network.ranks_are_used_up(self) -> never {
+  proved require @last_rank >= Int.max_value() - 1
+
+  panic("the heap has added or rescued 2^63 - 2 claims")
+}
 
 // Overwrites a vacant cell, or adds one at the end.
 fn store<Cell: Plain>(edit cells: List<Cell>, position: u32, cell: Cell) {

@@ -48,6 +48,22 @@ test "suspicion stops at a claim that has other support" {
   expect suspected_by(edit network, b) == [b.position, y.position, z.position]
 }
 
+test "only a new claim or a rescue uses up a rank" {
+  [a, b, x, y] = new_facts(4) else panic("there are four")
+  var network = Network.new(max_count)
+  for report in [a, b] { network.add_evidence(report) }
+  network.add_claim(x, [a])
+  network.add_claim(y, [b])
+  network.justify(x, [y])
+  expect network.last_rank == 2
+
+  // The first withdrawal rescues x, and the second rescues nothing.
+  for report in [a, b] {
+    network.withdraw([report])
+    expect network.last_rank == 3
+  }
+}
+
 test "a claim with the last rank isn't taken for a suspect" {
   [report, x] = new_facts(2) else panic("there are two")
   var network = Network { max_premises: 9, last_rank: suspect_rank - 2 }

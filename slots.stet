@@ -23,7 +23,7 @@ type Slot<T: Owned> { generation: u32, is_evidence: Bool, value: T? }
 pub type Slots<T: Owned> {
   slots: List<Slot<T>>,
   vacant: List<u32>,
-  capacity: u32,
+  pub readonly capacity: u32,
   pub readonly size: Size,
 }
   // Only empty slots are handed out, and none of them twice.
@@ -38,8 +38,9 @@ pub type Slots<T: Owned> {
   // Every empty slot is handed out again, unless it's retired.
   claim @size + @vacant.size + retired_count(@slots) == @slots.size <= @capacity
 
+// This doesn't use `last_generation`, so that a slot can't be retired early by a change to that.
 spec fn retired_count<T: Owned>(slots: [Slot<T>]) -> Int {
-  slots.count(slot => slot.generation == last_generation)
+  slots.count(slot => slot.generation == u32.max_value())
 }
 
 // A spent handle is from an earlier generation of its slot, so it finds nothing.

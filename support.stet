@@ -68,6 +68,11 @@ pub type FactHeap<T: Owned> {
       if (old self).has_reclaimed(fact) { @has_reclaimed(fact) and not @has(fact) }
     }
   }
+  // The limits stay as they were made.
+  claim every pub method except [get] { @limits() == (old self).limits() }
+
+// The most facts, and the most premises, that the heap can hold.
+spec fn FactHeap.limits(self) -> (u32, u32) { (@values.capacity, @network.max_premises) }
 
 spec fn are_in_step<T: Owned>(values: Slots<T>, links: Network, record: Ledger) -> Bool {
   // So a new fact can't complete an old justification.
@@ -115,6 +120,7 @@ spec fn only_adds<T: Owned>(before: FactHeap<T>, after: FactHeap<T>, fact: Fact)
 
 pub fn FactHeap.new() -> FactHeap<T> {
   claim result.ledger == Ledger {}
+  claim result.limits() == (u32.max_value(), u32.max_value())
   claim never panics
   claim terminates
 
@@ -153,7 +159,7 @@ pub fn FactHeap.add_claim(edit self, take value: T, premises: [Fact]) -> Fact fa
   }
 
   claim if succeeds { @ledger == (old @ledger).with_rule(result, premises) }
-  claim never panics except [network.ranks_are_used_up]
+  claim never panics except [Network.ranks_are_used_up]
   claim terminates
 
   @check_premises(premises)
@@ -217,7 +223,7 @@ pub fn FactHeap.withdraw(edit self, evidence: [Fact]) -> List<Fallen<T>> fails R
 
   claim if succeeds { @ledger == (old @ledger).without(evidence) }
   claim if succeeds { accounts_for(old @values, @values, result) }
-  claim never panics except [network.ranks_are_used_up]
+  claim never panics except [Network.ranks_are_used_up]
   claim terminates
 
   for fact in evidence {
