@@ -99,7 +99,7 @@ Where the proofs stop:
 - A handle from another heap may be taken for one of this heap's own. The rules then hold of the fact that it was taken for.
 
 ## What's only tested
-- **That a call's work stays in its neighborhood.** test/scale.stet makes up to a million small withdrawals, rescues and trees in a heap of a million claims, under a time limit. network.tests checks that suspicion stops at a claim that can move to an older justification.
+- **That a call's work stays in its neighborhood.** test/scale.stet makes up to a million small withdrawals, rescues and trees in a heap of a million claims, under a time limit. It also makes single withdrawals that go through a million justifications or premises of one claim. network.tests checks that suspicion stops at a claim that can move to an older justification.
 - The order of what's listed: a withdrawal starts with the evidence, and `justifications` with the one that the tree uses.
 - That a justification which was given twice is listed twice.
 - That the count which leads to the panic only goes up by one for each added or rescued claim.

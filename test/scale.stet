@@ -106,6 +106,38 @@ fn many_alternatives() {
   })
 }
 
+// In one of the two orders, each justification that the claim moves to is the next to be doubted.
+fn alternatives_at_once() {
+  var heap = FactHeap<Int>.new()
+  reports = List.filled_by(claim_count, number => heap.add_evidence(number))
+  any_one = heap.add_claim(0, [reports[0]])
+  for report in reverse reports[1..] { heap.justify(any_one, [report]) }
+
+  var other = copy heap
+  timed("withdraw all of a claim's million justifications at once, in both orders", () => {
+    ensure(heap.withdraw(reports).size == claim_count + 1, "the claim falls")
+    ensure(other.withdraw(reports.reversed()).size == claim_count + 1, "the claim falls")
+  })
+}
+
+// A rescue that went through a justification again for each premise that it cleared would never
+// finish this.
+fn wide_justifications() {
+  var heap = FactHeap<Int>.new()
+  report = heap.add_evidence(0)
+  base = heap.add_claim(0, [report])
+  parts = List.filled_by(claim_count, number => heap.add_claim(number, [base]))
+  _ = heap.add_claim(0, parts)
+  _ = heap.add_claim(0, parts.reversed())
+  spare = heap.add_evidence(0)
+  heap.justify(base, [heap.add_claim(0, [spare])])
+
+  timed("rescue two claims of a million premises, and then reclaim them", () => {
+    ensure(heap.withdraw([report]).size == 1, "every claim is rescued")
+    ensure(heap.withdraw([spare]).size == claim_count + 5, "every claim falls")
+  })
+}
+
 // Each claim has two justifications of two premises, and the second may lead into a circle. Most
 // premises are in the claim's own dossier of a hundred, and a few are reports from anywhere.
 fn add_dossiers(edit heap: FactHeap<Int>, edit rng: random.Rng, reports: [Fact]) {
@@ -147,5 +179,7 @@ fn main() {
   shared_standard()
   small_neighborhoods()
   many_alternatives()
+  alternatives_at_once()
+  wide_justifications()
   dossiers()
 }
