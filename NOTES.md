@@ -1,6 +1,7 @@
 # Notes
 
 ## Open questions
+- **Will a program keep several heaps, or copies of one?** SPEC.md speaks of just one, so a handle doesn't say which heap it came from. Given the first report of another heap, `withdraw` removes this heap's own first report and what rests on it, or skips it if that's gone, with no error. A heap and its copy likewise give the same handles to what each adds later. To refuse such a handle, each heap and each copy would need an id, from the caller or from a random source, and handles would grow.
 - **Should a fallen claim come back if its evidence is added again?** SPEC.md says that it's reclaimed, so it doesn't. Evidence that's added again is a new fact. A withdrawal hands back the values of what fell, so that a caller can state those claims afresh.
 - **Is a justification with no premises complete?** Read strictly it is, but its claim would rest on no evidence and could never fall. It's refused. Add an axiom as evidence.
 - **May a claim be stated before it has support?** It would have to be reclaimed at once, so it's refused, and so is any justification that names a fact that's gone.
@@ -21,4 +22,5 @@
 - Evidence that's named twice, in one call or in several, is withdrawn and listed once.
 - A withdrawal that names a claim is refused whole, even if that claim has fallen.
 - A justification may name a premise twice, repeat another justification, or name its own claim. Each is kept as it was given.
+- A refused `add_claim` or `add_evidence` doesn't hand its value back, so a value that can't be copied is lost.
 - A justification that loses a premise is dropped for good, even if its claim survives.

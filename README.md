@@ -96,7 +96,7 @@ The main claims are in support.stet and proved.stet, and are about the real code
 Where the proofs stop:
 - They're checked for a heap of Ints. The code never looks inside a value, and if a claim of your own relies on some, your release proves those for your type.
 - They assume that memory doesn't run out, and say nothing of time.
-- A handle from another heap may be taken for one of this heap's own. The rules then hold of the fact that it was taken for.
+- A handle from another heap, or one that a copy of this heap gave out, may be taken for one of this heap's own. The rules then hold of the fact that it was taken for, and a withdrawal may skip it as already withdrawn.
 
 ## What's only tested
 - **That a call's work stays in its neighborhood.** test/scale.stet makes up to a million small withdrawals, rescues and trees in a heap of a million claims, under a time limit. It also makes single withdrawals that go through a million justifications or premises of one claim. network.tests checks that suspicion stops at a claim that can move to an older justification.
