@@ -22,6 +22,11 @@ pub fn Network.withdraw(edit self, evidence: [Fact]) {
     @has_evidence(fact) == ((old self).has_evidence(fact) and not evidence.has(fact))
   }
 
+  // What was evidence doesn't live on as a claim.
+  claim every fact: Fact {
+    if @has(fact) { @has_evidence(fact) == (old self).has_evidence(fact) }
+  }
+
   claim drops_broken_rules(old self, self) and lists_fallen(old self, self)
   claim suspects_only_dependents(old self, self, evidence)
   claim never panics except [Network.ranks_are_used_up]
