@@ -35,6 +35,8 @@ pub fn Network.withdraw(edit self, evidence: [Fact]) {
   @suspect_evidence(evidence)
   @spread_suspicion()
   @rescue_suspects()
+
+  // No link has been cut yet, so each justification still stands for the same rule.
   prove keeps_links(old self, self)
   prove every id: JustificationId { @rule_of(id) == (old self).rule_of(id) }
   @reclaim_suspects()
