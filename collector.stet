@@ -28,13 +28,10 @@ pub fn Network.withdraw(edit self, evidence: [Fact]) {
   }
 
   claim drops_broken_rules(old self, self) and lists_fallen(old self, self)
-  claim suspects_only_dependents(old self, self, evidence)
   claim never panics except [Network.ranks_are_used_up]
   claim terminates
 
-  @suspect_evidence(evidence)
-  @spread_suspicion()
-  @rescue_suspects()
+  @decide(evidence)
 
   // No link has been cut yet, so each justification still stands for the same rule.
   prove keeps_links(old self, self)
@@ -42,7 +39,23 @@ pub fn Network.withdraw(edit self, evidence: [Fact]) {
   @reclaim_suspects()
 }
 
+// Leaves as suspects just the evidence, and the claims that can't be built up without it and the
+// justifications in `struck`. It cuts no link.
+fn Network.decide(edit self, evidence: [Fact]) {
+  claim suspects_only_dependents(old self, self, evidence)
+
+  @suspect_evidence(evidence)
+  for at in 0..@struck.size { @unseat(@struck.key_at(at)) }
+  @spread_suspicion()
+  @rescue_suspects()
+}
+
 fn Network.is_suspect(self, node: NodeId) -> Bool { node.rank == suspect_rank }
+
+// A plain withdrawal strikes nothing, so it never has to hash an id.
+fn Network.is_usable(self, justification: JustificationId) -> Bool {
+  justification.doubts == 0 and (@struck.is_empty() or not @struck.has(justification))
+}
 
 fn Network.suspect(edit self, node: NodeId) {
   node.rank = suspect_rank
@@ -65,8 +78,8 @@ fn Network.suspect_evidence(edit self, evidence: [Fact]) {
   }
 }
 
-// Follows each piece of evidence to the end before it starts on the next. That keeps related claims
-// together among the suspects, so that a large withdrawal finds their cells in the cache.
+// Follows each of the first suspects to the end before it starts on the next. That keeps related
+// claims together among the suspects, so that a large withdrawal finds their cells in the cache.
 fn Network.spread_suspicion(edit self) {
   proved require @is_suspecting() and @has_spread(0, 0, 0)
   claim @is_suspecting() and suspects_more(old self, self)
@@ -77,17 +90,17 @@ fn Network.spread_suspicion(edit self) {
   claim never panics
   claim terminates
 
-  evidence_count = @suspects.size
-  var next_claim = evidence_count
-  for at in 0..evidence_count {
+  first_count = @suspects.size
+  var next_claim = first_count
+  for at in 0..first_count {
     invariant @is_suspecting() and suspects_more(old self, self)
-    invariant next_claim == @suspects.size and @has_spread(at, evidence_count, next_claim)
+    invariant next_claim == @suspects.size and @has_spread(at, first_count, next_claim)
 
     @doubt_uses(@suspects[at])
     while next_claim < @suspects.size {
       invariant @is_suspecting() and suspects_more(old self, self)
-      invariant evidence_count <= next_claim <= @suspects.size
-        and @has_spread(at + 1, evidence_count, next_claim)
+      invariant first_count <= next_claim <= @suspects.size
+        and @has_spread(at + 1, first_count, next_claim)
       decreases @nodes.size - next_claim
 
       proof suspects_fit(self)
@@ -146,6 +159,11 @@ fn Network.doubt(edit self, premise: PremiseId) {
   prove @doubting.count_of(justification) <= @premises.size
   justification.doubts += 1
   prove @counts_doubts()
+  @unseat(justification)
+}
+
+// If a claim rests on this justification, which is no longer usable, moves or suspects that claim.
+fn Network.unseat(edit self, justification: JustificationId) {
   conclusion = justification.conclusion
   if conclusion.support == justification and not @is_suspect(conclusion) {
     if @older_justification(conclusion) is some(other) {
@@ -173,7 +191,7 @@ fn Network.older_justification(self, node: NodeId) -> JustificationId? {
     invariant @justifies(justification, node)
     decreases (@laps_left(@nodes[node].support, justification), @seat(justification))
 
-    if justification.doubts == 0 and @ranks_below(justification, node.rank) { return justification }
+    if @is_usable(justification) and @ranks_below(justification, node.rank) { return justification }
     justification = justification.next
   }
 
@@ -220,14 +238,14 @@ fn Network.rescue_suspects(edit self) {
     }
 
     node = @suspects[at]
-    if @is_suspect(node) and @undoubted_justification(node) is some(justification) {
+    if @is_suspect(node) and @usable_justification(node) is some(justification) {
       @rescue(justification)
       @spread_rescue()
     }
   }
 }
 
-fn Network.undoubted_justification(self, node: NodeId) -> JustificationId? {
+fn Network.usable_justification(self, node: NodeId) -> JustificationId? {
   proved require @has_supports() and @lists_suspects() and @suspects.has(node)
   claim if result is some(id) {
     @justifies(id, node) and @justifications[id].doubts == 0
@@ -244,7 +262,7 @@ fn Network.undoubted_justification(self, node: NodeId) -> JustificationId? {
 
   spec start = @nodes[node].support
   var justification = node.support
-  while justification.doubts > 0 {
+  while not @is_usable(justification) {
     invariant @justifies(justification, node)
     invariant every id: JustificationId {
       if @justifies(id, node) and @is_passed(start, id, justification) {
@@ -327,10 +345,10 @@ fn Network.clear(edit self, premise: PremiseId) {
   justification = premise.justification
   @doubting = proof_only(@doubting.with_item_at(Int(premise), no_justification))
   justification.doubts -= 1
-  if justification.doubts == 0 and @is_suspect(justification.conclusion) { @rescue(justification) }
+  if @is_usable(justification) and @is_suspect(justification.conclusion) { @rescue(justification) }
 }
 
-// Each justification of a fallen claim has a fallen premise, so this frees those too.
+// Each justification of a fallen claim is struck or has a fallen premise, so this frees those too.
 fn Network.reclaim_suspects(edit self) {
   proved require @is_decided()
   claim @is_settled() and only_relinks(old self, self) and drops_broken_rules(old self, self)
@@ -339,6 +357,7 @@ fn Network.reclaim_suspects(edit self) {
   claim terminates
 
   proof decided_doubts_match(self)
+  for at in 0..@struck.size { @remove_justification(@struck.key_at(at)) }
   @fallen.clear()
   for at in 0..@suspects.size {
     invariant only_removes_doubted(old self, self) and @lists_unrescued(@suspects[..at])

@@ -6,7 +6,7 @@ import ./slots { Fact }
 pub spec data Rule { conclusion: Fact, premises: List<Fact> }
 
 // What a heap has been told: the evidence that hasn't been withdrawn, and every justification that
-// was ever given.
+// was given and hasn't been struck.
 pub spec data Ledger { evidence: List<Fact> = [], rules: List<Rule> = [] }
 
 pub spec fn Ledger.with_evidence(self, fact: Fact) -> Ledger {

@@ -3,6 +3,7 @@
 //
 // A fact's node has the position that its handle gives. The caller checks the handles.
 part collector
+part impact
 part tree
 part proofs/links
 part proofs/settled
@@ -13,6 +14,7 @@ part proofs/survivors
 part proofs/walk
 
 import ./ledger { Depth, Ledger, Rule }
+import ./notice { Entry, Impact }
 import ./outline {
   Basis, TreeRow, children, has_no_circle, is_beneath, is_outline, is_sound_tree, unfolds,
 }
@@ -75,6 +77,9 @@ pub type Network {
   // A withdrawal's work lists, which are kept so that the next one needn't allocate them.
   suspects: List<NodeId> = [],
   rescued: List<NodeId> = [],
+
+  // During a notice, the justifications that it strikes.
+  struck: Set<JustificationId> = Set(),
 
   // The positions of what the last withdrawal removed, starting with the evidence.
   pub readonly fallen: List<u32> = [],

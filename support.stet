@@ -5,6 +5,7 @@ pub module
 
 import ./ledger
 import ./network { Network }
+import ./notice as notices
 import ./outline
 import ./slots { Slots }
 
@@ -26,7 +27,8 @@ Refusal is Shown {
     match self {
       :gone(fact) => "{fact} no longer stands"
       :no_premises => "a justification needs at least one premise"
-      :not_a_claim(fact) => "{fact} is evidence, and only a claim can be justified"
+      :not_a_claim(fact) =>
+        "{fact} is evidence, and only a claim can be justified, or have its justifications struck"
       :not_evidence(fact) => "{fact} is a claim, and only evidence can be withdrawn"
       :full => "the heap can't hold more than {slots.max_count} facts, or as many premises"
     }
@@ -36,6 +38,15 @@ Refusal is Shown {
 // A fact that a withdrawal removed, with the value that the heap held for it.
 pub data Fallen<T: Owned> { fact: Fact, value: T }
 
+// One entry of a change notice: `withdraw(evidence)`, `strike(claim, premises)` or `retire(claim)`.
+pub type Entry = notices.Entry
+
+// All that a notice does: the facts that are `removed`, and the entries that are `skipped`.
+pub type Impact = notices.Impact
+
+// The impact of a notice that was applied, and the value of each fact in its `removed`, in order.
+pub data Applied<T: Owned> { impact: Impact, fallen: List<Fallen<T>> }
+
 // One row of a supporting tree, with a `fact`, a `depth` and a `basis`. The root's depth is 0.
 pub type TreeRow = outline.TreeRow
 
@@ -44,7 +55,7 @@ pub type TreeRow = outline.TreeRow
 pub type Basis = outline.Basis
 
 // What a heap has been told, for claims to use: its standing evidence, and every justification that
-// it was ever given.
+// it was given and that hasn't been struck.
 pub type Ledger = ledger.Ledger
 
 // One of a ledger's justifications, with its `conclusion` and its `premises`.
@@ -236,6 +247,31 @@ pub fn FactHeap.withdraw(edit self, evidence: [Fact]) -> List<Fallen<T>> fails R
   @ledger = proof_only(@ledger.without(evidence))
   proof network.survivors_are_built(@network, @ledger)
   remove_values(edit @values, @network.fallen)
+}
+
+// Applies a change notice, whose entries take effect together, and reclaims every claim that can no
+// longer be built up. Each entry is judged against the heap as it was before, and is skipped if it
+// has nothing to act on, so notices that overlap can come in any order.
+pub fn FactHeap.apply(edit self, notice: [Entry]) -> Applied<T> fails Refusal {
+  @check_notice(notice)
+  impact = @network.apply(notice, @values)
+  @ledger = proof_only(notices.amended(@ledger, notice))
+  Applied { impact, fallen: remove_values(edit @values, @network.fallen) }
+}
+
+// Nothing here depends on what still stands, or the order of notices would matter.
+fn FactHeap.check_notice(self, notice: [Entry]) fails Refusal {
+  for entry in notice {
+    fact = entry.subject()
+    if entry is :withdraw(_) {
+      if not fact.is_evidence { fail :not_evidence(fact) }
+    } else if fact.is_evidence {
+      fail :not_a_claim(fact)
+    }
+
+    if entry is :strike(_, premises) and premises.is_empty() { fail :no_premises }
+    if not @values.has_issued(fact) { fail :gone(fact) }
+  }
 }
 
 fn remove_values<T: Owned>(edit values: Slots<T>, positions: [u32]) -> List<Fallen<T>> {

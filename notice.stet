@@ -1,0 +1,42 @@
+// A change notice, which is a list of entries, and the impact that it has on a heap.
+
+import ./ledger { Ledger, Rule }
+import ./slots { Fact }
+
+pub type Entry =
+  | withdraw(Fact)            // Evidence.
+  | strike(Fact, List<Fact>)  // A claim's justification, by its premises in the order given.
+  | retire(Fact)              // A claim, which loses all of its justifications.
+
+// The evidence or the claim that the entry is about.
+pub fn Entry.subject(self) -> Fact {
+  match self {
+    :withdraw(fact) | :strike(fact, _) | :retire(fact) => fact
+  }
+}
+
+pub data Impact {
+  // Starts with the evidence, in the order given.
+  removed: List<Fact>,
+
+  // The entries that had nothing to act on, in the order given.
+  skipped: List<Entry>,
+}
+
+pub spec fn strikes(notice: [Entry], rule: Rule) -> Bool {
+  any entry in notice {
+    match entry {
+      :withdraw(_) => false
+      :strike(fact, premises) => fact == rule.conclusion and premises == rule.premises
+      :retire(fact) => fact == rule.conclusion
+    }
+  }
+}
+
+// What a heap has been told, once it has been given the notice too.
+pub spec fn amended(record: Ledger, notice: [Entry]) -> Ledger {
+  Ledger {
+    evidence: record.evidence.filter(fact => not notice.has(:withdraw(fact))),
+    rules: record.rules.filter(rule => not strikes(notice, rule)),
+  }
+}

@@ -1,0 +1,161 @@
+import support { Entry, Fact, FactHeap, Impact }
+
+// The heap of seven facts that most of these tests start from.
+data Mount {
+  heap: FactHeap<Text>,
+  rig: Fact,
+  analysis: Fact,
+  coupon: Fact,
+  lasts: Fact,
+  coated: Fact,
+  tested: Fact,
+  airworthy: Fact,
+}
+
+fn Mount.new() -> Mount {
+  var heap = FactHeap<Text>.new()
+  rig = heap.add_evidence("rig")
+  analysis = heap.add_evidence("analysis")
+  coupon = heap.add_evidence("coupon")
+  lasts = heap.add_claim("lasts", [rig])
+  heap.justify(lasts, [analysis])
+  coated = heap.add_claim("coated", [coupon])
+  heap.justify(coated, [rig])
+  tested = heap.add_claim("tested", [rig, coupon])
+  airworthy = heap.add_claim("airworthy", [lasts, coated])
+  Mount { heap, rig, analysis, coupon, lasts, coated, tested, airworthy }
+}
+
+fn apply(edit heap: FactHeap<Text>, notice: [Entry]) -> Impact { heap.apply(notice).impact }
+
+test "a notice that withdraws a report hands back the values of what it removed" {
+  var m = Mount.new()
+  applied = m.heap.apply([:withdraw(m.rig)])
+  expect applied.impact.removed == [m.rig, m.tested] and applied.impact.skipped == []
+  expect applied.fallen.map(one => (one.fact, one.value)) == [(m.rig, "rig"), (m.tested, "tested")]
+}
+
+test "a struck justification no longer rescues its claim, and its premises stay" {
+  var m = Mount.new()
+  impact = apply(edit m.heap, [:strike(m.lasts, [m.rig])])
+  expect impact.removed == [] and impact.skipped == []
+  expect m.heap.withdraw([m.analysis]).map(one => one.fact) == [m.analysis, m.lasts, m.airworthy]
+  expect m.heap.has(m.rig)
+}
+
+test "a retired claim falls with what rests on it, and retiring it again is skipped" {
+  var m = Mount.new()
+  impact = apply(edit m.heap, [:retire(m.coated)])
+  expect impact.removed == [m.coated, m.airworthy] and impact.skipped == []
+
+  again = apply(edit m.heap, [:retire(m.coated)])
+  expect again.removed == [] and again.skipped == [:retire(m.coated)]
+}
+
+test "striking the way into a circle fells it, unless it has another" {
+  var heap = FactHeap<Text>.new()
+  e = heap.add_evidence("e")
+  f = heap.add_evidence("f")
+  a = heap.add_claim("a", [e])
+  b = heap.add_claim("b", [a])
+  heap.justify(a, [b])
+  var with_spare = copy heap
+  with_spare.justify(b, [f])
+
+  impact = apply(edit heap, [:strike(a, [e])])
+  expect impact.removed == [a, b] and heap.facts() == [e, f]
+
+  rescue = apply(edit with_spare, [:strike(a, [e])])
+  expect rescue.removed == []
+}
+
+test "a strike takes every copy with its premises in that order, which can be given again" {
+  var heap = FactHeap<Text>.new()
+  [x, y, z] = ["x", "y", "z"].map(name => heap.add_evidence(name)) else panic("three")
+  c = heap.add_claim("c", [x, y])
+  heap.justify(c, [x, y])
+  heap.justify(c, [z])
+  before = heap.justifications(c)
+
+  mistyped = apply(edit heap, [:strike(c, [y, x])])
+  expect mistyped.skipped == [:strike(c, [y, x])] and heap.justifications(c) == before
+
+  impact = apply(edit heap, [:strike(c, [x, y])])
+  expect impact.skipped == [] and heap.justifications(c) == [[z]]
+
+  heap.justify(c, [x, y])
+  _ = heap.withdraw([z])
+  expect heap.has(c)
+}
+
+test "two notices that overlap leave the same survivors in either order" {
+  var m = Mount.new()
+  var other = copy m.heap
+  one: List<Entry> = [:withdraw(m.rig), :strike(m.lasts, [m.analysis])]
+  another: List<Entry> = [:strike(m.lasts, [m.rig]), :retire(m.tested)]
+
+  expect apply(edit m.heap, one).skipped == [] and apply(edit m.heap, another).skipped == another
+  expect apply(edit other, another).skipped == [] and apply(edit other, one).skipped == []
+  expect m.heap.facts() == [m.analysis, m.coupon, m.coated] and other.facts() == m.heap.facts()
+}
+
+test "entries are judged against the heap as it was, and a repeated one counts once" {
+  var m = Mount.new()
+  mistyped: Entry = :strike(m.tested, [m.rig])
+  notice: List<Entry> = [
+    :retire(m.tested),
+    :withdraw(m.coupon),
+    mistyped,
+    :withdraw(m.rig),
+    :strike(m.tested, [m.rig, m.coupon]),
+  ]
+
+  impact = apply(edit m.heap, notice + notice)
+  expect impact.removed == [m.coupon, m.rig, m.tested, m.coated, m.airworthy]
+  expect impact.skipped == [mistyped]
+  expect apply(edit m.heap, notice + notice).skipped == notice
+  expect apply(edit m.heap, []).removed == [] and m.heap.size() == 2
+}
+
+test "an entry about what fell doesn't touch the facts that took its memory" {
+  var heap = FactHeap<Text>.new()
+  old_report = heap.add_evidence("report")
+  old_claim = heap.add_claim("safe", [old_report])
+  _ = heap.withdraw([old_report])
+
+  // Slots are reused last first, so it takes two rounds for each to get the kind that it had.
+  _ = heap.withdraw([heap.add_evidence("a"), heap.add_evidence("b")])
+  report = heap.add_evidence("report")
+  safe = heap.add_claim("safe", [report])
+
+  notice: List<Entry> = [
+    :withdraw(old_report),
+    :retire(old_claim),
+    :strike(old_claim, [report]),
+    :strike(safe, [old_report]),
+  ]
+
+  expect apply(edit heap, notice).skipped == notice and heap.facts() == [report, safe]
+}
+
+test "a notice that mistakes a fact's kind is refused whole, even if that fact is gone" {
+  var m = Mount.new()
+  if each(false, true) { _ = m.heap.withdraw([m.coupon]) }
+  before = m.heap.facts()
+
+  rig: Entry = :withdraw(m.rig)
+  expect m.heap.apply([rig, :retire(m.coupon)]) fails :not_a_claim(m.coupon)
+  expect m.heap.apply([rig, :strike(m.coupon, [m.rig])]) fails :not_a_claim(m.coupon)
+  expect m.heap.apply([rig, :withdraw(m.tested)]) fails :not_evidence(m.tested)
+  expect m.heap.apply([rig, :strike(m.tested, [])]) fails :no_premises
+  expect m.heap.facts() == before and m.heap.has(m.rig)
+}
+
+test "a notice about a fact that this heap never had is refused whole" {
+  var heap = FactHeap<Text>.new()
+  a = heap.add_evidence("a")
+  m = Mount.new()
+  expect heap.apply([:withdraw(a), :withdraw(m.coupon)]) fails :gone(m.coupon)
+  expect heap.apply([:withdraw(a), :retire(m.tested)]) fails :gone(m.tested)
+  expect heap.facts() == [a]
+}
