@@ -57,7 +57,13 @@ fn Network.is_usable(self, justification: JustificationId) -> Bool {
   justification.doubts == 0 and (@struck.is_empty() or not @struck.has(justification))
 }
 
+// This has to come before any change to a node's rank or support.
+fn Network.keep_original(edit self, node: NodeId) {
+  if edit @originals is some(originals) { _ = originals.get_or_insert(node, @nodes[node]) }
+}
+
 fn Network.suspect(edit self, node: NodeId) {
+  @keep_original(node)
   node.rank = suspect_rank
   @suspects.push(node)
   @premises.prefetch(Int(node.first_use))
@@ -167,6 +173,7 @@ fn Network.unseat(edit self, justification: JustificationId) {
   conclusion = justification.conclusion
   if conclusion.support == justification and not @is_suspect(conclusion) {
     if @older_justification(conclusion) is some(other) {
+      @keep_original(conclusion)
       conclusion.support = other
     } else {
       @suspect(conclusion)
@@ -291,6 +298,7 @@ fn Network.rescue(edit self, justification: JustificationId) {
   // With no doubts, none of its premises is a suspect, so they all rank below the new rank.
   proof doubts_are_premises(self, justification)
   conclusion = justification.conclusion
+  @keep_original(conclusion)
   conclusion.support = justification
   conclusion.rank = @next_rank()
   @rescued.push(conclusion)

@@ -8,6 +8,7 @@ pub fn Network.apply<T: Owned>(edit self, notice: [Entry], values: Slots<T>) -> 
   impact = @assess(notice, values)
   @reclaim_suspects()
   @struck = Set()
+  @originals = none
   impact
 }
 
@@ -16,10 +17,12 @@ fn Network.assess<T: Owned>(edit self, notice: [Entry], values: Slots<T>) -> Imp
   entries = Set.of(notice)
   @struck = @struck_by(entries, values)
   skipped = @skipped_entries(entries, values)
+  @originals = Map<NodeId, Node>()
   @decide(standing_evidence(notice, values))
 
   fallen = @suspects.filter(node => @is_suspect(node))
-  Impact { removed: fallen.map(node => values.fact_at(u32(node))), skipped }
+  removed = fallen.map(node => values.fact_at(u32(node)))
+  Impact { removed, claims: @changed_claims(fallen, values), skipped }
 }
 
 fn standing_evidence<T: Owned>(notice: [Entry], values: Slots<T>) -> List<Fact> {
@@ -71,4 +74,60 @@ fn Network.skipped_entries<T: Owned>(self, entries: Set<Entry>, values: Slots<T>
   entries.keys().filter(entry => {
     if entry is :strike(_, _) { not found.has(entry) } else { values.get(entry.subject()) is none }
   })
+}
+
+fn Network.changed_claims<T: Owned>(self, fallen: [NodeId], values: Slots<T>) -> List<ClaimChange> {
+  var losses = Map<NodeId, List<Loss>>()
+  for node in fallen {
+    if node.support != no_justification { losses[node] = [] }
+  }
+
+  if @originals is some(originals) {
+    for node, _ in originals {
+      if @move_of(node, values) is not none { losses[node] = [] }
+    }
+  }
+
+  for justification in @lost_justifications(fallen) {
+    losses.get_or_insert(justification.conclusion, []).push(@loss_of(justification, values))
+  }
+
+  var changes = List<ClaimChange>()
+  for (node, lost) in losses.into_list() {
+    fact = values.fact_at(u32(node))
+    changes.push(ClaimChange { fact, fell: @is_suspect(node), lost, moved: @move_of(node, values) })
+  }
+
+  changes
+}
+
+// These are found from what fell, since a claim that lost one spare may have any number of others.
+fn Network.lost_justifications(self, fallen: [NodeId]) -> Set<JustificationId> {
+  var lost = copy @struck
+  for node in fallen {
+    var premise = node.first_use
+    while premise != no_premise {
+      lost.add(premise.justification)
+      premise = premise.next_use
+    }
+  }
+
+  lost
+}
+
+fn Network.loss_of<T: Owned>(self, justification: JustificationId, values: Slots<T>) -> Loss {
+  premises = @premises_of(justification, values)
+  removed = premises.filter(fact => @is_suspect(NodeId(fact.position)))
+  Loss { premises, was_struck: @struck.has(justification), removed }
+}
+
+// A claim that now rests on another copy of the same justification hasn't moved.
+fn Network.move_of<T: Owned>(self, node: NodeId, values: Slots<T>) -> Move? {
+  if @is_suspect(node) { return none }
+  original = try @originals?.get(node)
+  if original.support == node.support { return none }
+
+  before = @premises_of(original.support, values)
+  after = @premises_of(node.support, values)
+  if before == after { none } else { Move { before, after } }
 }

@@ -14,7 +14,7 @@ part proofs/survivors
 part proofs/walk
 
 import ./ledger { Depth, Ledger, Rule }
-import ./notice { Entry, Impact }
+import ./notice { ClaimChange, Entry, Impact, Loss, Move }
 import ./outline {
   Basis, TreeRow, children, has_no_circle, is_beneath, is_outline, is_sound_tree, unfolds,
 }
@@ -80,6 +80,10 @@ pub type Network {
 
   // During a notice, the justifications that it strikes.
   struck: Set<JustificationId> = Set(),
+
+  // During a notice, each node whose rank or support has been changed, as it was before. A plain
+  // withdrawal has no use for them, and doesn't pay to keep them.
+  originals: Map<NodeId, Node>? = none,
 
   // The positions of what the last withdrawal removed, starting with the evidence.
   pub readonly fallen: List<u32> = [],

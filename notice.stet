@@ -19,9 +19,21 @@ pub data Impact {
   // Starts with the evidence, in the order given.
   removed: List<Fact>,
 
+  // Those that fell come first.
+  claims: List<ClaimChange>,
+
   // The entries that had nothing to act on, in the order given.
   skipped: List<Entry>,
 }
+
+// A claim that fell, lost a justification or moved. Only a survivor can have moved.
+pub data ClaimChange { fact: Fact, fell: Bool, lost: List<Loss>, moved: Move? }
+
+// A justification that a claim lost, and those of its premises that the notice removed.
+pub data Loss { premises: List<Fact>, was_struck: Bool, removed: List<Fact> }
+
+// The premises directly beneath a claim in its supporting tree, which differ.
+pub data Move { before: List<Fact>, after: List<Fact> }
 
 pub spec fn strikes(notice: [Entry], rule: Rule) -> Bool {
   any entry in notice {

@@ -41,8 +41,18 @@ pub data Fallen<T: Owned> { fact: Fact, value: T }
 // One entry of a change notice: `withdraw(evidence)`, `strike(claim, premises)` or `retire(claim)`.
 pub type Entry = notices.Entry
 
-// All that a notice does: the facts that are `removed`, and the entries that are `skipped`.
+// All that a notice does: the facts that are `removed`, the `claims` that change, and the entries
+// that are `skipped`.
 pub type Impact = notices.Impact
+
+// A claim's `fact`, whether it `fell`, the justifications that it `lost`, and how it `moved`.
+pub type ClaimChange = notices.ClaimChange
+
+// A lost justification's `premises`, whether it `was_struck`, and which premises were `removed`.
+pub type Loss = notices.Loss
+
+// The premises that a survivor rested on `before` the notice, and those that it rests on `after`.
+pub type Move = notices.Move
 
 // The impact of a notice that was applied, and the value of each fact in its `removed`, in order.
 pub data Applied<T: Owned> { impact: Impact, fallen: List<Fallen<T>> }

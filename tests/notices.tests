@@ -1,4 +1,4 @@
-import support { Entry, Fact, FactHeap, Impact }
+import support { ClaimChange, Entry, Fact, FactHeap, Impact, Loss, Move }
 
 // The heap of seven facts that most of these tests start from.
 data Mount {
@@ -28,10 +28,34 @@ fn Mount.new() -> Mount {
 
 fn apply(edit heap: FactHeap<Text>, notice: [Entry]) -> Impact { heap.apply(notice).impact }
 
-test "a notice that withdraws a report hands back the values of what it removed" {
+fn struck(premises: [Fact]) -> Loss { Loss { premises, was_struck: true, removed: [] } }
+
+fn broken(premises: [Fact], removed: [Fact]) -> Loss {
+  Loss { premises, was_struck: false, removed }
+}
+
+fn fell(fact: Fact, lost: [Loss]) -> ClaimChange {
+  ClaimChange { fact, fell: true, lost, moved: none }
+}
+
+fn stayed(fact: Fact, lost: [Loss]) -> ClaimChange {
+  ClaimChange { fact, fell: false, lost, moved: none }
+}
+
+fn moved(fact: Fact, lost: [Loss], before: [Fact], after: [Fact]) -> ClaimChange {
+  ClaimChange { fact, fell: false, lost, moved: Move { before, after } }
+}
+
+test "a withdrawn report fells one claim, moves another and costs a third its spare" {
   var m = Mount.new()
   applied = m.heap.apply([:withdraw(m.rig)])
   expect applied.impact.removed == [m.rig, m.tested] and applied.impact.skipped == []
+  expect applied.impact.claims == [
+    fell(m.tested, [broken([m.rig, m.coupon], [m.rig])]),
+    moved(m.lasts, [broken([m.rig], [m.rig])], [m.rig], [m.analysis]),
+    stayed(m.coated, [broken([m.rig], [m.rig])]),
+  ]
+
   expect applied.fallen.map(one => (one.fact, one.value)) == [(m.rig, "rig"), (m.tested, "tested")]
 }
 
@@ -39,6 +63,7 @@ test "a struck justification no longer rescues its claim, and its premises stay"
   var m = Mount.new()
   impact = apply(edit m.heap, [:strike(m.lasts, [m.rig])])
   expect impact.removed == [] and impact.skipped == []
+  expect impact.claims == [moved(m.lasts, [struck([m.rig])], [m.rig], [m.analysis])]
   expect m.heap.withdraw([m.analysis]).map(one => one.fact) == [m.analysis, m.lasts, m.airworthy]
   expect m.heap.has(m.rig)
 }
@@ -47,9 +72,13 @@ test "a retired claim falls with what rests on it, and retiring it again is skip
   var m = Mount.new()
   impact = apply(edit m.heap, [:retire(m.coated)])
   expect impact.removed == [m.coated, m.airworthy] and impact.skipped == []
+  expect impact.claims == [
+    fell(m.coated, [struck([m.coupon]), struck([m.rig])]),
+    fell(m.airworthy, [broken([m.lasts, m.coated], [m.coated])]),
+  ]
 
   again = apply(edit m.heap, [:retire(m.coated)])
-  expect again.removed == [] and again.skipped == [:retire(m.coated)]
+  expect again == Impact { removed: [], claims: [], skipped: [:retire(m.coated)] }
 }
 
 test "striking the way into a circle fells it, unless it has another" {
@@ -64,9 +93,11 @@ test "striking the way into a circle fells it, unless it has another" {
 
   impact = apply(edit heap, [:strike(a, [e])])
   expect impact.removed == [a, b] and heap.facts() == [e, f]
+  expect impact.claims == [fell(a, [struck([e]), broken([b], [b])]), fell(b, [broken([a], [a])])]
 
   rescue = apply(edit with_spare, [:strike(a, [e])])
   expect rescue.removed == []
+  expect rescue.claims == [moved(a, [struck([e])], [e], [b]), moved(b, [], [a], [f])]
 }
 
 test "a strike takes every copy with its premises in that order, which can be given again" {
@@ -78,14 +109,42 @@ test "a strike takes every copy with its premises in that order, which can be gi
   before = heap.justifications(c)
 
   mistyped = apply(edit heap, [:strike(c, [y, x])])
-  expect mistyped.skipped == [:strike(c, [y, x])] and heap.justifications(c) == before
+  expect mistyped == Impact { removed: [], claims: [], skipped: [:strike(c, [y, x])] }
+  expect heap.justifications(c) == before
 
   impact = apply(edit heap, [:strike(c, [x, y])])
   expect impact.skipped == [] and heap.justifications(c) == [[z]]
+  expect impact.claims == [moved(c, [struck([x, y]), struck([x, y])], [x, y], [z])]
 
   heap.justify(c, [x, y])
   _ = heap.withdraw([z])
   expect heap.has(c)
+}
+
+test "a claim that's rescued with the premises that it had isn't listed" {
+  var heap = FactHeap<Text>.new()
+  a = heap.add_evidence("a")
+  base = heap.add_claim("base", [a])
+  top = heap.add_claim("top", [base, base])
+  for _ in 0..each(0..3) { heap.justify(top, [base, base]) }
+  spare = heap.add_claim("spare", [heap.add_evidence("b")])
+  heap.justify(base, [spare])
+
+  impact = apply(edit heap, [:strike(base, [a])])
+  expect impact.claims == [moved(base, [struck([a])], [a], [spare])]
+}
+
+test "a claim that moves twice is listed once, from where it began to where it ended" {
+  var heap = FactHeap<Text>.new()
+  [a, b, c] = ["a", "b", "c"].map(name => heap.add_evidence(name)) else panic("three")
+  on_b = heap.add_claim("on b", [b])
+  top = heap.add_claim("top", [a])
+  heap.justify(top, [c])
+  heap.justify(top, [on_b, c, on_b])
+
+  impact = apply(edit heap, [:withdraw(a), :withdraw(b)])
+  lost = [broken([a], [a]), broken([on_b, c, on_b], [on_b, on_b])]
+  expect impact.claims == [fell(on_b, [broken([b], [b])]), moved(top, lost, [a], [c])]
 }
 
 test "two notices that overlap leave the same survivors in either order" {
@@ -113,8 +172,12 @@ test "entries are judged against the heap as it was, and a repeated one counts o
   impact = apply(edit m.heap, notice + notice)
   expect impact.removed == [m.coupon, m.rig, m.tested, m.coated, m.airworthy]
   expect impact.skipped == [mistyped]
+  both = [m.rig, m.coupon]
+  expect impact.claims[0]
+    == fell(m.tested, [Loss { premises: both, was_struck: true, removed: both }])
   expect apply(edit m.heap, notice + notice).skipped == notice
-  expect apply(edit m.heap, []).removed == [] and m.heap.size() == 2
+  expect apply(edit m.heap, []) == Impact { removed: [], claims: [], skipped: [] }
+  expect m.heap.size() == 2
 }
 
 test "an entry about what fell doesn't touch the facts that took its memory" {
