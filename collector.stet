@@ -37,6 +37,7 @@ pub fn Network.withdraw(edit self, evidence: [Fact]) {
   prove keeps_links(old self, self)
   prove every id: JustificationId { @rule_of(id) == (old self).rule_of(id) }
   @reclaim_suspects()
+  @suspects.clear()
 }
 
 // Leaves as suspects just the evidence, and the claims that can't be built up without it and the
@@ -74,7 +75,6 @@ fn Network.suspect_evidence(edit self, evidence: [Fact]) {
   claim suspects_evidence(old self, self, evidence)
   claim never panics
 
-  @suspects.clear()
   @doubting = proof_only(@premises.map(_ => no_justification))
   for at, fact in evidence {
     invariant suspects_evidence(old self, self, evidence[..at])

@@ -1,5 +1,5 @@
 // Carries out a change notice. The collector decides what falls, and the impact is read off the
-// network before any link is cut.
+// network before any link is cut. So a preview only has ranks, supports and doubts to put back.
 part of network
 
 // Withdraws and strikes what the notice names, and reclaims every claim that can't be built up
@@ -7,12 +7,29 @@ part of network
 pub fn Network.apply<T: Owned>(edit self, notice: [Entry], values: Slots<T>) -> Impact {
   impact = @assess(notice, values)
   @reclaim_suspects()
-  @struck = Set()
-  @originals = none
+  @end_notice()
   impact
 }
 
-// Decides what the notice does, and leaves the suspects for the caller to reclaim.
+// Returns what `apply` would, and leaves the network as it was.
+pub fn Network.preview<T: Owned>(edit self, notice: [Entry], values: Slots<T>) -> Impact {
+  last_rank = @last_rank
+  impact = @assess(notice, values)
+  for justification in @lost_justifications() { justification.doubts = 0 }
+  for node, original in @originals.take() else Map() { @nodes[node] = original }
+  @last_rank = last_rank
+  @end_notice()
+  impact
+}
+
+// The tables are dropped, since clearing them would cost each later notice the size of the largest.
+fn Network.end_notice(edit self) {
+  @suspects.clear()
+  @struck = Set()
+  @originals = none
+}
+
+// Decides what the notice does, and leaves the suspects for the caller to reclaim or restore.
 fn Network.assess<T: Owned>(edit self, notice: [Entry], values: Slots<T>) -> Impact {
   entries = Set.of(notice)
   @struck = @struck_by(entries, values)
@@ -20,10 +37,11 @@ fn Network.assess<T: Owned>(edit self, notice: [Entry], values: Slots<T>) -> Imp
   @originals = Map<NodeId, Node>()
   @decide(standing_evidence(notice, values))
 
-  fallen = @suspects.filter(node => @is_suspect(node))
-  removed = fallen.map(node => values.fact_at(u32(node)))
-  Impact { removed, claims: @changed_claims(fallen, values), skipped }
+  removed = @falling().map(node => values.fact_at(u32(node)))
+  Impact { removed, claims: @changed_claims(values), skipped }
 }
+
+fn Network.falling(self) -> List<NodeId> { @suspects.filter(node => @is_suspect(node)) }
 
 fn standing_evidence<T: Owned>(notice: [Entry], values: Slots<T>) -> List<Fact> {
   var evidence = List<Fact>()
@@ -76,9 +94,9 @@ fn Network.skipped_entries<T: Owned>(self, entries: Set<Entry>, values: Slots<T>
   })
 }
 
-fn Network.changed_claims<T: Owned>(self, fallen: [NodeId], values: Slots<T>) -> List<ClaimChange> {
+fn Network.changed_claims<T: Owned>(self, values: Slots<T>) -> List<ClaimChange> {
   var losses = Map<NodeId, List<Loss>>()
-  for node in fallen {
+  for node in @falling() {
     if node.support != no_justification { losses[node] = [] }
   }
 
@@ -88,7 +106,7 @@ fn Network.changed_claims<T: Owned>(self, fallen: [NodeId], values: Slots<T>) ->
     }
   }
 
-  for justification in @lost_justifications(fallen) {
+  for justification in @lost_justifications() {
     losses.get_or_insert(justification.conclusion, []).push(@loss_of(justification, values))
   }
 
@@ -102,9 +120,9 @@ fn Network.changed_claims<T: Owned>(self, fallen: [NodeId], values: Slots<T>) ->
 }
 
 // These are found from what fell, since a claim that lost one spare may have any number of others.
-fn Network.lost_justifications(self, fallen: [NodeId]) -> Set<JustificationId> {
+fn Network.lost_justifications(self) -> Set<JustificationId> {
   var lost = copy @struck
-  for node in fallen {
+  for node in @falling() {
     var premise = node.first_use
     while premise != no_premise {
       lost.add(premise.justification)

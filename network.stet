@@ -74,7 +74,7 @@ pub type Network {
   pub readonly max_premises: u32,
   last_rank: Int = 0,
 
-  // A withdrawal's work lists, which are kept so that the next one needn't allocate them.
+  // A withdrawal's work lists, which it leaves empty so that the next needn't allocate them.
   suspects: List<NodeId> = [],
   rescued: List<NodeId> = [],
 

@@ -28,8 +28,10 @@ fn new_facts(count: Size) -> List<Fact> {
 }
 
 fn suspected_by(edit network: Network, evidence: Fact) -> List<u32> {
+  var halfway = copy network
+  halfway.decide([evidence])
   network.withdraw([evidence])
-  network.suspects.map(node => u32(node))
+  halfway.suspects.map(node => u32(node))
 }
 
 test "suspicion stops at a claim that has other support" {
@@ -70,4 +72,22 @@ test "a claim with the last rank isn't taken for a suspect" {
   network.add_evidence(report)
   network.add_claim(x, [report])
   expect not network.is_suspect(NodeId(x.position))
+}
+
+test "a preview that rescues, moves and fells claims puts back every cell and the last rank" {
+  var facts = Slots<Int>.new(max_count), network = Network.new(max_count)
+  [a, b] = [0, 1].map(number => facts.add(number, is_evidence: true)) else panic("two")
+  [x, y, z] = [2, 3, 4].map(number => facts.add(number, is_evidence: false)) else panic("three")
+  for report in [a, b] { network.add_evidence(report) }
+  network.add_claim(x, [a])
+  network.add_claim(y, [x])
+  network.add_claim(z, [a, y])
+  network.justify(x, [y])
+  network.justify(y, [b])
+
+  before = copy network
+  impact = network.preview([:withdraw(a), :strike(y, [x])], facts)
+  expect impact.claims.map(change => change.fact) == [z, y, x]
+  expect network.nodes == before.nodes and network.justifications == before.justifications
+  expect network.last_rank == before.last_rank
 }

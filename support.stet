@@ -269,6 +269,13 @@ pub fn FactHeap.apply(edit self, notice: [Entry]) -> Applied<T> fails Refusal {
   Applied { impact, fallen: remove_values(edit @values, @network.fallen) }
 }
 
+// Returns exactly the impact or the refusal that `apply` would give next, and changes nothing. It
+// takes the heap with `edit` only because it tries the notice in place, and then undoes it.
+pub fn FactHeap.preview(edit self, notice: [Entry]) -> Impact fails Refusal {
+  @check_notice(notice)
+  @network.preview(notice, @values)
+}
+
 // Nothing here depends on what still stands, or the order of notices would matter.
 fn FactHeap.check_notice(self, notice: [Entry]) fails Refusal {
   for entry in notice {

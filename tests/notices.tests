@@ -1,4 +1,4 @@
-import support { ClaimChange, Entry, Fact, FactHeap, Impact, Loss, Move }
+import support { ClaimChange, Entry, Fact, FactHeap, Impact, Loss, Move, Refusal }
 
 // The heap of seven facts that most of these tests start from.
 data Mount {
@@ -26,7 +26,17 @@ fn Mount.new() -> Mount {
   Mount { heap, rig, analysis, coupon, lasts, coated, tested, airworthy }
 }
 
-fn apply(edit heap: FactHeap<Text>, notice: [Entry]) -> Impact { heap.apply(notice).impact }
+// Applies the notice, after a preview that has to foretell its impact.
+fn apply(edit heap: FactHeap<Text>, notice: [Entry]) -> Impact {
+  foretold = heap.preview(notice)
+  expect heap.apply(notice).impact == foretold
+  foretold
+}
+
+fn expect_refusal(edit heap: FactHeap<Text>, notice: [Entry], why: Refusal) {
+  expect heap.preview(notice) fails why
+  expect heap.apply(notice) fails why
+}
 
 fn struck(premises: [Fact]) -> Loss { Loss { premises, was_struck: true, removed: [] } }
 
@@ -48,14 +58,19 @@ fn moved(fact: Fact, lost: [Loss], before: [Fact], after: [Fact]) -> ClaimChange
 
 test "a withdrawn report fells one claim, moves another and costs a third its spare" {
   var m = Mount.new()
-  applied = m.heap.apply([:withdraw(m.rig)])
-  expect applied.impact.removed == [m.rig, m.tested] and applied.impact.skipped == []
-  expect applied.impact.claims == [
+  impact = m.heap.preview([:withdraw(m.rig)])
+  expect impact.removed == [m.rig, m.tested] and impact.skipped == []
+  expect impact.claims == [
     fell(m.tested, [broken([m.rig, m.coupon], [m.rig])]),
     moved(m.lasts, [broken([m.rig], [m.rig])], [m.rig], [m.analysis]),
     stayed(m.coated, [broken([m.rig], [m.rig])]),
   ]
 
+  expect m.heap.size() == 7
+  expect (m.heap.supporting_tree(m.lasts) else []).map(row => row.fact) == [m.lasts, m.rig]
+
+  applied = m.heap.apply([:withdraw(m.rig)])
+  expect applied.impact == impact
   expect applied.fallen.map(one => (one.fact, one.value)) == [(m.rig, "rig"), (m.tested, "tested")]
 }
 
@@ -207,10 +222,10 @@ test "a notice that mistakes a fact's kind is refused whole, even if that fact i
   before = m.heap.facts()
 
   rig: Entry = :withdraw(m.rig)
-  expect m.heap.apply([rig, :retire(m.coupon)]) fails :not_a_claim(m.coupon)
-  expect m.heap.apply([rig, :strike(m.coupon, [m.rig])]) fails :not_a_claim(m.coupon)
-  expect m.heap.apply([rig, :withdraw(m.tested)]) fails :not_evidence(m.tested)
-  expect m.heap.apply([rig, :strike(m.tested, [])]) fails :no_premises
+  expect_refusal(edit m.heap, [rig, :retire(m.coupon)], :not_a_claim(m.coupon))
+  expect_refusal(edit m.heap, [rig, :strike(m.coupon, [m.rig])], :not_a_claim(m.coupon))
+  expect_refusal(edit m.heap, [rig, :withdraw(m.tested)], :not_evidence(m.tested))
+  expect_refusal(edit m.heap, [rig, :strike(m.tested, []), :retire(m.rig)], :no_premises)
   expect m.heap.facts() == before and m.heap.has(m.rig)
 }
 
@@ -218,7 +233,7 @@ test "a notice about a fact that this heap never had is refused whole" {
   var heap = FactHeap<Text>.new()
   a = heap.add_evidence("a")
   m = Mount.new()
-  expect heap.apply([:withdraw(a), :withdraw(m.coupon)]) fails :gone(m.coupon)
-  expect heap.apply([:withdraw(a), :retire(m.tested)]) fails :gone(m.tested)
+  expect_refusal(edit heap, [:withdraw(a), :withdraw(m.coupon)], :gone(m.coupon))
+  expect_refusal(edit heap, [:withdraw(a), :retire(m.tested)], :gone(m.tested))
   expect heap.facts() == [a]
 }
