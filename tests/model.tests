@@ -1,12 +1,14 @@
-// Compares the package with a plain model, which is written from SPEC.md and shares no code with
-// it.
+// Compares the package with a plain model, which is written from SPEC.md and NOTES.md, and shares
+// no code with it.
 import random
-import support { Fact, FactHeap, TreeRow }
+import support { Entry, Fact, FactHeap, Loss, Move, TreeRow }
 
 // Facts are numbered in the order that they're added.
 data Rule { conclusion: Int, premises: List<Int> }
 
-// The model never forgets a justification, and works everything out afresh each time.
+type Change = withdraw(Int) | strike(Rule) | retire(Int)
+
+// The model only forgets a justification that's struck, and works everything out afresh each time.
 data Model { standing_evidence: List<Int> = [], rules: List<Rule> = [] }
 
 fn Model.survivors(self) -> List<Int> {
@@ -21,8 +23,36 @@ fn Model.survivors(self) -> List<Int> {
   }
 }
 
+fn Model.complete_rules(self) -> List<Rule> {
+  survivors = @survivors()
+  @rules.filter(rule => rule.premises.all(premise => survivors.has(premise)))
+}
+
+fn strikes(notice: [Change], rule: Rule) -> Bool {
+  notice.has(:strike(rule)) or notice.has(:retire(rule.conclusion))
+}
+
+fn Model.apply(edit self, notice: [Change]) {
+  @standing_evidence.retain(number => not notice.has(:withdraw(number)))
+  @rules.retain(rule => not strikes(notice, rule))
+}
+
+fn Model.skips(self, change: Change) -> Bool {
+  match change {
+    :withdraw(number) | :retire(number) => not @survivors().has(number)
+    :strike(rule) => not @complete_rules().has(rule)
+  }
+}
+
 // Makes each change to both a heap and the model. A fact's value in the heap is its number.
-type Pair { heap: FactHeap<Int> = FactHeap.new(), model: Model = Model {}, facts: List<Fact> = [] }
+type Pair {
+  heap: FactHeap<Int> = FactHeap.new(),
+  model: Model = Model {},
+  facts: List<Fact> = [],
+
+  // The numbers of all the evidence, standing or not.
+  reports: List<Int> = [],
+}
 
 fn Pair.handles(self, numbers: [Int]) -> List<Fact> { numbers.map(number => @facts[number]) }
 
@@ -32,6 +62,7 @@ fn Pair.numbers(self, facts: [Fact]) -> List<Int> {
 
 fn Pair.add_evidence(edit self) {
   @model.standing_evidence.push(@facts.size)
+  @reports.push(@facts.size)
   @facts.push(@heap.add_evidence(@facts.size))
 }
 
@@ -57,6 +88,64 @@ fn Pair.withdraw(edit self, evidence: [Int]) {
   named = Set.of(evidence).keys()
   expect fallen[..named.size].map(one => one.value) == named
   @expect_agreement()
+}
+
+fn Pair.entries(self, notice: [Change]) -> List<Entry> {
+  notice.map(change => match change {
+    :withdraw(number) => Entry.withdraw(@facts[number])
+    :strike(rule) => Entry.strike(@facts[rule.conclusion], @handles(rule.premises))
+    :retire(number) => Entry.retire(@facts[number])
+  })
+}
+
+fn Pair.apply(edit self, notice: [Change]) {
+  before = copy self
+  @model.apply(notice)
+  survivors = @model.survivors()
+
+  impact = @heap.preview(@entries(notice))
+  applied = @heap.apply(@entries(notice))
+  expect applied.impact == impact and applied.fallen.map(one => one.fact) == impact.removed
+  removed = before.numbers(impact.removed)
+  expect applied.fallen.map(one => one.value) == removed
+  expect removed.sorted() == before.model.survivors().filter(number => not survivors.has(number))
+
+  once_each = Set.of(notice).keys()
+  expect impact.skipped == @entries(once_each.filter(change => before.model.skips(change)))
+  named = once_each.filter_map(change => if change is :withdraw(number) { number } else { none })
+  evidence = named.filter(number => before.model.standing_evidence.has(number))
+  expect removed[..evidence.size] == evidence
+
+  rules = before.model.complete_rules()
+  expect impact.claims.all(change => before.heap.has(change.fact))
+  for number in before.model.survivors() {
+    fact = @facts[number]
+    fell = removed.has(number) and not before.model.standing_evidence.has(number)
+    lost = rules
+      .filter(rule => rule.conclusion == number)
+      .map(rule => Loss {
+        premises: @handles(rule.premises),
+        was_struck: strikes(notice, rule),
+        removed: @handles(rule.premises.filter(premise => removed.has(premise))),
+      })
+      .filter(loss => loss.was_struck or not loss.removed.is_empty())
+
+    move = Move { before: beneath(before.heap, fact), after: beneath(@heap, fact) }
+    moved = if survivors.has(number) and move.before != move.after { some(move) } else { none }
+    listed = impact.claims.filter(change => change.fact == fact)
+    expect listed.size == Int(fell or not lost.is_empty() or moved is not none)
+    for change in listed {
+      expect change.fell == fell and change.moved == moved and change.lost.size == lost.size
+      expect lost.all(loss => change.lost.count(x => x == loss) == lost.count(x => x == loss))
+    }
+  }
+
+  @expect_agreement()
+}
+
+// The premises directly beneath a fact in its tree.
+fn beneath(heap: FactHeap<Int>, fact: Fact) -> List<Fact> {
+  (heap.supporting_tree(fact) else []).filter(row => row.depth == 1).map(row => row.fact)
 }
 
 fn Pair.expect_agreement(self) {
@@ -187,6 +276,83 @@ test "withdrawals that overlap, or that are refused, can come in any order too" 
   }
 }
 
+// Picks up to four entries, some of which name what's gone or a justification that was never given.
+fn Pair.pick_notice(self, edit rng: random.Rng) -> List<Change> {
+  rules = if rng.chance(0.7) { @model.complete_rules() } else { copy @model.rules }
+  var notice = List<Change>()
+  for _ in 0..rng.below(5) {
+    rule = rng.choice(rules) else break
+    premise = rule.premises[0]
+    notice.push(match rng.below(8) {
+      0 => :retire(rule.conclusion)
+      1 => :strike(Rule { ..rule, premises: rule.premises.reversed() })
+      2 | 3 if @reports.has(premise) => :withdraw(premise)
+      else => :strike(rule)
+    })
+  }
+
+  notice
+}
+
+test "an impact is the model's, through additions and notices" (seed: u64) {
+  var rng = random.new(seed), pair = Pair {}
+  for _ in 0..12 {
+    for _ in 0..rng.below(20) { pair.add_at_random(edit rng) }
+    pair.apply(pair.pick_notice(edit rng))
+  }
+}
+
+test "a heap that's given previews answers just as one that isn't" (seed: u64) {
+  var rng = random.new(seed), previewed = Pair {}, plain = Pair {}
+  for _ in 0..12 {
+    for _ in 0..rng.below(20) {
+      _ = previewed.heap.preview(previewed.entries(previewed.pick_notice(edit rng)))
+      var twin = copy rng
+      previewed.add_at_random(edit rng)
+      plain.add_at_random(edit twin)
+    }
+
+    notice = plain.pick_notice(edit rng)
+    previewed.model.apply(notice)
+    plain.model.apply(notice)
+    entries = plain.entries(notice)
+    expect previewed.heap.apply(entries).impact == plain.heap.apply(entries).impact
+    expect previewed.facts == plain.facts
+    for fact in plain.facts {
+      expect previewed.heap.supporting_tree(fact) == plain.heap.supporting_tree(fact)
+      expect previewed.heap.justifications(fact) == plain.heap.justifications(fact)
+    }
+  }
+}
+
+test "notices and withdrawals can come in any order, even if some are refused" (seed: u64) {
+  var rng = random.new(seed), pair = Pair {}
+  for _ in 0..60 { pair.add_at_random(edit rng) }
+  evidence = copy pair.model.standing_evidence
+  var notices = List.filled_by(8, _ => pair.pick_notice(edit rng))
+  for _ in 0..3 {
+    notices.push([:withdraw(evidence[rng.below(evidence.size)])])
+  }
+
+  // The first two are refused, even if what they mistake for a claim is gone by then.
+  for edit notice in notices[..2] { notice.push(:retire(evidence[rng.below(evidence.size)])) }
+  for notice in notices[2..] { pair.model.apply(notice) }
+
+  for _ in 0..5 {
+    rng.shuffle(edit notices)
+    var heap = copy pair.heap
+    for notice in notices {
+      if notice is [:withdraw(number)] {
+        _ = heap.withdraw([pair.facts[number]])
+      } else {
+        _ = heap.apply(pair.entries(notice)) catch :not_a_claim(_) {}
+      }
+    }
+
+    expect pair.numbers(heap.facts()).sorted() == pair.model.survivors()
+  }
+}
+
 // Lists every choice of one or two premises among the first few facts.
 fn small_justifications(fact_count: Int) -> List<List<Int>> {
   var choices = List<List<Int>>()
@@ -198,7 +364,7 @@ fn small_justifications(fact_count: Int) -> List<List<Int>> {
   choices
 }
 
-test "every world of two reports and two twice-justified claims agrees with the model" {
+fn each_small_world() -> Pair {
   var pair = Pair {}
   pair.add_evidence()
   pair.add_evidence()
@@ -206,8 +372,18 @@ test "every world of two reports and two twice-justified claims agrees with the 
   pair.add_claim(each(small_justifications(3)))
   pair.justify(2, each(small_justifications(4)))
   pair.justify(3, each(small_justifications(4)))
+  pair
+}
 
+test "every world of two reports and two twice-justified claims agrees with the model" {
+  var pair = each_small_world()
   first = each(0, 1)
   pair.withdraw([first])
   pair.withdraw([1 - first])
+}
+
+test "so does a strike in each of those worlds, with or without a withdrawal" {
+  var pair = each_small_world()
+  strike: Change = :strike(pair.model.rules[each(0..4)])
+  pair.apply(if each(false, true) { [strike, :withdraw(0)] } else { [strike] })
 }
