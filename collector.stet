@@ -169,7 +169,8 @@ fn Network.doubt(edit self, premise: PremiseId) {
 }
 
 // If a claim rests on this justification, which is no longer usable, moves or suspects that claim.
-fn Network.unseat(edit self, justification: JustificationId) {
+// A withdrawal takes a fifth longer if it isn't inlined.
+inline fn Network.unseat(edit self, justification: JustificationId) {
   conclusion = justification.conclusion
   if conclusion.support == justification and not @is_suspect(conclusion) {
     if @older_justification(conclusion) is some(other) {
