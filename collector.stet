@@ -12,19 +12,10 @@ part of network
 // Removes the evidence and every claim that can't be built up without it, and lists them in
 // `fallen`.
 pub fn Network.withdraw(edit self, evidence: [Fact]) {
-  proved require @is_settled() and every fact in evidence { @has_evidence(fact) }
-  claim @is_settled() and @extent() == (old self).extent()
-  claim every fact: Fact {
-    if @has(fact) { (old self).has(fact) }
-  }
-
+  proved require @is_settled() and @is_idle() and every fact in evidence { @has_evidence(fact) }
+  claim @is_settled() and @is_idle() and only_loses_facts(old self, self)
   claim every fact: Fact {
     @has_evidence(fact) == ((old self).has_evidence(fact) and not evidence.has(fact))
-  }
-
-  // What was evidence doesn't live on as a claim.
-  claim every fact: Fact {
-    if @has(fact) { @has_evidence(fact) == (old self).has_evidence(fact) }
   }
 
   claim drops_broken_rules(old self, self) and lists_fallen(old self, self)
@@ -43,10 +34,19 @@ pub fn Network.withdraw(edit self, evidence: [Fact]) {
 // Leaves as suspects just the evidence, and the claims that can't be built up without it and the
 // justifications in `struck`. It cuts no link.
 fn Network.decide(edit self, evidence: [Fact]) {
+  proved require @is_settled() and @suspects.is_empty() and @strikes_held()
+  proved require every fact in evidence { @has_evidence(fact) }
+  claim @is_decided() and keeps_links(old self, self) and lists_losers(old self, self)
+  claim every fact: Fact {
+    @has_evidence(fact) == ((old self).has_evidence(fact) and not evidence.has(fact))
+  }
+
   claim suspects_only_dependents(old self, self, evidence)
+  claim never panics except [Network.ranks_are_used_up]
+  claim terminates
 
   @suspect_evidence(evidence)
-  for at in 0..@struck.size { @unseat(@struck.key_at(at)) }
+  @unseat_struck()
   @spread_suspicion()
   @rescue_suspects()
 }
@@ -71,7 +71,8 @@ fn Network.suspect(edit self, node: NodeId) {
 }
 
 fn Network.suspect_evidence(edit self, evidence: [Fact]) {
-  proved require @is_settled() and every fact in evidence { @has_evidence(fact) }
+  proved require @is_settled() and @suspects.is_empty()
+  proved require every fact in evidence { @has_evidence(fact) }
   claim suspects_evidence(old self, self, evidence)
   claim never panics
 
@@ -81,6 +82,21 @@ fn Network.suspect_evidence(edit self, evidence: [Fact]) {
 
     node = NodeId(fact.position)
     if not @is_suspect(node) { @suspect(node) }
+  }
+}
+
+fn Network.unseat_struck(edit self) {
+  proved require @is_suspecting() and @strikes_held()
+  claim @is_suspecting() and suspects_more(old self, self) and @rests_on_nothing_struck()
+  claim @doubting == old @doubting
+  claim never panics
+  claim terminates
+
+  for at in 0..@struck.size {
+    invariant @is_suspecting() and suspects_more(old self, self)
+    invariant every earlier in 0..at { not @is_support(@struck.key_at(earlier)) }
+
+    @unseat(@struck.key_at(at))
   }
 }
 
@@ -171,6 +187,8 @@ fn Network.doubt(edit self, premise: PremiseId) {
 // If a claim rests on this justification, which is no longer usable, moves or suspects that claim.
 // A withdrawal takes a fifth longer if it isn't inlined.
 inline fn Network.unseat(edit self, justification: JustificationId) {
+  proved require @holds_justification(justification)
+
   conclusion = justification.conclusion
   if conclusion.support == justification and not @is_suspect(conclusion) {
     if @older_justification(conclusion) is some(other) {
@@ -188,7 +206,7 @@ inline fn Network.unseat(edit self, justification: JustificationId) {
 fn Network.older_justification(self, node: NodeId) -> JustificationId? {
   proved require Int(node) < @nodes.size and @justifies(@nodes[node].support, node)
   claim if result is some(id) {
-    @justifies(id, node) and @justifications[id].doubts == 0 and @is_below(id, @nodes[node].rank)
+    @justifies(id, node) and @can_use(id) and @is_below(id, @nodes[node].rank)
   }
 
   claim never panics
@@ -256,10 +274,10 @@ fn Network.rescue_suspects(edit self) {
 fn Network.usable_justification(self, node: NodeId) -> JustificationId? {
   proved require @has_supports() and @lists_suspects() and @suspects.has(node)
   claim if result is some(id) {
-    @justifies(id, node) and @justifications[id].doubts == 0
+    @justifies(id, node) and @can_use(id)
   } else {
     every id: JustificationId {
-      if @justifies(id, node) { @justifications[id].doubts > 0 }
+      if @justifies(id, node) { not @can_use(id) }
     }
   }
 
@@ -273,9 +291,7 @@ fn Network.usable_justification(self, node: NodeId) -> JustificationId? {
   while not @is_usable(justification) {
     invariant @justifies(justification, node)
     invariant every id: JustificationId {
-      if @justifies(id, node) and @is_passed(start, id, justification) {
-        @justifications[id].doubts > 0
-      }
+      if @justifies(id, node) and @is_passed(start, id, justification) { not @can_use(id) }
     }
 
     decreases (Int(justification == start), @laps_left(start, justification), @seat(justification))
@@ -359,17 +375,18 @@ fn Network.clear(edit self, premise: PremiseId) {
 
 // Each justification of a fallen claim is struck or has a fallen premise, so this frees those too.
 fn Network.reclaim_suspects(edit self) {
-  proved require @is_decided()
-  claim @is_settled() and only_relinks(old self, self) and drops_broken_rules(old self, self)
+  proved require @is_decided() and @strikes_held()
+  claim @is_settled() and only_relinks(old self, self) and drops_lost_rules(old self, self)
   claim @lists_unrescued(@suspects)
   claim never panics
   claim terminates
 
   proof decided_doubts_match(self)
-  for at in 0..@struck.size { @remove_justification(@struck.key_at(at)) }
+  @remove_struck()
   @fallen.clear()
   for at in 0..@suspects.size {
-    invariant only_removes_doubted(old self, self) and @lists_unrescued(@suspects[..at])
+    invariant only_removes_unusable(old self, self) and @lists_unrescued(@suspects[..at])
+    invariant every id in @struck { not @holds_justification(id) }
     invariant every id: PremiseId {
       if @holds_premise(id) { not @fallen.has(u32(@premises[id].fact)) }
     }
@@ -388,7 +405,24 @@ fn Network.reclaim_suspects(edit self) {
     if @holds_justification(id) { @justifications[id].doubts == 0 }
   }
 
-  proof doubted_rules_are_broken(old self, self)
+  proof unusable_rules_are_lost(old self, self)
+}
+
+fn Network.remove_struck(edit self) {
+  proved require @strikes_held()
+  claim only_removes_unusable(old self, self)
+  claim every id in @struck { not @holds_justification(id) }
+  claim never panics
+  claim terminates
+
+  for at in 0..@struck.size {
+    invariant only_removes_unusable(old self, self)
+    invariant every other in 0..@struck.size {
+      @holds_justification(@struck.key_at(other)) == (other >= at)
+    }
+
+    @remove_justification(@struck.key_at(at))
+  }
 }
 
 fn Network.remove_uses(edit self, node: NodeId) {
@@ -397,13 +431,13 @@ fn Network.remove_uses(edit self, node: NodeId) {
     if @is_use_of(id, node) { @justifications[@premises[id].justification].doubts > 0 }
   }
 
-  claim only_removes_doubted(old self, self) and @fallen == old @fallen
+  claim only_removes_unusable(old self, self) and @fallen == old @fallen
   claim every id: PremiseId { not @is_use_of(id, node) }
   claim never panics
   claim terminates
 
   while node.first_use != no_premise {
-    invariant only_removes_doubted(old self, self)
+    invariant only_removes_unusable(old self, self)
     decreases @height(@nodes[node].first_use)
 
     @remove_justification(node.first_use.justification)

@@ -5,21 +5,87 @@ part of network
 // Withdraws and strikes what the notice names, and reclaims every claim that can't be built up
 // without it. Like a withdrawal, it lists what's gone in `fallen`.
 pub fn Network.apply<T: Owned>(edit self, notice: [Entry], values: Slots<T>) -> Impact {
+  proved require @is_ready_for(notice, values)
+  claim @is_settled() and @is_idle() and only_loses_facts(old self, self)
+  claim withdraws_named(old self, self, notice) and drops_named_rules(old self, self, notice)
+  claim lists_fallen(old self, self)
+  claim never panics except [Network.ranks_are_used_up]
+  claim terminates
+
   impact = @assess(notice, values)
+  prove every id: JustificationId { @rule_of(id) == (old self).rule_of(id) }
+  prove every rule: Rule {
+    @spares(rule) == ((old self).holds(rule) and not strikes(notice, rule))
+  }
+
   @reclaim_suspects()
+  spec reclaimed = self
+  prove drops_named_rules(old self, self, notice)
   @end_notice()
+  prove every id: JustificationId { @rule_of(id) == reclaimed.rule_of(id) }
   impact
 }
 
 // Returns what `apply` would, and leaves the network as it was.
 pub fn Network.preview<T: Owned>(edit self, notice: [Entry], values: Slots<T>) -> Impact {
+  proved require @is_ready_for(notice, values)
+  claim identical(self, old self)
+  claim never panics except [Network.ranks_are_used_up]
+  claim terminates
+
   last_rank = @last_rank
   impact = @assess(notice, values)
-  for justification in @lost_justifications() { justification.doubts = 0 }
-  for node, original in @originals.take() else Map() { @nodes[node] = original }
+  @drop_doubts()
+  @restore_originals()
   @last_rank = last_rank
+  @doubting = proof_only(old @doubting)
   @end_notice()
   impact
+}
+
+fn Network.drop_doubts(edit self) {
+  proved require @is_decided() and @strikes_held()
+  claim only_drops_doubts(old self, self)
+  claim every id: JustificationId {
+    if @holds_justification(id) { @justifications[id].doubts == 0 }
+  }
+
+  claim never panics
+  claim terminates
+
+  lost = @lost_justifications().keys()
+  for at, justification in lost {
+    invariant only_drops_doubts(old self, self)
+    invariant every id in lost[..at] { @justifications[id].doubts == 0 }
+
+    justification.doubts = 0
+  }
+}
+
+fn Network.restore_originals(edit self) {
+  proved require every node: NodeId {
+    if @original(node) is some(original) {
+      Int(node) < @nodes.size and original.first_use == @nodes[node].first_use
+    }
+  }
+
+  claim @nodes.size == old @nodes.size
+  claim every at, node in @nodes { (old self).original(NodeId(at)) == node }
+  claim never panics
+  claim terminates
+
+  originals = @originals.take() else return
+  for changed, original in originals {
+    invariant @nodes.size == old @nodes.size and every at, node in @nodes {
+      if _rest.has(NodeId(at)) {
+        node == (old @nodes)[at]
+      } else {
+        (old self).original(NodeId(at)) == node
+      }
+    }
+
+    @nodes[changed] = original
+  }
 }
 
 // The tables are dropped, since clearing them would cost each later notice the size of the largest.
@@ -31,21 +97,55 @@ fn Network.end_notice(edit self) {
 
 // Decides what the notice does, and leaves the suspects for the caller to reclaim or restore.
 fn Network.assess<T: Owned>(edit self, notice: [Entry], values: Slots<T>) -> Impact {
+  proved require @is_ready_for(notice, values)
+  claim @is_assessed(values) and @marks_struck(notice) and withdraws_named(old self, self, notice)
+  claim keeps_cells(old self, self) and lists_losers(old self, self)
+  claim every node: NodeId { @original(node) == (old self).original(node) }
+  claim never panics except [Network.ranks_are_used_up]
+  claim terminates
+
   entries = Set.of(notice)
   @struck = @struck_by(entries, values)
   skipped = @skipped_entries(entries, values)
   @originals = Map<NodeId, Node>()
   @decide(standing_evidence(notice, values))
 
-  removed = @falling().map(node => values.fact_at(u32(node)))
+  prove @is_assessed(values)
+  removed = @falling().map(node => @handle_of(node, values))
   Impact { removed, claims: @changed_claims(values), skipped }
 }
 
-fn Network.falling(self) -> List<NodeId> { @suspects.filter(node => @is_suspect(node)) }
+fn Network.falling(self) -> List<NodeId> {
+  proved require @lists_suspects()
+  claim every node: NodeId {
+    result.has(node) == (@suspects.has(node) and not @stands(node))
+  }
+
+  claim every node in result { Int(node) < @nodes.size and @suspects.has(node) }
+  claim never panics
+
+  @suspects.filter(node => @is_suspect(node))
+}
+
+fn Network.handle_of<T: Owned>(self, node: NodeId, values: Slots<T>) -> Fact {
+  proved require @can_name(node, values)
+  claim result == @handles[Int(node)]
+  claim never panics
+
+  values.fact_at(u32(node))
+}
 
 fn standing_evidence<T: Owned>(notice: [Entry], values: Slots<T>) -> List<Fact> {
+  claim every fact: Fact {
+    result.has(fact) == (notice.has(:withdraw(fact)) and values.get(fact) is not none)
+  }
+
   var evidence = List<Fact>()
-  for entry in notice {
+  for at, entry in notice {
+    invariant every fact: Fact {
+      evidence.has(fact) == (notice[..at].has(:withdraw(fact)) and values.get(fact) is not none)
+    }
+
     if entry is :withdraw(fact) and values.get(fact) is not none { evidence.push(fact) }
   }
 
@@ -58,36 +158,90 @@ fn Network.struck_by<T: Owned>(
   entries: Set<Entry>,
   values: Slots<T>,
 ) -> Set<JustificationId> {
-  var struck = Set<JustificationId>(), seen = Set<Fact>()
-  for entry in entries {
-    fact = entry.subject()
-    if fact.is_evidence or values.get(fact) is none or not seen.add(fact) { continue }
+  proved require @is_ready_for(entries.keys(), values)
+  claim every id: JustificationId { result.has(id) == @is_named_by(id, entries.keys()) }
+  claim never panics
+  claim terminates
 
-    is_retired = entries.has(:retire(fact))
-    for justification in @ring_of(NodeId(fact.position)) {
-      if is_retired or entries.has(@strike_of(justification, values)) { struck.add(justification) }
+  subjects = Set.of(entries.keys().map(entry => entry.subject())).keys()
+  var struck = Set<JustificationId>()
+  for at, fact in subjects {
+    invariant every id: JustificationId {
+      struck.has(id) == (@is_named_by(id, entries.keys()) and subjects[..at].has(@claim_of(id)))
     }
+
+    if fact.is_evidence or values.get(fact) is none { continue }
+    ring = @ring_of(NodeId(fact.position))
+    named = ring.filter(id => @is_named(id, entries, values))
+    prove every id in named { @is_named_by(id, entries.keys()) and @claim_of(id) == fact }
+    prove every id: JustificationId {
+      if @is_named_by(id, entries.keys()) and @claim_of(id) == fact { named.has(id) }
+    }
+
+    struck.extend(named)
   }
 
   struck
 }
 
+fn Network.is_named<T: Owned>(
+  self,
+  justification: JustificationId,
+  entries: Set<Entry>,
+  values: Slots<T>,
+) -> Bool {
+  proved require @is_settled() and @matches(values) and @holds_justification(justification)
+  claim result == @is_named_by(justification, entries.keys())
+  claim never panics
+  claim terminates
+
+  strike = @strike_of(justification, values)
+  entries.has(strike) or entries.has(:retire(strike.subject()))
+}
+
 // Lists a claim's justifications, starting with its support.
 fn Network.ring_of(self, node: NodeId) -> List<JustificationId> {
-  var ring = List<JustificationId>(), justification = node.support
+  proved require Int(node) < @nodes.size and @justifies(@nodes[node].support, node)
+  claim every id: JustificationId { result.has(id) == @justifies(id, node) }
+  claim never panics
+  claim terminates
+
+  support = node.support
+  var ring = List<JustificationId>(), justification = support
   loop {
+    invariant @justifies(justification, node)
+    invariant every id: JustificationId {
+      ring.has(id) == (@justifies(id, node) and @is_passed(support, id, justification))
+    }
+
+    decreases (
+      Int(justification == support),
+      @laps_left(support, justification),
+      @seat(justification),
+    )
+
     ring.push(justification)
     justification = justification.next
-    if justification == node.support { return ring }
+    if justification == support { return ring }
   }
 }
 
 // The entry that names this justification.
 fn Network.strike_of<T: Owned>(self, justification: JustificationId, values: Slots<T>) -> Entry {
-  :strike(values.fact_at(u32(justification.conclusion)), @premises_of(justification, values))
+  proved require @is_settled() and @matches(values) and @holds_justification(justification)
+  claim result is :strike(fact, premises)
+    and @rule_of(justification) == Rule { conclusion: fact, premises }
+  claim never panics
+  claim terminates
+
+  :strike(@handle_of(justification.conclusion, values), @premises_of(justification, values))
 }
 
 fn Network.skipped_entries<T: Owned>(self, entries: Set<Entry>, values: Slots<T>) -> List<Entry> {
+  proved require @is_settled() and @matches(values) and @marks_struck(entries.keys())
+  claim never panics
+  claim terminates
+
   found = Set.of(@struck.keys().map(justification => @strike_of(justification, values)))
   entries.keys().filter(entry => {
     if entry is :strike(_, _) { not found.has(entry) } else { values.get(entry.subject()) is none }
@@ -95,45 +249,135 @@ fn Network.skipped_entries<T: Owned>(self, entries: Set<Entry>, values: Slots<T>
 }
 
 fn Network.changed_claims<T: Owned>(self, values: Slots<T>) -> List<ClaimChange> {
-  var losses = Map<NodeId, List<Loss>>()
+  proved require @is_assessed(values)
+  claim never panics
+  claim terminates
+
+  losses = @losses_by_claim()
+  var changed = @fallen_or_moved(values)
+  changed.extend(losses.keys())
+  changed.keys().map(node => @change_of(node, losses.get(node) else [], values))
+}
+
+fn Network.fallen_or_moved<T: Owned>(self, values: Slots<T>) -> Set<NodeId> {
+  proved require @is_assessed(values)
+  claim every node: NodeId {
+    if result.has(node) { @can_name(node, values) }
+  }
+
+  claim never panics
+  claim terminates
+
+  var claims = Set<NodeId>()
   for node in @falling() {
-    if node.support != no_justification { losses[node] = [] }
+    if node.support != no_justification { claims.add(node) }
   }
 
-  if @originals is some(originals) {
-    for node, _ in originals {
-      if @move_of(node, values) is not none { losses[node] = [] }
+  originals = @originals else return claims
+  for node, _ in originals {
+    if @move_of(node, values) is not none { claims.add(node) }
+  }
+
+  claims
+}
+
+fn Network.losses_by_claim(self) -> Map<NodeId, List<JustificationId>> {
+  proved require @is_decided() and @strikes_held()
+  claim @groups_losses(result)
+  claim never panics
+  claim terminates
+
+  lost = @lost_justifications().keys()
+  var losses = Map<NodeId, List<JustificationId>>()
+  for at, justification in lost {
+    invariant every node, ids in losses {
+      ids.size > 0 and every id in ids { @is_lost(id) and @justifies(id, node) }
     }
+
+    invariant every id in lost[..at] {
+      losses.get(@justifications[id].conclusion) is some(ids) and ids.has(id)
+    }
+
+    losses.get_or_insert(justification.conclusion, []).push(justification)
   }
 
-  for justification in @lost_justifications() {
-    losses.get_or_insert(justification.conclusion, []).push(@loss_of(justification, values))
-  }
+  losses
+}
 
-  var changes = List<ClaimChange>()
-  for (node, lost) in losses.into_list() {
-    fact = values.fact_at(u32(node))
-    changes.push(ClaimChange { fact, fell: @is_suspect(node), lost, moved: @move_of(node, values) })
-  }
+fn Network.change_of<T: Owned>(
+  self,
+  node: NodeId,
+  lost: [JustificationId],
+  values: Slots<T>,
+) -> ClaimChange {
+  proved require @is_assessed(values) and @can_name(node, values)
+  proved require every id in lost { @holds_justification(id) }
+  claim never panics
+  claim terminates
 
-  changes
+  ClaimChange {
+    fact: @handle_of(node, values),
+    fell: @is_suspect(node),
+    lost: lost.map(justification => @loss_of(justification, values)),
+    moved: @move_of(node, values),
+  }
 }
 
 // These are found from what fell, since a claim that lost one spare may have any number of others.
 fn Network.lost_justifications(self) -> Set<JustificationId> {
+  proved require @is_decided() and @strikes_held()
+  claim every id: JustificationId { result.has(id) == @is_lost(id) }
+
+  claim never panics
+  claim terminates
+
+  proof decided_doubts_match(self)
+  falling = @falling()
   var lost = copy @struck
-  for node in @falling() {
-    var premise = node.first_use
-    while premise != no_premise {
-      lost.add(premise.justification)
-      premise = premise.next_use
-    }
+  for at, node in falling {
+    invariant every id: JustificationId { lost.has(id) == @is_lost_with(id, falling[..at]) }
+
+    @add_users(edit lost, node)
   }
 
   lost
 }
 
+// Adds each justification that uses the node.
+fn Network.add_users(self, edit users: Set<JustificationId>, node: NodeId) {
+  proved require Int(node) < @nodes.size
+  claim every id: JustificationId {
+    users.has(id)
+      == ((old users).has(id)
+        or any premise: PremiseId { @is_premise_of(premise, id) and @is_use_of(premise, node) })
+  }
+
+  claim never panics
+  claim terminates
+
+  var premise = node.first_use
+  while premise != no_premise {
+    invariant premise == no_premise or @is_use_of(premise, node)
+    invariant every id: JustificationId {
+      users.has(id)
+        == ((old users).has(id) or any done: PremiseId {
+          @is_premise_of(done, id) and @is_use_of(done, node) and @height(done) > @height(premise)
+        })
+    }
+
+    decreases @height(premise)
+
+    users.add(premise.justification)
+    premise = premise.next_use
+  }
+}
+
 fn Network.loss_of<T: Owned>(self, justification: JustificationId, values: Slots<T>) -> Loss {
+  proved require @can_name_premises(values) and @holds_justification(justification)
+  claim never panics
+  claim terminates
+
+  proof premises_match_rule(self, justification)
   premises = @premises_of(justification, values)
   removed = premises.filter(fact => @is_suspect(NodeId(fact.position)))
   Loss { premises, was_struck: @struck.has(justification), removed }
@@ -141,6 +385,10 @@ fn Network.loss_of<T: Owned>(self, justification: JustificationId, values: Slots
 
 // A claim that now rests on another copy of the same justification hasn't moved.
 fn Network.move_of<T: Owned>(self, node: NodeId, values: Slots<T>) -> Move? {
+  proved require @is_assessed(values) and Int(node) < @nodes.size
+  claim never panics
+  claim terminates
+
   if @is_suspect(node) { return none }
   original = try @originals?.get(node)
   if original.support == node.support { return none }

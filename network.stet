@@ -10,11 +10,12 @@ part proofs/settled
 part proofs/suspicion
 part proofs/rescue
 part proofs/reclaim
+part proofs/notices
 part proofs/survivors
 part proofs/walk
 
 import ./ledger { Depth, Ledger, Rule }
-import ./notice { ClaimChange, Entry, Impact, Loss, Move }
+import ./notice { ClaimChange, Entry, Impact, Loss, Move, strikes }
 import ./outline {
   Basis, TreeRow, children, has_no_circle, is_beneath, is_outline, is_sound_tree, unfolds,
 }
@@ -342,7 +343,7 @@ fn Network.premises_of<T: Owned>(
   justification: JustificationId,
   values: Slots<T>,
 ) -> List<Fact> {
-  proved require @is_settled() and @matches(values) and @holds_justification(justification)
+  proved require @can_name_premises(values) and @holds_justification(justification)
   claim result == @rest(@justifications[justification].first_premise)
   claim never panics
   claim terminates

@@ -35,13 +35,24 @@ pub data Loss { premises: List<Fact>, was_struck: Bool, removed: List<Fact> }
 // The premises directly beneath a claim in its supporting tree, which differ.
 pub data Move { before: List<Fact>, after: List<Fact> }
 
+pub spec fn Entry.strikes(self, rule: Rule) -> Bool {
+  match self {
+    :withdraw(_) => false
+    :strike(fact, premises) => fact == rule.conclusion and premises == rule.premises
+    :retire(fact) => fact == rule.conclusion
+  }
+}
+
 pub spec fn strikes(notice: [Entry], rule: Rule) -> Bool {
-  any entry in notice {
-    match entry {
-      :withdraw(_) => false
-      :strike(fact, premises) => fact == rule.conclusion and premises == rule.premises
-      :retire(fact) => fact == rule.conclusion
-    }
+  any entry in notice { entry.strikes(rule) }
+}
+
+// The entry names the right kind of fact, and a strike names at least one premise.
+pub spec fn Entry.is_well_formed(self) -> Bool {
+  match self {
+    :withdraw(fact) => fact.is_evidence
+    :strike(fact, premises) => not fact.is_evidence and premises.size > 0
+    :retire(fact) => not fact.is_evidence
   }
 }
 

@@ -101,15 +101,12 @@ spec fn are_in_step<T: Owned>(values: Slots<T>, links: Network, record: Ledger) 
     every fact in rule.premises { links.has(fact) or values.is_spent(fact) }
   }
 
-  kinds_agree = every fact: Fact {
-    links.has_evidence(fact) == (links.has(fact) and fact.is_evidence)
-  }
-
   links.is_settled()
+    and links.is_idle()
     and links.follows(record)
     and links.matches(values)
     and names_no_future_fact
-    and kinds_agree
+    and links.agrees_on_kinds()
 }
 
 // Whether the fact was once in the heap, and has been removed.
@@ -119,6 +116,28 @@ pub spec fn FactHeap.has_reclaimed(self, fact: Fact) -> Bool { @values.is_spent(
 // changes whether another is refused.
 pub spec fn FactHeap.can_withdraw(self, fact: Fact) -> Bool {
   fact.is_evidence and @values.has_issued(fact)
+}
+
+// Whether this heap gave the handle out, though its fact may be gone. No withdrawal or notice
+// changes that, so none changes whether a notice is refused.
+pub spec fn FactHeap.has_issued(self, fact: Fact) -> Bool { @values.has_issued(fact) }
+
+pub spec fn FactHeap.can_apply(self, notice: [Entry]) -> Bool {
+  every entry in notice { entry.is_well_formed() and @has_issued(entry.subject()) }
+}
+
+// What a refusal says is true of one of the notice's entries.
+spec fn FactHeap.explains_notice(self, why: Refusal, notice: [Entry]) -> Bool {
+  any entry in notice {
+    match why {
+      :gone(fact) => entry.subject() == fact and not @has_issued(fact)
+      :no_premises => entry is :strike(_, premises) and premises.is_empty()
+      :not_a_claim(fact) =>
+        entry.subject() == fact and fact.is_evidence and entry is not :withdraw(_)
+      :not_evidence(fact) => entry == :withdraw(fact) and not fact.is_evidence
+      :full => false
+    }
+  }
 }
 
 // What a refusal says is true, of a call that named these facts and gave this list.
@@ -263,15 +282,30 @@ pub fn FactHeap.withdraw(edit self, evidence: [Fact]) -> List<Fallen<T>> fails R
 // longer be built up. Each entry is judged against the heap as it was before, and is skipped if it
 // has nothing to act on, so notices that overlap can come in any order.
 pub fn FactHeap.apply(edit self, notice: [Entry]) -> Applied<T> fails Refusal {
+  claim succeeds == (old self).can_apply(notice)
+  claim every fact: Fact { @has_issued(fact) == (old self).has_issued(fact) }
+  claim if fails why { identical(self, old self) and @explains_notice(why, notice) }
+  claim if succeeds { @ledger == notices.amended(old @ledger, notice) }
+  claim if succeeds { accounts_for(old @values, @values, result.fallen) }
+  claim never panics except [Network.ranks_are_used_up]
+  claim terminates
+
   @check_notice(notice)
   impact = @network.apply(notice, @values)
   @ledger = proof_only(notices.amended(@ledger, notice))
+  proof network.survivors_are_built(@network, @ledger)
   Applied { impact, fallen: remove_values(edit @values, @network.fallen) }
 }
 
 // Returns exactly the impact or the refusal that `apply` would give next, and changes nothing. It
 // takes the heap with `edit` only because it tries the notice in place, and then undoes it.
 pub fn FactHeap.preview(edit self, notice: [Entry]) -> Impact fails Refusal {
+  claim identical(self, old self)
+  claim succeeds == @can_apply(notice)
+  claim if fails why { @explains_notice(why, notice) }
+  claim never panics except [Network.ranks_are_used_up]
+  claim terminates
+
   @check_notice(notice)
   @network.preview(notice, @values)
 }

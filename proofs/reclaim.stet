@@ -23,11 +23,9 @@ spec fn only_removes(before: Network, after: Network) -> Bool {
   only_relinks(before, after) and keeps_rules and keeps_premises
 }
 
-spec fn only_removes_doubted(before: Network, after: Network) -> Bool {
+spec fn only_removes_unusable(before: Network, after: Network) -> Bool {
   only_removes(before, after) and every id: JustificationId {
-    if before.holds_justification(id) and before.justifications[id].doubts == 0 {
-      after.holds_justification(id)
-    }
+    if before.can_use(id) { after.holds_justification(id) }
   }
 }
 
@@ -55,7 +53,7 @@ spec fn shortens(before: Network, after: Network, justification: JustificationId
     and keeps_premises
 }
 
-// A justification has doubts just if it uses a suspect, which is so of all that a suspect has.
+// A justification has doubts just if it uses a suspect.
 spec fn Network.doubts_match_suspects(self) -> Bool {
   doubts_each_use = every id: PremiseId {
     if @holds_premise(id) and not @stands(@premises[id].fact) {
@@ -103,6 +101,27 @@ pub spec fn lists_fallen(before: Network, after: Network) -> Bool {
   }
 }
 
+// No fact has been added, and what was evidence doesn't live on as a claim.
+pub spec fn only_loses_facts(before: Network, after: Network) -> Bool {
+  after.extent() == before.extent() and every fact: Fact {
+    if after.has(fact) {
+      before.has(fact) and after.has_evidence(fact) == before.has_evidence(fact)
+    }
+  }
+}
+
+// Whether the rule has a copy that isn't struck.
+spec fn Network.spares(self, rule: Rule) -> Bool {
+  any id: JustificationId { @rule_of(id) == rule and not @struck.has(id) }
+}
+
+// Just the justifications that were struck or lost a premise are gone.
+spec fn drops_lost_rules(before: Network, after: Network) -> Bool {
+  every rule: Rule {
+    after.holds(rule) == (before.spares(rule) and every fact in rule.premises { after.has(fact) })
+  }
+}
+
 // Just the justifications that lost a premise are gone.
 pub spec fn drops_broken_rules(before: Network, after: Network) -> Bool {
   every rule: Rule {
@@ -125,11 +144,12 @@ pub proof fn held_rules_stand(network: Network, rule: Rule) {
   }
 }
 
-proof fn doubted_rules_are_broken(before: Network, after: Network) {
+proof fn unusable_rules_are_lost(before: Network, after: Network) {
   require before.doubts_match_suspects()
-    and only_removes_doubted(before, after)
+    and only_removes_unusable(before, after)
     and after.is_settled()
-  claim drops_broken_rules(before, after)
+  require every id in before.struck { not after.holds_justification(id) }
+  claim drops_lost_rules(before, after)
 
   prove every rule: Rule {
     if after.holds(rule) {
@@ -140,7 +160,9 @@ proof fn doubted_rules_are_broken(before: Network, after: Network) {
   }
 
   prove every id: JustificationId {
-    if before.rule_of(id) is some(rule) and every fact in rule.premises { after.has(fact) } {
+    if not before.struck.has(id)
+        and before.rule_of(id) is some(rule)
+        and every fact in rule.premises { after.has(fact) } {
       after.holds_justification(id)
     }
   } by {

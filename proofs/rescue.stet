@@ -12,6 +12,7 @@ spec fn Network.is_rescuing(self) -> Bool {
 
   @has_supports()
     and @is_ranked()
+    and @rests_on_nothing_struck()
     and @counts_doubts()
     and @lists_suspects()
     and doubts_all_it_should
@@ -31,9 +32,7 @@ spec fn Network.has_no_stale_doubts(self) -> Bool {
 
 // The justification would rescue its claim, but hasn't been used to.
 spec fn Network.overlooks(self, id: JustificationId) -> Bool {
-  @holds_justification(id)
-    and @justifications[id].doubts == 0
-    and not @stands(@justifications[id].conclusion)
+  @can_use(id) and not @stands(@justifications[id].conclusion)
 }
 
 // Some claims among the suspects have been cleared, and none that could be is newly overlooked.
@@ -68,4 +67,15 @@ spec fn Network.is_decided(self) -> Bool {
     and @rescued.is_empty()
     and @has_no_stale_doubts()
     and every id: JustificationId { not @overlooks(id) }
+}
+
+// Only suspects have stopped standing, and all of them stood before.
+spec fn lists_losers(before: Network, after: Network) -> Bool {
+  every node: NodeId {
+    if after.suspects.has(node) {
+      before.stands(node)
+    } else {
+      after.stands(node) == before.stands(node)
+    }
+  }
 }

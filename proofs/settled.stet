@@ -27,6 +27,17 @@ pub spec fn Network.matches<T: Owned>(self, values: Slots<T>) -> Bool {
   same_positions and same_facts
 }
 
+// The slots still have the node's fact, so they can give its handle.
+spec fn Network.can_name<T: Owned>(self, node: NodeId, values: Slots<T>) -> Bool {
+  Int(node) < @handles.size and values.get(@handles[Int(node)]) is not none
+}
+
+spec fn Network.can_name_premises<T: Owned>(self, values: Slots<T>) -> Bool {
+  every id: PremiseId {
+    if @holds_premise(id) { @can_name(@premises[id].fact, values) }
+  }
+}
+
 spec fn Network.rule_of(self, id: JustificationId) -> Rule? {
   if not @holds_justification(id) { return none }
   Justification { conclusion, first_premise, .. } = @justifications[id]
@@ -86,6 +97,15 @@ pub spec fn Network.is_settled(self) -> Bool {
   }
 
   @has_supports() and @is_ranked() and premises_stand and none_is_doubted and @rescued.is_empty()
+}
+
+// Nothing is left over from a withdrawal or a notice.
+pub spec fn Network.is_idle(self) -> Bool {
+  @suspects.is_empty() and identical(@struck, Set()) and @originals is none
+}
+
+pub spec fn Network.agrees_on_kinds(self) -> Bool {
+  every fact: Fact { @has_evidence(fact) == (@has(fact) and fact.is_evidence) }
 }
 
 // A new fact takes a node that's vacant, or the next one.

@@ -6,6 +6,29 @@ spec fn Network.is_doubted(self, id: PremiseId) -> Bool {
   Int(id) < @doubting.size and @doubting[Int(id)] != no_justification
 }
 
+spec fn Network.can_use(self, id: JustificationId) -> Bool {
+  @holds_justification(id) and @justifications[id].doubts == 0 and not @struck.has(id)
+}
+
+// Whether a claim that stands rests on this justification.
+spec fn Network.is_support(self, id: JustificationId) -> Bool {
+  @holds_justification(id)
+    and @stands(@justifications[id].conclusion)
+    and @nodes[@justifications[id].conclusion].support == id
+}
+
+spec fn Network.strikes_held(self) -> Bool {
+  every id: JustificationId {
+    if @struck.has(id) { @holds_justification(id) }
+  }
+}
+
+spec fn Network.rests_on_nothing_struck(self) -> Bool {
+  every id: JustificationId {
+    if @struck.has(id) { not @is_support(id) }
+  }
+}
+
 spec fn Network.counts_doubts(self) -> Bool {
   doubts_its_own = every id: PremiseId {
     if @is_doubted(id) { @is_premise_of(id, @doubting[Int(id)]) }
@@ -67,8 +90,14 @@ spec fn Network.is_suspecting(self) -> Bool {
     and none_is_cleared
 }
 
+// The node as it was before the notice.
+spec fn Network.original(self, node: NodeId) -> Node? {
+  if @originals is some(originals) and originals.get(node) is some(original) { return original }
+  if Int(node) < @nodes.size { @nodes[node] } else { none }
+}
+
 // Ranks, supports and doubts may have changed, but no link has, and evidence is still evidence.
-spec fn keeps_links(before: Network, after: Network) -> Bool {
+spec fn keeps_cells(before: Network, after: Network) -> Bool {
   keeps_nodes = after.handles == before.handles and every at in 0..before.nodes.size {
     after.nodes[at].first_use == before.nodes[at].first_use
       and (after.nodes[at].support == no_justification)
@@ -77,14 +106,25 @@ spec fn keeps_links(before: Network, after: Network) -> Bool {
 
   keeps_justifications = after.justification_notes == before.justification_notes
     and every at in 0..before.justifications.size {
-      after.justifications[at].conclusion == before.justifications[at].conclusion
-        and after.justifications[at].first_premise == before.justifications[at].first_premise
+      (was, now) = (before.justifications[at], after.justifications[at])
+      now == Justification { ..was, doubts: now.doubts }
+        and (now.doubts == was.doubts or before.holds_justification(JustificationId(at)))
     }
 
   keeps_nodes
     and keeps_justifications
     and after.premises == before.premises
     and after.premise_notes == before.premise_notes
+}
+
+// The same justifications are struck too, and no node was changed without keeping its original.
+spec fn keeps_links(before: Network, after: Network) -> Bool {
+  keeps_originals = (after.originals is none) == (before.originals is none)
+    and if after.originals is not none {
+      every node: NodeId { after.original(node) == before.original(node) }
+    }
+
+  keeps_cells(before, after) and identical(after.struck, before.struck) and keeps_originals
 }
 
 // Whether one of a claim's justifications names one of these facts.
@@ -94,10 +134,17 @@ spec fn Network.uses_any(self, node: NodeId, facts: [NodeId]) -> Bool {
   }
 }
 
-// Each suspect is the evidence, or a claim that uses an earlier suspect.
-pub spec fn suspects_only_dependents(before: Network, after: Network, evidence: [Fact]) -> Bool {
+spec fn Network.has_struck(self, node: NodeId) -> Bool {
+  any id: JustificationId { @struck.has(id) and @justifies(id, node) }
+}
+
+// Each suspect is the evidence, or a claim that uses an earlier suspect or has a struck
+// justification.
+spec fn suspects_only_dependents(before: Network, after: Network, evidence: [Fact]) -> Bool {
   every at, node in after.suspects {
-    evidence.any(fact => fact.position == u32(node)) or before.uses_any(node, after.suspects[..at])
+    evidence.any(fact => fact.position == u32(node))
+      or before.uses_any(node, after.suspects[..at])
+      or before.has_struck(node)
   }
 }
 
@@ -110,7 +157,7 @@ spec fn suspects_more(before: Network, after: Network) -> Bool {
     } else {
       before.stands(node)
         and before.nodes[node].support != no_justification
-        and before.uses_any(node, after.suspects[..at])
+        and (before.uses_any(node, after.suspects[..at]) or before.has_struck(node))
     }
   }
 
@@ -118,7 +165,11 @@ spec fn suspects_more(before: Network, after: Network) -> Bool {
     after.stands(node) == (before.stands(node) and not after.suspects.has(node))
   }
 
-  keeps_links(before, after) and adds_claims and keeps_the_rest
+  moves_to_nothing_struck = every id: JustificationId {
+    if after.struck.has(id) and after.is_support(id) { before.is_support(id) }
+  }
+
+  keeps_links(before, after) and adds_claims and keeps_the_rest and moves_to_nothing_struck
 }
 
 // Just this evidence is suspected, and nothing is doubted yet.
