@@ -376,7 +376,7 @@ fn Network.clear(edit self, premise: PremiseId) {
 // Each justification of a fallen claim is struck or has a fallen premise, so this frees those too.
 fn Network.reclaim_suspects(edit self) {
   proved require @is_decided() and @strikes_held()
-  claim @is_settled() and only_relinks(old self, self) and drops_lost_rules(old self, self)
+  claim @is_settled() and only_removes(old self, self) and drops_lost_rules(old self, self)
   claim @lists_unrescued(@suspects)
   claim never panics
   claim terminates

@@ -8,7 +8,7 @@ pub fn Network.apply<T: Owned>(edit self, notice: [Entry], values: Slots<T>) -> 
   proved require @is_ready_for(notice, values)
   claim @is_settled() and @is_idle() and only_loses_facts(old self, self)
   claim withdraws_named(old self, self, notice) and drops_named_rules(old self, self, notice)
-  claim lists_fallen(old self, self)
+  claim lists_fallen(old self, self) and is_true_impact(old self, self, notice, result)
   claim never panics except [Network.ranks_are_used_up]
   claim terminates
 
@@ -18,11 +18,36 @@ pub fn Network.apply<T: Owned>(edit self, notice: [Entry], values: Slots<T>) -> 
     @spares(rule) == ((old self).holds(rule) and not strikes(notice, rule))
   }
 
+  spec assessed = self
   @reclaim_suspects()
   spec reclaimed = self
   prove drops_named_rules(old self, self, notice)
   @end_notice()
   prove every id: JustificationId { @rule_of(id) == reclaimed.rule_of(id) }
+  prove drops_named_rules(old self, self, notice)
+  prove every fact: Fact { assessed.has(fact) == @has(fact) }
+  prove every id: JustificationId {
+    if (old self).rule_of(id) is some(rule) { assessed.is_lost(id) == not @holds(rule) }
+  } by {
+    lost_rules_are_dropped(assessed, id)
+  }
+
+  prove every fact: Fact {
+    assessed.former_premises(NodeId(fact.position)) == (old self).support_of(fact)
+  }
+
+  prove every fact: Fact {
+    if @has(fact) {
+      assessed.current_premises(NodeId(fact.position)) == @support_of(fact)
+    }
+  } by {
+    prove if assessed.nodes[fact.position].support != no_justification {
+      @holds_justification(@nodes[fact.position].support)
+    }
+  }
+
+  prove is_between_stages(old self, assessed, self, notice)
+  proof described_changes_are_true(old self, assessed, self, notice, impact.claims)
   impact
 }
 
@@ -101,6 +126,8 @@ fn Network.assess<T: Owned>(edit self, notice: [Entry], values: Slots<T>) -> Imp
   claim @is_assessed(values) and @marks_struck(notice) and withdraws_named(old self, self, notice)
   claim keeps_cells(old self, self) and lists_losers(old self, self)
   claim every node: NodeId { @original(node) == (old self).original(node) }
+  claim lists_removed(old self, self, result.removed) and @describes_changes(result.claims)
+  claim (old self).lists_skipped(notice, result.skipped)
   claim never panics except [Network.ranks_are_used_up]
   claim terminates
 
@@ -122,6 +149,7 @@ fn Network.falling(self) -> List<NodeId> {
   }
 
   claim every node in result { Int(node) < @nodes.size and @suspects.has(node) }
+  claim result.all_distinct(node => node)
   claim never panics
 
   @suspects.filter(node => @is_suspect(node))
@@ -239,10 +267,23 @@ fn Network.strike_of<T: Owned>(self, justification: JustificationId, values: Slo
 
 fn Network.skipped_entries<T: Owned>(self, entries: Set<Entry>, values: Slots<T>) -> List<Entry> {
   proved require @is_settled() and @matches(values) and @marks_struck(entries.keys())
+  claim @lists_skipped(entries.keys(), result)
   claim never panics
   claim terminates
 
   found = Set.of(@struck.keys().map(justification => @strike_of(justification, values)))
+  prove every id: JustificationId {
+    if @struck.has(id) {
+      any entry in found {
+        entry is :strike(fact, premises) and @rule_of(id) == Rule { conclusion: fact, premises }
+      }
+    }
+  }
+
+  prove every entry in entries {
+    if entry is :strike(_, _) { found.has(entry) == @has_target(entry) }
+  }
+
   entries.keys().filter(entry => {
     if entry is :strike(_, _) { not found.has(entry) } else { values.get(entry.subject()) is none }
   })
@@ -250,31 +291,42 @@ fn Network.skipped_entries<T: Owned>(self, entries: Set<Entry>, values: Slots<T>
 
 fn Network.changed_claims<T: Owned>(self, values: Slots<T>) -> List<ClaimChange> {
   proved require @is_assessed(values)
+  claim @describes_changes(result)
   claim never panics
   claim terminates
 
   losses = @losses_by_claim()
   var changed = @fallen_or_moved(values)
   changed.extend(losses.keys())
-  changed.keys().map(node => @change_of(node, losses.get(node) else [], values))
+  prove every node: NodeId { changed.has(node) == @is_changing(node) }
+  nodes = changed.keys()
+  changes = nodes.map(node => @change_of(node, losses.get(node) else [], values))
+  prove every at, node in nodes { changes[at].fact.position == u32(node) }
+  changes
 }
 
 fn Network.fallen_or_moved<T: Owned>(self, values: Slots<T>) -> Set<NodeId> {
   proved require @is_assessed(values)
-  claim every node: NodeId {
-    if result.has(node) { @can_name(node, values) }
-  }
-
+  claim every node: NodeId { result.has(node) == @falls_or_moves(node) }
   claim never panics
   claim terminates
 
   var claims = Set<NodeId>()
-  for node in @falling() {
+  falling = @falling()
+  for at, node in falling {
+    invariant every id: NodeId {
+      claims.has(id) == (falling[..at].has(id) and @falls_or_moves(id))
+    }
+
     if node.support != no_justification { claims.add(node) }
   }
 
   originals = @originals else return claims
   for node, _ in originals {
+    invariant every id: NodeId {
+      claims.has(id) == (@falls_or_moves(id) and not (@stands(id) and _rest.has(id)))
+    }
+
     if @move_of(node, values) is not none { claims.add(node) }
   }
 
@@ -311,7 +363,11 @@ fn Network.change_of<T: Owned>(
   values: Slots<T>,
 ) -> ClaimChange {
   proved require @is_assessed(values) and @can_name(node, values)
-  proved require every id in lost { @holds_justification(id) }
+  proved require every id: JustificationId {
+    lost.has(id) == (@is_lost(id) and @justifies(id, node))
+  }
+
+  claim result.fact.position == u32(node) and @describes_change(result)
   claim never panics
   claim terminates
 
@@ -374,6 +430,7 @@ fn Network.add_users(self, edit users: Set<JustificationId>, node: NodeId) {
 
 fn Network.loss_of<T: Owned>(self, justification: JustificationId, values: Slots<T>) -> Loss {
   proved require @can_name_premises(values) and @holds_justification(justification)
+  claim @describes_loss(justification, result)
   claim never panics
   claim terminates
 
@@ -386,6 +443,7 @@ fn Network.loss_of<T: Owned>(self, justification: JustificationId, values: Slots
 // A claim that now rests on another copy of the same justification hasn't moved.
 fn Network.move_of<T: Owned>(self, node: NodeId, values: Slots<T>) -> Move? {
   proved require @is_assessed(values) and Int(node) < @nodes.size
+  claim is_true_move(result, @stands(node), @former_premises(node), @current_premises(node))
   claim never panics
   claim terminates
 

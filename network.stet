@@ -11,6 +11,7 @@ part proofs/suspicion
 part proofs/rescue
 part proofs/reclaim
 part proofs/notices
+part proofs/changes
 part proofs/survivors
 part proofs/walk
 

@@ -287,6 +287,10 @@ pub fn FactHeap.apply(edit self, notice: [Entry]) -> Applied<T> fails Refusal {
   claim if fails why { identical(self, old self) and @explains_notice(why, notice) }
   claim if succeeds { @ledger == notices.amended(old @ledger, notice) }
   claim if succeeds { accounts_for(old @values, @values, result.fallen) }
+  claim if succeeds {
+    network.is_true_impact(old @network, @network, notice, result.impact)
+  }
+
   claim never panics except [Network.ranks_are_used_up]
   claim terminates
 
@@ -395,6 +399,9 @@ pub fn FactHeap.supporting_tree(self, fact: Fact) -> List<TreeRow>? {
   claim if result is some(rows) {
     outline.is_sound_tree(@ledger, fact, rows) and every row in rows { @has(row.fact) }
   }
+
+  // So a move in an impact is a change in what's directly beneath the root.
+  claim if result is some(rows) { outline.children(rows, 0) == @network.support_of(fact) }
 
   claim never panics
   claim terminates

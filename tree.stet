@@ -18,6 +18,7 @@ pub fn Network.tree_of<T: Owned>(self, root: Fact, values: Slots<T>) -> List<Tre
   }
 
   claim every row in result { @has(row.fact) }
+  claim children(result, 0) == @support_of(root)
   claim never panics
   claim terminates
 

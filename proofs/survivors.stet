@@ -37,7 +37,7 @@ spec fn Network.rank_of(self, fact: Fact) -> Int {
 }
 
 // The premises of the justification that a claim rests on now.
-spec fn Network.support_of(self, fact: Fact) -> [Fact] {
+pub spec fn Network.support_of(self, fact: Fact) -> [Fact] {
   node = @nodes.get(fact.position) else return []
   rule = @rule_of(node.support) else return []
   rule.premises

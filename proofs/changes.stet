@@ -1,0 +1,264 @@
+// Says what it means for an impact to be true, by comparing the network before and after. Then it
+// proves that of the impact which was read off the network in between.
+part of network
+
+// The impact tells all that changed and nothing else.
+pub spec fn is_true_impact(
+  before: Network,
+  after: Network,
+  notice: [Entry],
+  impact: Impact,
+) -> Bool {
+  lists_removed(before, after, impact.removed)
+    and lists_changes(before, after, notice, impact.claims)
+    and before.lists_skipped(notice, impact.skipped)
+}
+
+spec fn lists_removed(before: Network, after: Network, removed: [Fact]) -> Bool {
+  removed.all_distinct(fact => fact) and every fact: Fact {
+    removed.has(fact) == (before.has(fact) and not after.has(fact))
+  }
+}
+
+spec fn lists_changes(
+  before: Network,
+  after: Network,
+  notice: [Entry],
+  changes: [ClaimChange],
+) -> Bool {
+  each_is_true = every change in changes {
+    has_changed(before, after, change.fact) and is_true_change(before, after, notice, change)
+  }
+
+  none_is_missing = every fact: Fact {
+    if has_changed(before, after, fact) {
+      any change in changes { change.fact == fact }
+    }
+  }
+
+  changes.all_distinct(change => change.fact) and each_is_true and none_is_missing
+}
+
+// The fact is a claim that fell, moved or lost a justification.
+spec fn has_changed(before: Network, after: Network, fact: Fact) -> Bool {
+  before.has(fact)
+    and not before.has_evidence(fact)
+    and (not after.has(fact)
+      or after.support_of(fact) != before.support_of(fact)
+      or any rule: Rule { rule.conclusion == fact and loses(before, after, rule) })
+}
+
+spec fn loses(before: Network, after: Network, rule: Rule) -> Bool {
+  before.holds(rule) and not after.holds(rule)
+}
+
+spec fn is_true_change(
+  before: Network,
+  after: Network,
+  notice: [Entry],
+  change: ClaimChange,
+) -> Bool {
+  fact = change.fact
+
+  each_loss_is_true = every loss in change.lost {
+    rule = Rule { conclusion: fact, premises: loss.premises }
+    loses(before, after, rule)
+      and loss.was_struck == strikes(notice, rule)
+      and after.lacks_removed(loss)
+  }
+
+  no_loss_is_missing = every rule: Rule {
+    if rule.conclusion == fact and loses(before, after, rule) {
+      any loss in change.lost { loss.premises == rule.premises }
+    }
+  }
+
+  change.fell == not after.has(fact)
+    and each_loss_is_true
+    and no_loss_is_missing
+    and is_true_move(change.moved, after.has(fact), before.support_of(fact), after.support_of(fact))
+}
+
+// The loss marks as removed just those of its premises that don't stand.
+spec fn Network.lacks_removed(self, loss: Loss) -> Bool {
+  every fact: Fact {
+    loss.removed.has(fact) == (loss.premises.has(fact) and not @has(fact))
+  }
+}
+
+spec fn is_true_move(moved: Move?, survives: Bool, before: [Fact], after: [Fact]) -> Bool {
+  (moved is not none) == (survives and before != after)
+    and if moved is some(move) { move.before == before and move.after == after }
+}
+
+spec fn Network.lists_skipped(self, notice: [Entry], skipped: [Entry]) -> Bool {
+  skipped.all_distinct(entry => entry) and every entry: Entry {
+    skipped.has(entry) == (notice.has(entry) and not @has_target(entry))
+  }
+}
+
+// Whether the entry has something to act on.
+spec fn Network.has_target(self, entry: Entry) -> Bool {
+  match entry {
+    :withdraw(fact) | :retire(fact) => @has(fact)
+    :strike(fact, premises) => @holds(Rule { conclusion: fact, premises })
+  }
+}
+
+// The rest is about a network that has been assessed, and whose links are all still there.
+spec fn Network.premises_in(self, id: JustificationId) -> [Fact] {
+  if @rule_of(id) is some(rule) { rule.premises } else { [] }
+}
+
+spec fn Network.former_premises(self, node: NodeId) -> [Fact] {
+  if @original(node) is some(original) { @premises_in(original.support) } else { [] }
+}
+
+spec fn Network.current_premises(self, node: NodeId) -> [Fact] {
+  if Int(node) < @nodes.size { @premises_in(@nodes[node].support) } else { [] }
+}
+
+spec fn Network.falls_or_moves(self, node: NodeId) -> Bool {
+  if @stands(node) {
+    @former_premises(node) != @current_premises(node)
+  } else {
+    Int(node) < @nodes.size and @suspects.has(node) and @nodes[node].support != no_justification
+  }
+}
+
+spec fn Network.is_changing(self, node: NodeId) -> Bool {
+  @falls_or_moves(node) or any id: JustificationId { @is_lost(id) and @justifies(id, node) }
+}
+
+spec fn Network.describes_loss(self, id: JustificationId, loss: Loss) -> Bool {
+  loss.premises == @premises_in(id) and loss.was_struck == @struck.has(id) and @lacks_removed(loss)
+}
+
+spec fn Network.describes_change(self, change: ClaimChange) -> Bool {
+  node = NodeId(change.fact.position)
+
+  each_loss_is_true = every loss in change.lost {
+    any id: JustificationId {
+      @is_lost(id) and @justifies(id, node) and @describes_loss(id, loss)
+    }
+  }
+
+  no_loss_is_missing = every id: JustificationId {
+    if @is_lost(id) and @justifies(id, node) {
+      any loss in change.lost { loss.premises == @premises_in(id) }
+    }
+  }
+
+  @handles.get(change.fact.position) == change.fact
+    and change.fell == not @stands(node)
+    and each_loss_is_true
+    and no_loss_is_missing
+    and is_true_move(change.moved, @stands(node), @former_premises(node), @current_premises(node))
+}
+
+spec fn Network.describes_changes(self, changes: [ClaimChange]) -> Bool {
+  each_is_true = every change in changes {
+    @is_changing(NodeId(change.fact.position)) and @describes_change(change)
+  }
+
+  none_is_missing = every node: NodeId {
+    if @is_changing(node) {
+      any change in changes { change.fact.position == u32(node) }
+    }
+  }
+
+  changes.all_distinct(change => change.fact) and each_is_true and none_is_missing
+}
+
+// How the network in between relates to those before and after the notice.
+spec fn is_between_stages(
+  before: Network,
+  assessed: Network,
+  after: Network,
+  notice: [Entry],
+) -> Bool {
+  same_facts = assessed.handles == before.handles
+    and (every fact: Fact { assessed.has(fact) == after.has(fact) })
+    and every node: NodeId {
+      before.stands(node) == (assessed.stands(node) or assessed.suspects.has(node))
+    }
+
+  same_kinds = every at in 0..before.nodes.size {
+    (assessed.nodes[at].support == no_justification)
+      == (before.nodes[at].support == no_justification)
+  }
+
+  same_supports = every fact: Fact {
+    node = NodeId(fact.position)
+    assessed.former_premises(node) == before.support_of(fact)
+      and if after.has(fact) { assessed.current_premises(node) == after.support_of(fact) }
+  }
+
+  same_rules = every id: JustificationId {
+    assessed.rule_of(id) == before.rule_of(id)
+      and if before.rule_of(id) is some(rule) { assessed.is_lost(id) == not after.holds(rule) }
+  }
+
+  before.is_settled()
+    and assessed.marks_struck(notice)
+    and same_facts
+    and same_kinds
+    and same_supports
+    and same_rules
+}
+
+proof fn described_changes_are_true(
+  before: Network,
+  assessed: Network,
+  after: Network,
+  notice: [Entry],
+  changes: [ClaimChange],
+) {
+  require is_between_stages(before, assessed, after, notice) and assessed.describes_changes(changes)
+  claim lists_changes(before, after, notice, changes)
+
+  prove every change in changes { is_true_change(before, after, notice, change) } by {
+    described_change_is_true(before, assessed, after, notice, change)
+  }
+
+  prove every fact: Fact {
+    has_changed(before, after, fact)
+      == (before.handles.get(fact.position) == fact and assessed.is_changing(NodeId(fact.position)))
+  } by {
+    changing_claims_change(before, assessed, after, notice, fact)
+  }
+}
+
+proof fn described_change_is_true(
+  before: Network,
+  assessed: Network,
+  after: Network,
+  notice: [Entry],
+  change: ClaimChange,
+) {
+  require is_between_stages(before, assessed, after, notice) and assessed.describes_change(change)
+  claim is_true_change(before, after, notice, change)
+}
+
+proof fn changing_claims_change(
+  before: Network,
+  assessed: Network,
+  after: Network,
+  notice: [Entry],
+  fact: Fact,
+) {
+  require is_between_stages(before, assessed, after, notice)
+  claim has_changed(before, after, fact)
+    == (before.handles.get(fact.position) == fact and assessed.is_changing(NodeId(fact.position)))
+}
+
+// A justification can't be used just when its rule is struck or loses a premise.
+proof fn lost_rules_are_dropped(assessed: Network, id: JustificationId) {
+  require assessed.is_decided() and assessed.holds_justification(id)
+  claim assessed.can_use(id)
+    == (not assessed.struck.has(id)
+      and every fact in assessed.premises_in(id) { assessed.has(fact) })
+
+  decided_doubts_match(assessed)
+  premises_match_rule(assessed, id)
+}
