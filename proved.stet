@@ -1,7 +1,7 @@
 // Laws about several calls, and about the harm that must never happen. This file is only here for
 // its proofs, and the package's users can't import it.
 import ./ledger { Depth }
-import ./support { Fact, FactHeap, Ledger }
+import ./support { Entry, Fact, FactHeap, Ledger }
 
 spec fn names(batches: [List<Fact>], fact: Fact) -> Bool {
   any batch in batches { batch.has(fact) }
@@ -98,6 +98,19 @@ proof fn evidence_has_no_order(one: Ledger, other: Ledger, levels: Int) {
   }
 
   if levels > 0 { evidence_has_no_order(one, other, levels - 1) }
+}
+
+// A preview gives exactly the impact or the refusal that applying the notice next does.
+pub fn preview_foretells(edit heap: FactHeap<Int>, notice: [Entry]) -> Bool {
+  claim result
+
+  foretold = heap.preview(notice) catch expected {
+    _ = heap.apply(notice) catch why { return why == expected }
+    return false
+  }
+
+  applied = heap.apply(notice) catch _ { return false }
+  applied.impact == foretold
 }
 
 // Each justification that any of these claims was given needs another of them, or a fact that's
