@@ -1,7 +1,8 @@
 // Laws about several calls, and about the harm that must never happen. This file is only here for
 // its proofs, and the package's users can't import it.
 import ./ledger { Depth }
-import ./support { Entry, Fact, FactHeap, Ledger }
+import ./notice { strikes }
+import ./support { Entry, Fact, FactHeap, Ledger, Refusal, Rule }
 
 spec fn names(batches: [List<Fact>], fact: Fact) -> Bool {
   any batch in batches { batch.has(fact) }
@@ -73,7 +74,7 @@ pub fn withdraw_in_two_orders(
       one.ledger.builds_within(fact, depth.levels) == other.ledger.builds_within(fact, depth.levels)
     }
   } by {
-    evidence_has_no_order(one.ledger, other.ledger, depth.levels)
+    ledger_has_no_order(one.ledger, other.ledger, depth.levels)
   }
 
   (one, other)
@@ -89,15 +90,118 @@ proof fn withdraw_the_same(heap: FactHeap<Int>, one: [List<Fact>], other: [List<
   }
 }
 
-proof fn evidence_has_no_order(one: Ledger, other: Ledger, levels: Int) {
-  require one.rules == other.rules
-    and every fact: Fact { one.evidence.has(fact) == other.evidence.has(fact) }
+proof fn ledger_has_no_order(one: Ledger, other: Ledger, levels: Int) {
+  require every rule: Rule { one.rules.has(rule) == other.rules.has(rule) }
+  require every fact: Fact { one.evidence.has(fact) == other.evidence.has(fact) }
   decreases levels
   claim every fact: Fact {
     one.builds_within(fact, levels) == other.builds_within(fact, levels)
   }
 
-  if levels > 0 { evidence_has_no_order(one, other, levels - 1) }
+  if levels > 0 { ledger_has_no_order(one, other, levels - 1) }
+}
+
+pub type Call = withdraw(List<Fact>) | apply(List<Entry>)
+
+// One of these calls isn't refused, and withdraws the fact.
+spec fn take_evidence(heap: FactHeap<Int>, calls: [Call], fact: Fact) -> Bool {
+  any call in calls {
+    match call {
+      :withdraw(batch) => batch.has(fact) and every named in batch { heap.can_withdraw(named) }
+      :apply(notice) => notice.has(:withdraw(fact)) and heap.can_apply(notice)
+    }
+  }
+}
+
+// One of these calls isn't refused, and strikes the justification.
+spec fn take_rule(heap: FactHeap<Int>, calls: [Call], rule: Rule) -> Bool {
+  any call in calls {
+    call is :apply(notice) and strikes(notice, rule) and heap.can_apply(notice)
+  }
+}
+
+// The ledger has lost just what these calls take.
+spec fn is_amended(before: FactHeap<Int>, after: FactHeap<Int>, calls: [Call]) -> Bool {
+  evidence = every fact: Fact {
+    after.is_evidence(fact) == (before.is_evidence(fact) and not take_evidence(before, calls, fact))
+  }
+
+  rules = every rule: Rule {
+    after.ledger.rules.has(rule)
+      == (before.ledger.rules.has(rule) and not take_rule(before, calls, rule))
+  }
+
+  evidence and rules
+}
+
+// Makes every call, even if an earlier one is refused.
+fn call_in_turn(edit heap: FactHeap<Int>, calls: [Call]) {
+  claim is_amended(old heap, heap, calls)
+
+  for at, call in calls {
+    invariant is_amended(old heap, heap, calls[..at])
+    invariant every fact: Fact { heap.has_issued(fact) == (old heap).has_issued(fact) }
+
+    match call {
+      :withdraw(batch) => {
+        _ = heap.withdraw(batch) catch _ {}
+      }
+      :apply(notice) => {
+        _ = heap.apply(notice) catch _ {}
+      }
+    }
+  }
+}
+
+// The order of notices and withdrawals never changes the final survivors.
+pub fn call_in_two_orders(
+  heap: FactHeap<Int>,
+  one_order: [Call],
+  other_order: [Call],
+) -> (FactHeap<Int>, FactHeap<Int>) {
+  proved require every call in one_order { other_order.has(call) }
+  proved require every call in other_order { one_order.has(call) }
+  claim every fact: Fact { result.0.has(fact) == result.1.has(fact) }
+  claim is_amended(heap, result.0, one_order)
+
+  var one = copy heap, other = copy heap
+  call_in_turn(edit one, one_order)
+  call_in_turn(edit other, other_order)
+  prove every fact: Fact {
+    take_evidence(heap, one_order, fact) == take_evidence(heap, other_order, fact)
+  }
+
+  prove every rule: Rule {
+    take_rule(heap, one_order, rule) == take_rule(heap, other_order, rule)
+  }
+
+  prove every fact: Fact {
+    every depth: Depth {
+      one.ledger.builds_within(fact, depth.levels) == other.ledger.builds_within(fact, depth.levels)
+    }
+  } by {
+    ledger_has_no_order(one.ledger, other.ledger, depth.levels)
+  }
+
+  (one, other)
+}
+
+// Nothing that was taken back goes on counting, and no report is lost unless it was named.
+pub fn take_back(edit heap: FactHeap<Int>, notice: [Entry]) fails Refusal {
+  claim if succeeds {
+    every entry in notice {
+      match entry {
+        :withdraw(fact) | :retire(fact) => not heap.has(fact)
+        :strike(fact, premises) => not heap.ledger.rules.has(Rule { conclusion: fact, premises })
+      }
+    }
+  }
+
+  claim every fact: Fact {
+    if (old heap).is_evidence(fact) and not notice.has(:withdraw(fact)) { heap.has(fact) }
+  }
+
+  _ = heap.apply(notice)
 }
 
 // A preview gives exactly the impact or the refusal that applying the notice next does.

@@ -253,6 +253,7 @@ fn FactHeap.check_premises(self, premises: [Fact]) fails Refusal {
 pub fn FactHeap.withdraw(edit self, evidence: [Fact]) -> List<Fallen<T>> fails Refusal {
   claim succeeds == every fact in evidence { (old self).can_withdraw(fact) }
   claim every fact: Fact { @can_withdraw(fact) == (old self).can_withdraw(fact) }
+  claim every fact: Fact { @has_issued(fact) == (old self).has_issued(fact) }
   claim if fails why {
     identical(self, old self) and @explains(why, evidence, evidence)
   }
