@@ -1,5 +1,5 @@
 # support
-A collector for derived facts. It holds evidence, such as test reports, and claims that rest on evidence and on other claims. A claim can have several justifications, and lives only while every premise of at least one of them lives, all the way down to standing evidence. Withdraw some evidence, and it reclaims the claims that lost their support, lists them, and gives a supporting tree for anything that's left.
+A collector for derived facts. It holds evidence, such as test reports, and claims that rest on evidence and on other claims. A claim can have several justifications, and lives only while every premise of at least one of them lives, all the way down to standing evidence. Withdraw some evidence, and it reclaims the claims that lost their support, lists them, and gives a supporting tree for anything that's left. A change notice can also take back a justification or a claim, can be tried first, and reports all that it does.
 
 Add it to a Stet project with `stet add PATH/TO/THIS/FOLDER acme/support`, where `acme` is any scope that you like.
 
@@ -37,6 +37,76 @@ lost: the mount is airworthy
 
 demo/main.stet is a longer example, with a circle of claims. Build it with `stet build demo/main.stet -o tmp/demo`, and run `tmp/demo`.
 
+## Change notices
+A notice is a list of entries, which take effect together.
+
+| Entry | What it does |
+|-|-|
+| `:withdraw(evidence)` | Withdraws the evidence. |
+| `:strike(claim, premises)` | Takes away every copy of the claim's justification that has just these premises, in this order. The premises stay, and it can be given again while the claim stands. |
+| `:retire(claim)` | Strikes all of the claim's justifications, so it falls. |
+
+`preview` says what a notice would do, and `apply` does it. This example is demo/notice.stet.
+
+```stet
+import acme/support { Entry, Fact, FactHeap }
+
+fn names(heap: FactHeap<Text>, facts: [Fact]) -> Text {
+  facts.map(fact => heap.get(fact) else panic("a preview removes nothing")).join(" + ")
+}
+
+fn main() {
+  var heap = FactHeap<Text>.new()
+  rig = heap.add_evidence("rig")
+  analysis = heap.add_evidence("analysis")
+  coupon = heap.add_evidence("coupon")
+  lasts = heap.add_claim("lasts", [rig])
+  heap.justify(lasts, [analysis])
+  tested = heap.add_claim("tested", [rig, coupon])
+
+  // The last entry is mistyped, since its premises are in the wrong order.
+  notice: List<Entry> = [:withdraw(coupon), :strike(lasts, [rig]), :strike(tested, [coupon, rig])]
+
+  impact = heap.preview(notice)
+  for change in impact.claims {
+    Console.print("{names(heap, [change.fact])} {if change.fell { "falls" } else { "stands" }}")
+    for loss in change.lost {
+      why = if loss.was_struck { "struck" } else { "needs {names(heap, loss.removed)}" }
+      Console.print("  loses {names(heap, loss.premises)} ({why})")
+    }
+
+    if change.moved is some(move) {
+      Console.print("  moves from {names(heap, move.before)} to {names(heap, move.after)}")
+    }
+  }
+
+  Console.print("entries skipped: {impact.skipped.size}")
+
+  // Nothing has changed so far. Applying has the same impact, and hands back the values.
+  for fallen in heap.apply(notice).fallen { Console.print("removed: {fallen.value}") }
+}
+```
+```text
+tested falls
+  loses rig + coupon (needs coupon)
+lasts stands
+  loses rig (struck)
+  moves from rig to analysis
+entries skipped: 1
+removed: coupon
+removed: tested
+```
+
+An `Impact` has three lists.
+- `removed` has each fact that goes, starting with the evidence in the order given.
+- `claims` has each claim that fell, lost a justification or moved, starting with those that fell. Each has:
+  - its `fact`, and whether it `fell`;
+  - the justifications that it `lost`, each with its `premises`, whether it `was_struck`, and which of those premises were `removed`;
+  - `moved`, if it survives and the premises directly beneath it in its tree have changed, with those `before` and those `after`.
+- `skipped` has each entry that had nothing to act on, in the order given: evidence that was already withdrawn, a claim that had fallen, or a justification that the claim didn't have. Look here for a mistyped one.
+
+Entries are judged against the heap as it was before the notice, and a repeated one counts once. A preview changes nothing, but needs a heap that you may edit, since it tries the notice in place and then undoes it.
+
 ## Calls
 A `FactHeap<T>` keeps a value of your type `T` for each fact. A `Fact` is a handle of twelve bytes, which can be a Map's key. Use it only with the heap that it came from, since another heap may take it for one of its own.
 
@@ -46,6 +116,8 @@ A `FactHeap<T>` keeps a value of your type `T` for each fact. A `Fact` is a hand
 | `add_claim(value, premises)` | Adds a claim with its first justification. |
 | `justify(claim, premises)` | Gives a claim another justification, which may close a circle. |
 | `withdraw(evidence)` | Withdraws a list of evidence, and skips any that's already withdrawn. Returns the handle and value of all that was removed, starting with the evidence. |
+| `preview(notice)` | Returns the `Impact` that applying the notice next would have. |
+| `apply(notice)` | Applies the notice. Returns its `impact`, and in `fallen` the handle and value of all that was removed. |
 | `supporting_tree(fact)` | Returns the rows of an outline, each with a `fact`, a `depth` and a `basis`. A claim that's used again is marked `:shown_above`, and isn't unfolded twice. |
 | `justifications(fact)` | Lists the complete justifications, starting with the one that the tree uses. |
 | `get(fact)` | Returns the value, which you can change in place. |
@@ -54,7 +126,7 @@ A `FactHeap<T>` keeps a value of your type `T` for each fact. A `Fact` is a hand
 
 `get`, `supporting_tree` and `justifications` return none for a fact that has fallen. A fall is final: adding the evidence again doesn't bring a claim back.
 
-The first four calls fail with a `Refusal` if they're given a fact that's `:gone` (other than evidence that's withdrawn again), a justification with `:no_premises`, or a fact of the wrong kind (`:not_a_claim`, `:not_evidence`). A heap is `:full` at 2^32 - 1 facts, or as many premises.
+The first four calls fail with a `Refusal` if they're given a fact that's `:gone` (other than evidence that's withdrawn again), a justification with `:no_premises`, or a fact of the wrong kind (`:not_a_claim`, `:not_evidence`). `preview` and `apply` refuse a whole notice if it names a fact of the wrong kind, standing or not, or strikes a justification with `:no_premises`. They only say `:gone` of evidence or a claim that this heap never had. A heap is `:full` at 2^32 - 1 facts, or as many premises.
 
 ## How it works
 Each claim rests on one of its justifications, its *support*, and the supports never form a circle. A withdrawal has three steps (collector.stet).
@@ -62,7 +134,9 @@ Each claim rests on one of its justifications, its *support*, and the supports n
 2. **Rescue** each suspect that has a justification with no suspect in it, which may rescue others in turn.
 3. **Reclaim** the remaining suspects, and every justification that used one. Later additions reuse their memory.
 
-Its time is linear in the affected neighborhood: the suspects, their justifications, the justifications that use them, and the alternatives of each claim that lost its support. Nothing recurses. Besides its value, a fact takes about 24 bytes, and a justification takes 20, plus 20 for each premise.
+A notice takes the same steps (impact.stet), in which a claim whose support is struck moves or is suspected too, and a struck justification rescues nothing. The impact is read off before the third step. A preview then puts back what the first two changed, in place of reclaiming.
+
+A call's time is linear in the affected neighborhood: the suspects, their justifications, the justifications that use them, and the alternatives of each claim that lost its support. For a notice, it also has the justifications of each claim that an entry names, and the premises that the impact lists. So strike many of one claim's justifications in one notice, and not in one each. Nothing recurses. Besides its value, a fact takes about 24 bytes, and a justification takes 20, plus 20 for each premise.
 
 These times are from test/scale.stet, on one core of a small virtual machine, with a million claims.
 
@@ -75,33 +149,39 @@ These times are from test/scale.stet, on one core of a small virtual machine, wi
 | Withdraw a report that one claim rests on | 90 ns |
 | Withdraw 100,000 reports at random from tangled dossiers, in turn | 0.9 s |
 | The same, in one call | 1.4 s |
+| Preview withdrawing a report that one claim rests on | 200 ns |
+| Strike a spare justification | 250 ns |
+| Preview and then apply a strike that fells the chain | 0.7 s |
 
 ## What's proved
-The main claims are in support.stet and proved.stet, and are about the real code, links and all. They compare a heap with its *ledger*: the evidence that hasn't been withdrawn, and every justification that was ever given. ledger.stet defines what can be built up from one, and outline.stet what makes a tree sound. The invariants and lemmas behind them are in proofs/.
+The main claims are in support.stet and proved.stet, and are about the real code, links and all. They compare a heap with its *ledger*: the evidence that hasn't been withdrawn, and every justification that was given and hasn't been struck. ledger.stet defines what can be built up from one, notice.stet what a notice does to one, outline.stet what makes a tree sound, and proofs/changes.stet what makes an impact true. The invariants and lemmas behind them are in proofs/.
 
-- **A claim stands exactly when it can be built up from standing evidence,** after every call. So claims that only justify one another all fall, a justification that's missing a premise supports nothing, and no claim falls while it has a complete one.
-- **The order of withdrawals never changes the survivors,** even if they overlap or some are refused. Nor does how standing evidence is split among them.
-- Whether a withdrawal is refused doesn't depend on the others. One that names only this heap's evidence never is, and leaves none of it standing.
-- **Whatever stands has a sound tree.** It uses only justifications that were given, with all of their premises in order, has no circle, ends in standing evidence, and unfolds no claim twice.
-- `add_evidence` makes evidence, and `add_claim` makes a claim. Evidence stands until a withdrawal names it.
-- `justifications` lists a justification from when it's given until it loses a premise, and lists no other.
-- A withdrawal lists exactly the facts that it removed, once each and with their values, and leaves every other value as it was.
+- **A claim stands exactly when it can be built up from standing evidence by justifications that aren't struck,** after every call. So claims that only justify one another all fall, a justification that's missing a premise supports nothing, and no claim falls while it has a complete one.
+- **The order of notices and withdrawals never changes the survivors,** even if they overlap or some are refused. Nor does how standing evidence is split among withdrawals.
+- Whether a withdrawal or a notice is refused doesn't depend on the others. A withdrawal that names only this heap's evidence never is, and leaves none of it standing.
+- A notice that isn't refused leaves none of the evidence that it withdraws, the claims that it retires or the justifications that it strikes.
+- **An impact tells all that changed and nothing else.** It lists just the facts that were removed, the claims that fell, lost a justification or moved, and the entries that had nothing to act on, once each. For each claim it has just the justifications that were lost, and what it says of those, of a fall and of a move is true.
+- **A preview gives exactly the impact or the refusal that applying the notice next does,** in the same order, and leaves the heap identical.
+- **Whatever stands has a sound tree.** It uses only justifications that were given and aren't struck, with all of their premises in order, has no circle, ends in standing evidence, and unfolds no claim twice.
+- `add_evidence` makes evidence, and `add_claim` makes a claim. Evidence stands until a withdrawal or a notice names it.
+- `justifications` lists a justification from when it's given until it's struck or loses a premise, and lists no other.
+- A withdrawal or an applied notice lists exactly the facts that it removed, once each and with their values, and leaves every other value as it was.
 - No later call brings back a fact that fell, or gives its handle to another. The memory that it and its justifications took is listed for reuse, except that a fact's slot is retired after 2^32 - 1 uses.
 - An added value is found under a handle that wasn't in use, and adding a fact or a justification removes or changes no other value.
 - `has`, `get`, `facts` and `size` agree about what stands.
 - A call that's refused changes nothing. It's refused only for the reasons above, and what the refusal says is true. A heap is only `:full` at 2^32 - 1 facts and retired slots, or as many premises.
 - **Every call ends, and none panics,** whatever handles it's given. The one exception is a deliberate panic once a heap's count of added and rescued claims has reached 2^63 - 2.
-- A withdrawal only suspects the evidence, and claims that have a justification which uses another suspect.
+- The collector only suspects the withdrawn evidence, and claims that have a justification which is struck or uses another suspect.
 
 Where the proofs stop:
 - They're checked for a heap of Ints. The code never looks inside a value, and if a claim of your own relies on some, your release proves those for your type.
 - They assume that memory doesn't run out, and say nothing of time.
-- A handle from another heap, or one that a copy of this heap gave out, may be taken for one of this heap's own. The rules then hold of the fact that it was taken for, and a withdrawal may skip it as already withdrawn.
+- A handle from another heap, or one that a copy of this heap gave out, may be taken for one of this heap's own. The rules then hold of the fact that it was taken for, and a withdrawal or a notice may skip it as already gone.
 
 ## What's only tested
-- **That a call's work stays in its neighborhood.** test/scale.stet makes up to a million small withdrawals, rescues and trees in a heap of a million claims, under a time limit. It also makes single withdrawals that go through a million justifications or premises of one claim. network.tests checks that suspicion stops at a claim that can move to an older justification.
-- The order of what's listed: a withdrawal starts with the evidence, and `justifications` with the one that the tree uses.
-- That a justification which was given twice is listed twice.
+- **That a call's work stays in its neighborhood.** test/scale.stet makes up to a million small withdrawals, previews, notices, rescues and trees in a heap of a million claims, under a time limit. It also makes single withdrawals and previews that go through a million justifications or premises of one claim. network.tests checks that suspicion stops at a claim that can move to an older justification.
+- The order of what's listed: a withdrawal or an impact starts with the evidence, its claims with those that fell, and `justifications` with the one that the tree uses. Skipped entries are in the order given, and `fallen` in that of `removed`.
+- That a justification which was given twice is listed twice, by `justifications` and in an impact, and one that was given once only once. Likewise a removed premise that it names twice.
 - That the count which leads to the panic only goes up by one for each added or rescued claim.
 - The wording of a refusal. If a call has several faults, nothing says which one it's refused for.
 

@@ -1,5 +1,5 @@
-// Works out what falls with withdrawn evidence. Every loop here follows links from a suspect, and
-// none recurses, so a chain of claims can be of any length.
+// Works out what falls with withdrawn evidence and struck justifications. Every loop here follows
+// links from a suspect or from what's struck, and none recurses, so a chain can be of any length.
 //
 // Between withdrawals the network `is_settled`: nothing is a suspect, no justification has doubts,
 // and each claim's rank is higher than that of every premise of its support. So following the

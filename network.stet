@@ -87,7 +87,8 @@ pub type Network {
   // withdrawal has no use for them, and doesn't pay to keep them.
   originals: Map<NodeId, Node>? = none,
 
-  // The positions of what the last withdrawal removed, starting with the evidence.
+  // The positions of what the last withdrawal or applied notice removed, starting with the
+  // evidence.
   pub readonly fallen: List<u32> = [],
 
   // What the proofs know of each cell. A node's handle is that of the last fact to have it.

@@ -35,7 +35,7 @@ Refusal is Shown {
   }
 }
 
-// A fact that a withdrawal removed, with the value that the heap held for it.
+// A fact that a withdrawal or a notice removed, with the value that the heap held for it.
 pub data Fallen<T: Owned> { fact: Fact, value: T }
 
 // One entry of a change notice: `withdraw(evidence)`, `strike(claim, premises)` or `retire(claim)`.
