@@ -149,9 +149,9 @@ These times are from test/scale.stet, on one core of a small virtual machine, wi
 | Withdraw a report that one claim rests on | 90 ns |
 | Withdraw 100,000 reports at random from tangled dossiers, in turn | 0.9 s |
 | The same, in one call | 1.4 s |
-| Preview withdrawing a report that one claim rests on | 200 ns |
-| Strike a spare justification | 250 ns |
-| Preview and then apply a strike that fells the chain | 0.7 s |
+| Preview withdrawing a report that one claim rests on | 250 ns |
+| Strike a spare justification | 300 ns |
+| Preview and then apply a strike that fells the chain | 1 s |
 
 ## What's proved
 The main claims are in support.stet and proved.stet, and are about the real code, links and all. They compare a heap with its *ledger*: the evidence that hasn't been withdrawn, and every justification that was given and hasn't been struck. ledger.stet defines what can be built up from one, notice.stet what a notice does to one, outline.stet what makes a tree sound, and proofs/changes.stet what makes an impact true. The invariants and lemmas behind them are in proofs/.

@@ -180,7 +180,6 @@ fn Network.doubt(edit self, premise: PremiseId) {
   @doubting = proof_only(@doubting.with_item_at(Int(premise), justification))
   prove @doubting.count_of(justification) <= @premises.size
   justification.doubts += 1
-  prove @counts_doubts()
   @unseat(justification)
 }
 
@@ -416,7 +415,6 @@ fn Network.remove_struck(edit self) {
   claim terminates
 
   for at in 0..@struck.size {
-    invariant only_removes_unusable(old self, self)
     invariant every other in 0..@struck.size {
       @holds_justification(@struck.key_at(other)) == (other >= at)
     }

@@ -13,40 +13,21 @@ pub fn Network.apply<T: Owned>(edit self, notice: [Entry], values: Slots<T>) -> 
   claim terminates
 
   impact = @assess(notice, values)
-  prove every id: JustificationId { @rule_of(id) == (old self).rule_of(id) }
-  prove every rule: Rule {
-    @spares(rule) == ((old self).holds(rule) and not strikes(notice, rule))
-  }
-
   spec assessed = self
+
+  // No link has been cut yet, so each justification still stands for the same rule.
+  prove every id: JustificationId { @rule_of(id) == (old self).rule_of(id) }
   @reclaim_suspects()
-  spec reclaimed = self
   prove drops_named_rules(old self, self, notice)
   @end_notice()
-  prove every id: JustificationId { @rule_of(id) == reclaimed.rule_of(id) }
-  prove drops_named_rules(old self, self, notice)
-  prove every fact: Fact { assessed.has(fact) == @has(fact) }
+
+  // The justifications that the impact lists as lost are the ones that have now gone.
   prove every id: JustificationId {
     if (old self).rule_of(id) is some(rule) { assessed.is_lost(id) == not @holds(rule) }
   } by {
     lost_rules_are_dropped(assessed, id)
   }
 
-  prove every fact: Fact {
-    assessed.former_premises(NodeId(fact.position)) == (old self).support_of(fact)
-  }
-
-  prove every fact: Fact {
-    if @has(fact) {
-      assessed.current_premises(NodeId(fact.position)) == @support_of(fact)
-    }
-  } by {
-    prove if assessed.nodes[fact.position].support != no_justification {
-      @holds_justification(@nodes[fact.position].support)
-    }
-  }
-
-  prove is_between_stages(old self, assessed, self, notice)
   proof described_changes_are_true(old self, assessed, self, notice, impact.claims)
   impact
 }
@@ -137,11 +118,11 @@ fn Network.assess<T: Owned>(edit self, notice: [Entry], values: Slots<T>) -> Imp
   @originals = Map<NodeId, Node>()
   @decide(standing_evidence(notice, values))
 
-  prove @is_assessed(values)
   removed = @falling().map(node => @handle_of(node, values))
   Impact { removed, claims: @changed_claims(values), skipped }
 }
 
+// Once a notice is decided, the suspects that weren't rescued, starting with the evidence.
 fn Network.falling(self) -> List<NodeId> {
   proved require @lists_suspects()
   claim every node: NodeId {
@@ -212,6 +193,7 @@ fn Network.struck_by<T: Owned>(
   struck
 }
 
+// Whether an entry strikes this justification, or retires its claim.
 fn Network.is_named<T: Owned>(
   self,
   justification: JustificationId,
@@ -383,7 +365,6 @@ fn Network.change_of<T: Owned>(
 fn Network.lost_justifications(self) -> Set<JustificationId> {
   proved require @is_decided() and @strikes_held()
   claim every id: JustificationId { result.has(id) == @is_lost(id) }
-
   claim never panics
   claim terminates
 

@@ -167,13 +167,6 @@ pub fn call_in_two_orders(
   var one = copy heap, other = copy heap
   call_in_turn(edit one, one_order)
   call_in_turn(edit other, other_order)
-  prove every fact: Fact {
-    take_evidence(heap, one_order, fact) == take_evidence(heap, other_order, fact)
-  }
-
-  prove every rule: Rule {
-    take_rule(heap, one_order, rule) == take_rule(heap, other_order, rule)
-  }
 
   prove every fact: Fact {
     every depth: Depth {

@@ -106,6 +106,7 @@ spec fn Network.has_target(self, entry: Entry) -> Bool {
 }
 
 // The rest is about a network that has been assessed, and whose links are all still there.
+
 spec fn Network.premises_in(self, id: JustificationId) -> [Fact] {
   if @rule_of(id) is some(rule) { rule.premises } else { [] }
 }
@@ -171,12 +172,7 @@ spec fn Network.describes_changes(self, changes: [ClaimChange]) -> Bool {
 }
 
 // How the network in between relates to those before and after the notice.
-spec fn is_between_stages(
-  before: Network,
-  assessed: Network,
-  after: Network,
-  notice: [Entry],
-) -> Bool {
+spec fn lies_between(before: Network, assessed: Network, after: Network, notice: [Entry]) -> Bool {
   same_facts = assessed.handles == before.handles
     and (every fact: Fact { assessed.has(fact) == after.has(fact) })
     and every node: NodeId {
@@ -214,7 +210,7 @@ proof fn described_changes_are_true(
   notice: [Entry],
   changes: [ClaimChange],
 ) {
-  require is_between_stages(before, assessed, after, notice) and assessed.describes_changes(changes)
+  require lies_between(before, assessed, after, notice) and assessed.describes_changes(changes)
   claim lists_changes(before, after, notice, changes)
 
   prove every change in changes { is_true_change(before, after, notice, change) } by {
@@ -236,7 +232,7 @@ proof fn described_change_is_true(
   notice: [Entry],
   change: ClaimChange,
 ) {
-  require is_between_stages(before, assessed, after, notice) and assessed.describes_change(change)
+  require lies_between(before, assessed, after, notice) and assessed.describes_change(change)
   claim is_true_change(before, after, notice, change)
 }
 
@@ -247,7 +243,7 @@ proof fn changing_claims_change(
   notice: [Entry],
   fact: Fact,
 ) {
-  require is_between_stages(before, assessed, after, notice)
+  require lies_between(before, assessed, after, notice)
   claim has_changed(before, after, fact)
     == (before.handles.get(fact.position) == fact and assessed.is_changing(NodeId(fact.position)))
 }
