@@ -180,17 +180,39 @@ fn Network.struck_by<T: Owned>(
     }
 
     if fact.is_evidence or values.get(fact) is none { continue }
-    ring = @ring_of(NodeId(fact.position))
-    named = ring.filter(id => @is_named(id, entries, values))
-    prove every id in named { @is_named_by(id, entries.keys()) and @claim_of(id) == fact }
-    prove every id: JustificationId {
-      if @is_named_by(id, entries.keys()) and @claim_of(id) == fact { named.has(id) }
-    }
-
-    struck.extend(named)
+    @add_named(edit struck, NodeId(fact.position), entries, values)
   }
 
   struck
+}
+
+// Adds each of a claim's justifications that the entries name.
+fn Network.add_named<T: Owned>(
+  self,
+  edit struck: Set<JustificationId>,
+  node: NodeId,
+  entries: Set<Entry>,
+  values: Slots<T>,
+) {
+  proved require @is_settled() and @matches(values)
+  proved require Int(node) < @nodes.size and @justifies(@nodes[node].support, node)
+  claim every id: JustificationId {
+    struck.has(id)
+      == ((old struck).has(id) or (@justifies(id, node) and @is_named_by(id, entries.keys())))
+  }
+
+  claim never panics
+  claim terminates
+
+  ring = @ring_of(node)
+  for at, justification in ring {
+    invariant every id: JustificationId {
+      struck.has(id)
+        == ((old struck).has(id) or (ring[..at].has(id) and @is_named_by(id, entries.keys())))
+    }
+
+    if @is_named(justification, entries, values) { struck.add(justification) }
+  }
 }
 
 // Whether an entry strikes this justification, or retires its claim.
