@@ -136,7 +136,7 @@ Each claim rests on one of its justifications, its *support*, and the supports n
 
 A notice takes the same steps (impact.stet), in which a claim whose support is struck moves or is suspected too, and a struck justification rescues nothing. The impact is read off before the third step. A preview then puts back what the first two changed, in place of reclaiming.
 
-A call's time is linear in the affected neighborhood: the suspects, their justifications, the justifications that use them, and the alternatives of each claim that lost its support. For a notice, it also has the justifications of each claim that an entry names, and the premises that the impact lists. So strike many of one claim's justifications in one notice, and not in one each. Nothing recurses. Besides its value, a fact takes about 24 bytes, and a justification takes 20, plus 20 for each premise.
+The time of either is linear in the affected neighborhood: the suspects, their justifications, the justifications that use them, and the alternatives of each claim that lost its support. For a notice, it also has the justifications of each claim that an entry names, and the premises that the impact lists. So strike many of one claim's justifications in one notice, and not in one each. Nothing recurses. Besides its value, a fact takes about 24 bytes, and a justification takes 20, plus 20 for each premise.
 
 These times are from test/scale.stet, on one core of a small virtual machine, with a million claims.
 
@@ -183,6 +183,6 @@ Where the proofs stop:
 - The order of what's listed: a withdrawal or an impact starts with the evidence, its claims with those that fell, and `justifications` with the one that the tree uses. Skipped entries are in the order given, and `fallen` in that of `removed`.
 - That a justification which was given twice is listed twice, by `justifications` and in an impact, and one that was given once only once. Likewise a removed premise that it names twice.
 - That the count which leads to the panic only goes up by one for each added or rescued claim.
-- The wording of a refusal. If a call has several faults, nothing says which one it's refused for.
+- The wording of a refusal. That a notice with several faulty entries is refused for the first. If another call has several faults, nothing says which one it's refused for.
 
 tests/model.tests also compares the package with a plain model that shares nothing with the claims, on random histories and on every one of a family of small heaps. The indexes of the heap's internal links are still checked at run time, though they're proved to be in range.
