@@ -9,11 +9,14 @@ None.
 3. A withdrawal lists everything that fell, once each, and nothing else. A notice's impact tells all that changed, and nothing else.
 4. A preview gives exactly the impact or the refusal that applying the notice next would give, in the same order. It changes no later answer, trees and new handles included.
 5. Anything that's left has a supporting tree, which uses only justifications that were given and not struck, has no circle, and ends in standing evidence.
-6. Withdrawing, previewing and applying touch only the affected neighborhood, however large the rest of the heap is.
+6. Withdrawing, previewing and applying touch only the affected neighborhood, and a choice only that of its claim and its premises, however large the rest of the heap is.
 7. What fell is reclaimed for good, and its handle never finds another fact.
 8. A call that's refused changes nothing.
 9. Evidence stands until it's withdrawn, and a justification is kept until it's struck or loses a premise.
-10. No call panics or runs forever, short of running out of memory or making 2^63 - 2 additions and rescues.
+10. No call panics or runs forever, short of running out of memory or making 2^63 - 2 additions and rescues. Each claim that a choice has to reorder counts as a rescue.
+11. After a choice that isn't refused, every tree that unfolds the claim shows the chosen premises directly beneath it. No other claim has moved, nothing is removed, and no justification is gained or lost.
+12. A choice lasts until the next one for that claim, or until a withdrawal or a notice removes a fact or strikes a justification that the claim's tree uses. Additions, previews and choices for other claims never undo it.
+13. No choice is refused that can be honored.
 
 ## Other rules
 - Only evidence can be withdrawn, and only a claim can be given a justification.
@@ -30,3 +33,7 @@ None.
 - Like a withdrawal, a notice is refused as `:gone` if its evidence or claim is a handle that this heap can't have given. Such a handle among a strike's premises only gets the strike skipped.
 - An impact lists each claim that fell, lost a justification or moved. A survivor has moved if the premises directly beneath it in its tree differ from before, so a change to another copy of the same justification isn't a move.
 - A lost justification that was given twice is listed twice. A removed premise that it names twice is listed twice among its removed premises.
+- A choice is refused as `:circular` if a chosen premise is the claim, or has the claim in its tree, since rule 5 or rule 11 would have to give. That holds even if the premise has a spare that avoids the claim. The writer can choose that spare first.
+- A choice that names evidence as its claim is refused as `:not_a_claim`, standing or not. `:gone` is only said of the claim, so one that names a removed premise is refused as `:no_such_justification`.
+- A choice with several faults is refused for the first of these: `:not_a_claim`, `:gone`, `:no_premises`, `:no_such_justification`, `:circular`.
+- Once a choice has ended, nothing remembers it. The claim may move even if the chosen premises all survive, and doesn't go back by itself.
