@@ -2,6 +2,7 @@
 // that's freed can always be reused, and each link is made or cut in constant time.
 //
 // A fact's node has the position that its handle gives. The caller checks the handles.
+part choice
 part collector
 part impact
 part tree
@@ -41,8 +42,8 @@ type Node {
   // The start of the list of premises that name this fact.
   first_use: PremiseId = no_premise,
 
-  // When a claim was added or last rescued. Evidence rests on nothing, so it ranks below every
-  // claim.
+  // When a claim was added, or last rescued or reordered by a choice. Evidence rests on nothing, so
+  // it ranks below every claim.
   rank: Int = 0,
 }
 
@@ -158,7 +159,7 @@ fn Network.next_rank(edit self) -> Int {
 pub fn Network.ranks_are_used_up(self) -> never {
   proved require @last_rank >= Int.max_value() - 1
 
-  panic("the heap has added or rescued 2^63 - 2 claims")
+  panic("the heap has added, rescued or reordered 2^63 - 2 claims")
 }
 
 // Overwrites a vacant cell, or adds one at the end.

@@ -21,6 +21,8 @@ pub type Refusal =
   | not_a_claim(Fact)
   | not_evidence(Fact)
   | full
+  | no_such_justification(Fact)  // The claim has none with just the chosen premises, in that order.
+  | circular(Fact)               // A chosen premise is the claim, or has it in its tree.
 
 Refusal is Shown {
   fn text(self) -> Text {
@@ -28,9 +30,12 @@ Refusal is Shown {
       :gone(fact) => "{fact} no longer stands"
       :no_premises => "a justification needs at least one premise"
       :not_a_claim(fact) =>
-        "{fact} is evidence, and only a claim can be justified, or have its justifications struck"
+        "{fact} is evidence, and only a claim can have a justification given, struck or chosen"
       :not_evidence(fact) => "{fact} is a claim, and only evidence can be withdrawn"
       :full => "the heap can't hold more than {slots.max_count} facts, or as many premises"
+      :no_such_justification(fact) =>
+        "{fact} has no justification with those premises in that order"
+      :circular(fact) => "{fact} would be beneath itself in its own tree"
     }
   }
 }
@@ -135,7 +140,7 @@ spec fn FactHeap.explains_notice(self, why: Refusal, notice: [Entry]) -> Bool {
       :not_a_claim(fact) =>
         entry.subject() == fact and fact.is_evidence and entry is not :withdraw(_)
       :not_evidence(fact) => entry == :withdraw(fact) and not fact.is_evidence
-      :full => false
+      :full | :no_such_justification(_) | :circular(_) => false
     }
   }
 }
@@ -148,6 +153,7 @@ spec fn FactHeap.explains(self, why: Refusal, named: [Fact], list: [Fact]) -> Bo
     :not_a_claim(fact) => named.has(fact) and @is_evidence(fact)
     :not_evidence(fact) => named.has(fact) and @has(fact) and not @is_evidence(fact)
     :full => not (@values.has_room() and @network.has_room(list.size))
+    :no_such_justification(_) | :circular(_) => false
   }
 }
 
@@ -245,6 +251,20 @@ fn FactHeap.check_premises(self, premises: [Fact]) fails Refusal {
   }
 
   if not @network.has_room(premises.size) { fail :full }
+}
+
+// Chooses which of a claim's justifications its tree shows, by its premises in the order given. No
+// other claim moves. The choice lasts until the next one for this claim, or until a withdrawal or a
+// notice removes a fact or strikes a justification that the claim's tree uses.
+pub fn FactHeap.choose(edit self, conclusion: Fact, premises: [Fact]) fails Refusal {
+  if conclusion.is_evidence { fail :not_a_claim(conclusion) }
+  if not @has(conclusion) { fail :gone(conclusion) }
+  if premises.is_empty() { fail :no_premises }
+  match @network.choose(conclusion, premises, @values) {
+    :chosen => {}
+    :missing => fail :no_such_justification(conclusion)
+    :circular => fail :circular(conclusion)
+  }
 }
 
 // Withdraws evidence, and reclaims every claim that can't be built up without it. Returns all that

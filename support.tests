@@ -53,4 +53,6 @@ test "a refusal says which fact it's about" {
   expect "{Refusal.gone(report)}" == "fact 0.0 no longer stands"
   expect "{Refusal.not_a_claim(report)}".starts_with("fact 0.0 is evidence")
   expect "{Refusal.not_evidence(safe)}".starts_with("fact 1.0 is a claim")
+  expect "{Refusal.no_such_justification(safe)}".starts_with("fact 1.0 has no justification with")
+  expect "{Refusal.circular(safe)}".starts_with("fact 1.0 would be beneath itself")
 }

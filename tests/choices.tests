@@ -1,0 +1,143 @@
+import support { ClaimChange, Fact, FactHeap, Loss, Move, Refusal, TreeRow }
+import ./mount { Mount }
+
+// The values in a fact's tree, with a space between them.
+fn rows(heap: FactHeap<Text>, fact: Fact) -> Text {
+  (heap.supporting_tree(fact) else []).map(row => heap.get(row.fact) else "?").join(" ")
+}
+
+fn everything(heap: FactHeap<Text>) -> List<(List<TreeRow>?, List<List<Fact>>?)> {
+  heap.facts().map(fact => (heap.supporting_tree(fact), heap.justifications(fact)))
+}
+
+fn expect_refusal(edit heap: FactHeap<Text>, fact: Fact, premises: [Fact], why: Refusal) {
+  before = everything(heap)
+  expect heap.choose(fact, premises) fails why
+  expect everything(heap) == before
+}
+
+fn removed_by(edit heap: FactHeap<Text>, evidence: Fact) -> Text {
+  heap.withdraw([evidence]).map(one => one.value).join(" ")
+}
+
+test "a choice shows in every tree that unfolds the claim, and can be repeated or changed" {
+  var m = Mount.new()
+  m.heap.choose(m.lasts, [m.analysis])
+  expect rows(m.heap, m.airworthy) == "airworthy lasts analysis coated coupon"
+  expect m.heap.justifications(m.lasts) == [[m.analysis], [m.rig]] and m.heap.size() == 7
+
+  before = everything(m.heap)
+  m.heap.choose(m.lasts, [m.analysis])
+  expect everything(m.heap) == before
+
+  m.heap.choose(m.lasts, [m.rig])
+  expect rows(m.heap, m.lasts) == "lasts rig"
+  expect rows(m.heap, m.airworthy) == "airworthy lasts rig coated coupon"
+}
+
+test "an impact's move starts from the chosen premises" {
+  var m = Mount.new()
+  m.heap.choose(m.lasts, [m.analysis])
+  foretold = m.heap.preview([:withdraw(m.rig)]).claims.filter(change => change.fact == m.lasts)
+  spare = Loss { premises: [m.rig], was_struck: false, removed: [m.rig] }
+  expect foretold == [ClaimChange { fact: m.lasts, fell: false, lost: [spare], moved: none }]
+
+  impact = m.heap.apply([:withdraw(m.analysis)]).impact
+  chosen = Loss { premises: [m.analysis], was_struck: false, removed: [m.analysis] }
+  moved = Move { before: [m.analysis], after: [m.rig] }
+  expect impact.removed == [m.analysis]
+  expect impact.claims == [ClaimChange { fact: m.lasts, fell: false, lost: [chosen], moved }]
+}
+
+test "a newer claim can be chosen, and is shown until its own tree breaks" {
+  var m = Mount.new()
+  m.heap.justify(m.lasts, [m.tested])
+  m.heap.choose(m.lasts, [m.tested])
+  expect rows(m.heap, m.lasts) == "lasts tested rig coupon"
+  expect removed_by(edit m.heap, m.analysis) == "analysis"
+  expect rows(m.heap, m.lasts) == "lasts tested rig coupon"
+  expect removed_by(edit m.heap, m.coupon) == "coupon tested"
+  expect rows(m.heap, m.airworthy) == "airworthy lasts rig coated rig"
+}
+
+test "a choice outlasts additions, other choices and withdrawals outside its tree" {
+  var m = Mount.new()
+  m.heap.choose(m.lasts, [m.analysis])
+  m.heap.justify(m.lasts, [m.heap.add_evidence("flight")])
+  m.heap.choose(m.coated, [m.rig])
+  expect removed_by(edit m.heap, m.coupon) == "coupon tested"
+  expect rows(m.heap, m.airworthy) == "airworthy lasts analysis coated rig"
+}
+
+test "a refused choice says why, and changes nothing" {
+  var m = Mount.new()
+  expect_refusal(edit m.heap, m.tested, [m.coupon, m.rig], :no_such_justification(m.tested))
+  expect_refusal(edit m.heap, m.lasts, [m.coupon], :no_such_justification(m.lasts))
+  expect_refusal(edit m.heap, m.lasts, [], :no_premises)
+  expect_refusal(edit m.heap, m.analysis, [m.rig], :not_a_claim(m.analysis))
+
+  _ = m.heap.withdraw([m.rig])
+  expect_refusal(edit m.heap, m.lasts, [m.rig], :no_such_justification(m.lasts))
+  expect_refusal(edit m.heap, m.tested, [m.rig, m.coupon], :gone(m.tested))
+
+  // These have several faults.
+  expect_refusal(edit m.heap, m.rig, [], :not_a_claim(m.rig))
+  expect_refusal(edit m.heap, m.tested, [], :gone(m.tested))
+  expect_refusal(edit m.heap, m.lasts, [m.airworthy], :no_such_justification(m.lasts))
+}
+
+test "a justification that was given twice keeps both copies, and a strike takes both" {
+  var heap = FactHeap<Text>.new()
+  [x, y, z] = ["x", "y", "z"].map(name => heap.add_evidence(name)) else panic("there are three")
+  c = heap.add_claim("c", [z])
+  for _ in 0..2 { heap.justify(c, [x, y]) }
+  for _ in 0..2 {
+    heap.choose(c, [x, y])
+    expect heap.justifications(c) == [[x, y], [x, y], [z]]
+  }
+
+  loss = Loss { premises: [x, y], was_struck: true, removed: [] }
+  moved = Move { before: [x, y], after: [z] }
+  expect heap.apply([:strike(c, [x, y])]).impact.claims
+    == [ClaimChange { fact: c, fell: false, lost: [loss, loss], moved }]
+}
+
+test "a choice that would put a claim beneath itself is refused, until the way is cleared" {
+  var m = Mount.new()
+  m.heap.justify(m.lasts, [m.rig, m.lasts])
+  m.heap.justify(m.lasts, [m.tested, m.airworthy])
+  m.heap.justify(m.airworthy, [m.tested])
+  expect_refusal(edit m.heap, m.lasts, [m.rig, m.lasts], :circular(m.lasts))
+  expect_refusal(edit m.heap, m.lasts, [m.tested, m.airworthy], :circular(m.lasts))
+
+  // Now airworthy only uses lasts in a spare, which can't be chosen in its turn.
+  m.heap.choose(m.airworthy, [m.tested])
+  m.heap.choose(m.lasts, [m.tested, m.airworthy])
+  expect rows(m.heap, m.lasts) == "lasts tested rig coupon airworthy tested"
+  expect_refusal(edit m.heap, m.airworthy, [m.lasts, m.coated], :circular(m.airworthy))
+}
+
+test "a circle still falls after a claim has chosen a newer one" {
+  var heap = FactHeap<Text>.new()
+  [a, b] = ["a", "b"].map(name => heap.add_evidence(name)) else panic("there are two")
+  x = heap.add_claim("x", [a])
+  top = heap.add_claim("top", [x])
+  y = heap.add_claim("y", [b])
+  heap.justify(x, [y])
+  heap.justify(y, [x])
+  heap.justify(y, [top])
+  heap.choose(x, [y])
+  expect removed_by(edit heap, a) == "a"
+  expect removed_by(edit heap, b) == "b y x top"
+}
+
+test "a choice about what fell doesn't touch the facts that took its memory" {
+  var heap = FactHeap<Text>.new()
+  [a, b] = ["a", "b"].map(name => heap.add_evidence(name)) else panic("there are two")
+  x = heap.add_claim("x", [a])
+  _ = heap.withdraw([a])
+  y = heap.add_claim("y", [b])
+  heap.justify(y, [heap.add_evidence("c")])
+  expect_refusal(edit heap, x, [b], :gone(x))
+  expect_refusal(edit heap, y, [a], :no_such_justification(y))
+}
