@@ -9,7 +9,13 @@ data Rule { conclusion: Int, premises: List<Int> }
 type Change = withdraw(Int) | strike(Rule) | retire(Int)
 
 // The model only forgets a justification that's struck, and works everything out afresh each time.
-data Model { standing_evidence: List<Int> = [], rules: List<Rule> = [] }
+data Model {
+  standing_evidence: List<Int> = [],
+  rules: List<Rule> = [],
+
+  // The premises directly beneath each claim in its tree.
+  shown: Map<Int, List<Int>> = Map(),
+}
 
 fn Model.survivors(self) -> List<Int> {
   var built = Set.of(@standing_evidence)
@@ -44,6 +50,16 @@ fn Model.skips(self, change: Change) -> Bool {
   }
 }
 
+// The facts in the trees of these.
+fn Model.trees(self, roots: [Int]) -> List<Int> {
+  var found = Set.of(roots)
+  loop {
+    size_before = found.size
+    for number in found.keys() { found.extend(@shown.get(number) else []) }
+    if found.size == size_before { return found.keys() }
+  }
+}
+
 // Makes each change to both a heap and the model. A fact's value in the heap is its number.
 type Pair {
   heap: FactHeap<Int> = FactHeap.new(),
@@ -68,12 +84,43 @@ fn Pair.add_evidence(edit self) {
 
 fn Pair.add_claim(edit self, premises: [Int]) {
   @model.rules.push(Rule { conclusion: @facts.size, premises })
+  @model.shown[@facts.size] = premises
   @facts.push(@heap.add_claim(@facts.size, @handles(premises)))
 }
 
 fn Pair.justify(edit self, conclusion: Int, premises: [Int]) {
   @model.rules.push(Rule { conclusion, premises })
   @heap.justify(@facts[conclusion], @handles(premises))
+}
+
+fn Pair.choose(edit self, rule: Rule) {
+  (fact, premises) = (@facts[rule.conclusion], @handles(rule.premises))
+  if not @model.survivors().has(rule.conclusion) {
+    expect @heap.choose(fact, premises) fails :gone(fact)
+  } else if not @model.complete_rules().has(rule) {
+    expect @heap.choose(fact, premises) fails :no_such_justification(fact)
+  } else if @model.trees(rule.premises).has(rule.conclusion) {
+    expect @heap.choose(fact, premises) fails :circular(fact)
+  } else {
+    @heap.choose(fact, premises)
+    @model.shown[rule.conclusion] = rule.premises
+  }
+
+  @expect_agreement()
+}
+
+// A claim may move if its tree used something that's gone, and the heap says where to. Every other
+// claim has to stay as it was.
+fn Pair.accept_moves(edit self) {
+  (survivors, rules) = (@model.survivors(), @model.complete_rules())
+  broken = @model.shown.filter_map((conclusion, premises) => {
+    if rules.has(Rule { conclusion, premises }) { none } else { conclusion }
+  })
+
+  free_to_move = survivors.filter(number => @model.trees([number]).any(used => broken.has(used)))
+  for number in free_to_move {
+    @model.shown[number] = @numbers(beneath(@heap, @facts[number]))
+  }
 }
 
 fn Pair.withdraw(edit self, evidence: [Int]) {
@@ -87,6 +134,7 @@ fn Pair.withdraw(edit self, evidence: [Int]) {
 
   named = Set.of(evidence).keys()
   expect fallen[..named.size].map(one => one.value) == named
+  @accept_moves()
   @expect_agreement()
 }
 
@@ -140,6 +188,7 @@ fn Pair.apply(edit self, notice: [Change]) {
     }
   }
 
+  @accept_moves()
   @expect_agreement()
 }
 
@@ -162,6 +211,7 @@ fn Pair.expect_agreement(self) {
     })
 
     expect kept.map(facts => @numbers(facts)).sorted() == complete.map(r => r.premises).sorted()
+    expect @numbers(beneath(@heap, fact)) == (@model.shown.get(number) else [])
     @expect_sound_tree(fact)
   }
 }
@@ -302,6 +352,27 @@ test "an impact is the model's, through additions and notices" (seed: u64) {
   }
 }
 
+// A few of these name a claim that fell, or a justification that's gone or was never given.
+fn Pair.choose_at_random(edit self, edit rng: random.Rng) {
+  rules = if rng.chance(0.9) { @model.complete_rules() } else { copy @model.rules }
+  rule = rng.choice(rules) else return
+  @choose(if rng.chance(0.9) { rule } else { Rule { ..rule, premises: rule.premises.reversed() } })
+}
+
+test "the trees are the model's, through choices, additions, notices and withdrawals" (seed: u64) {
+  var rng = random.new(seed), pair = Pair {}
+  for _ in 0..8 {
+    for _ in 0..rng.below(15) { pair.add_at_random(edit rng) }
+    for _ in 0..rng.below(15) { pair.choose_at_random(edit rng) }
+    _ = pair.heap.preview(pair.entries(pair.pick_notice(edit rng)))
+    if rng.chance(0.5) and rng.choice(pair.model.standing_evidence) is some(evidence) {
+      pair.withdraw([evidence])
+    } else {
+      pair.apply(pair.pick_notice(edit rng))
+    }
+  }
+}
+
 test "a heap that's given previews answers just as one that isn't" (seed: u64) {
   var rng = random.new(seed), previewed = Pair {}, plain = Pair {}
   for _ in 0..12 {
@@ -386,4 +457,11 @@ test "so does a strike in each of those worlds, with or without a withdrawal" {
   var pair = each_small_world()
   strike: Change = :strike(pair.model.rules[each(0..4)])
   pair.apply(if each(false, true) { [strike, :withdraw(0)] } else { [strike] })
+}
+
+test "so do choices of both spares in each of those worlds, and the withdrawals after them" {
+  var pair = each_small_world()
+  for at in each([2, 3], [3, 2]) { pair.choose(copy pair.model.rules[at]) }
+  pair.withdraw([0])
+  pair.withdraw([1])
 }
