@@ -238,6 +238,50 @@ fn notices_about_one_claim() {
   })
 }
 
+// Gives a claim another justification, which is one new claim on a new report, and returns that.
+fn add_newer_spare(edit heap: FactHeap<Int>, conclusion: Fact) -> Fact {
+  spare = heap.add_claim(0, [heap.add_evidence(0)])
+  heap.justify(conclusion, [spare])
+  spare
+}
+
+fn small_choices() {
+  var heap = FactHeap<Int>.new()
+  claims = List.filled_by(claim_count, number => heap.add_claim(0, [heap.add_evidence(number)]))
+  choosers = claims[..100_000]
+  spares = choosers.map(conclusion => add_newer_spare(edit heap, conclusion))
+
+  timed("choose a newer claim for each of 100,000 in turn", limit: 10s, work: () => {
+    for at, conclusion in choosers { heap.choose(conclusion, [spares[at]]) }
+  })
+
+  ensure(choosers.all(fact => heap.supporting_tree(fact)?.size == 3), "each tree has its spare")
+}
+
+fn chosen_chain() {
+  var heap = FactHeap<Int>.new()
+  own_report = heap.add_evidence(0)
+  conclusion = heap.add_claim(0, [own_report])
+  report = heap.add_evidence(0)
+  base = heap.add_claim(0, [report])
+  top = add_chain(edit heap, base)
+  heap.justify(conclusion, [top])
+
+  timed("choose the last claim of a newer chain", limit: 10s, work: () => {
+    heap.choose(conclusion, [top])
+  })
+
+  ensure(heap.supporting_tree(conclusion)?.size == claim_count + 2, "the tree has the whole chain")
+  heap.justify(base, [top])
+  timed("refuse the choice that would close the chain into a circle", () => {
+    heap.choose(base, [top]) catch :circular(_) { return }
+    ensure(false, "the circle is refused")
+  })
+
+  ensure(heap.withdraw([report]).size == claim_count + 1, "the chain falls")
+  ensure(heap.justifications(conclusion) == [[own_report]], "the claim stands on its own report")
+}
+
 fn main() {
   long_circle()
   shared_standard()
@@ -249,4 +293,6 @@ fn main() {
   small_notices()
   struck_chain()
   notices_about_one_claim()
+  small_choices()
+  chosen_chain()
 }
