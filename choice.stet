@@ -2,12 +2,19 @@
 // collector leaves a claim on its support for as long as its tree is whole.
 //
 // But the collector relies on a claim ranking above its support's premises, and the chosen ones may
-// be newer. Then the claim is raised, along with all that rests on it.
+// be newer. Then either the claim is raised, with all that rests on it, or those premises are
+// lowered, with all that they rest on. One side can be most of the heap, so the two are searched in
+// step, and the first to be finished is the one that's reordered.
 part of network
 
 pub type ChoiceOutcome = chosen | missing | circular
 
-// Finds the claims that rest on some others, a premise at a time.
+table Direction | sign: Int {
+  up            | 1
+  down          | -1
+}
+
+// Finds all the claims that rest on some others, or that they rest on, a premise at a time.
 type Search {
   found: Set<NodeId>,
 
@@ -54,10 +61,20 @@ fn Network.rank_above(edit self, node: NodeId, premises: [Fact]) -> Bool {
   newer = premises.map(fact => NodeId(fact.position)).filter(premise => premise.rank >= node.rank)
   if newer.is_empty() { return true }
 
-  var above = Search { found: Set.of([node]) }
-  while not above.is_done() { @step_up(edit above) }
-  if newer.any(premise => above.found.has(premise)) { return false }
-  @raise(above.found)
+  var above = Search { found: Set.of([node]) }, below = Search { found: Set.of(newer) }
+  while not above.is_done() and not below.is_done() {
+    @step_up(edit above)
+    @step_down(edit below)
+  }
+
+  if above.is_done() {
+    if newer.any(premise => above.found.has(premise)) { return false }
+    @reorder(above.found, :up)
+  } else {
+    if below.found.has(node) { return false }
+    @reorder(below.found, :down)
+  }
+
   true
 }
 
@@ -75,9 +92,22 @@ fn Network.step_up(self, edit search: Search) {
   search.premise = premise.next_use
 }
 
-// Ranks the claims above all others, and keeps their order among themselves.
-fn Network.raise(edit self, claims: Set<NodeId>) {
+// Follows one premise of the support of a claim that was found, or else opens the next claim.
+fn Network.step_down(self, edit search: Search) {
+  premise = search.premise
+  if premise == no_premise {
+    search.premise = search.found.key_at(search.opened).support.first_premise
+    search.opened += 1
+    return
+  }
+
+  if premise.fact.rank != evidence_rank { search.found.add(premise.fact) }
+  search.premise = premise.next_premise
+}
+
+// Ranks the claims above all others, or below them, and keeps their order among themselves.
+fn Network.reorder(edit self, claims: Set<NodeId>, direction: Direction) {
   var in_order = claims.keys()
-  in_order.sort_by_int(node => node.rank)
-  for node in in_order { node.rank = @next_rank() }
+  in_order.sort_by_int(node => direction.sign * node.rank)
+  for node in in_order { node.rank = direction.sign * @next_rank() }
 }

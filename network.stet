@@ -34,6 +34,9 @@ const no_premise = PremiseId(max_count)
 // A suspect ranks above everything, so no claim can move to a justification that uses one.
 const suspect_rank = Int.max_value()
 
+// Evidence rests on nothing, so it ranks below every claim, even one that a choice has lowered.
+const evidence_rank = -suspect_rank
+
 type Node {
   // The justification that a claim rests on now, and the way in to the ring of all that it has.
   // Evidence has none.
@@ -42,9 +45,9 @@ type Node {
   // The start of the list of premises that name this fact.
   first_use: PremiseId = no_premise,
 
-  // When a claim was added, or last rescued or reordered by a choice. Evidence rests on nothing, so
-  // it ranks below every claim.
-  rank: Int = 0,
+  // When a claim was added, or last rescued or reordered by a choice. It's negated if that choice
+  // lowered the claim.
+  rank: Int,
 }
 
 type Justification {
@@ -127,7 +130,7 @@ pub fn Network.add_evidence(edit self, fact: Fact) {
   claim @is_settled() and adds_fact(old self, self, fact) and @has_evidence(fact)
   claim every rule: Rule { @holds(rule) == (old self).holds(rule) }
 
-  @add_node(fact, 0)
+  @add_node(fact, evidence_rank)
 }
 
 pub fn Network.add_claim(edit self, fact: Fact, premises: [Fact]) {
@@ -141,7 +144,7 @@ pub fn Network.add_claim(edit self, fact: Fact, premises: [Fact]) {
 
 // The node counts as evidence until it's justified.
 fn Network.add_node(edit self, fact: Fact, rank: Int) {
-  proved require @is_settled() and @has_place_for(fact) and 0 <= rank <= @last_rank
+  proved require @is_settled() and @has_place_for(fact) and @is_given_rank(rank)
   claim @is_settled() and adds_fact(old self, self, fact) and @has_evidence(fact)
   claim every id: JustificationId { @rule_of(id) == (old self).rule_of(id) }
 

@@ -50,7 +50,7 @@ test "suspicion stops at a claim that has other support" {
   expect suspected_by(edit network, b) == [b.position, y.position, z.position]
 }
 
-test "only a new claim or a rescue uses up a rank" {
+test "a new claim or a rescue uses up one rank, and a withdrawal no others" {
   [a, b, x, y] = new_facts(4) else panic("there are four")
   var network = Network.new(max_count)
   for report in [a, b] { network.add_evidence(report) }
@@ -64,6 +64,30 @@ test "only a new claim or a rescue uses up a rank" {
     network.withdraw([report])
     expect network.last_rank == 3
   }
+}
+
+test "a choice reorders its smaller side, and uses up a rank for each claim there" {
+  var facts = Slots<Int>.new(max_count), network = Network.new(max_count)
+  report = facts.add(0, is_evidence: true)
+  network.add_evidence(report)
+  claims = List.filled_by(7, number => facts.add(number, is_evidence: false))
+  [x, y, z, top, first, second, on_top] = claims else panic("there are seven")
+  for (fact, premise) in [(x, report), (y, x), (z, y), (top, z), (first, report)] {
+    network.add_claim(fact, [premise])
+  }
+
+  network.add_claim(second, [report])
+  network.add_claim(on_top, [top])
+  network.justify(x, [first])
+  network.justify(second, [on_top])
+
+  // The first of these lowers a premise, the second raises a claim, and the others do neither.
+  for (fact, premise) in [(x, first), (second, on_top), (x, report), (x, first)] {
+    expect network.choose(fact, [premise], facts) == :chosen
+  }
+
+  expect claims.map(fact => network.nodes[fact.position].rank) == [1, 2, 3, 4, -8, 9, 7]
+  expect network.last_rank == 9
 }
 
 test "a claim with the last rank isn't taken for a suspect" {

@@ -48,6 +48,10 @@ pub spec fn Network.holds(self, rule: Rule) -> Bool {
   any id: JustificationId { @rule_of(id) == rule }
 }
 
+spec fn Network.is_given_rank(self, rank: Int) -> Bool {
+  rank == evidence_rank or -@last_rank <= rank <= @last_rank
+}
+
 // Each node that stands has a rank that has been given out, and a claim's support is one of its own
 // justifications.
 spec fn Network.has_supports(self) -> Bool {
@@ -56,7 +60,7 @@ spec fn Network.has_supports(self) -> Bool {
   nodes_are_right = every node: NodeId {
     if @stands(node) {
       Node { support, rank, .. } = @nodes[node]
-      0 <= rank <= @last_rank and (support == no_justification or @justifies(support, node))
+      @is_given_rank(rank) and (support == no_justification or @justifies(support, node))
     }
   }
 

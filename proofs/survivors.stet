@@ -19,7 +19,7 @@ pub proof fn survivors_are_built(network: Network, record: Ledger) {
   prove every fact: Fact {
     if network.has(fact) { record.builds(fact) }
   } by {
-    depth = Depth { levels: network.rank_of(fact) }
+    depth = Depth { levels: network.rank_of(fact) - evidence_rank }
     survivor_is_built(network, record, fact, depth.levels)
   }
 
@@ -48,7 +48,7 @@ proof fn support_is_older(network: Network, fact: Fact) {
   claim network.holds(Rule { conclusion: fact, premises: network.support_of(fact) })
   claim network.support_of(fact).size > 0
   claim every premise in network.support_of(fact) {
-    network.has(premise) and 0 <= network.rank_of(premise) < network.rank_of(fact)
+    network.has(premise) and evidence_rank <= network.rank_of(premise) < network.rank_of(fact)
   }
 
   premises_match_rule(network, network.nodes[fact.position].support)
@@ -57,7 +57,7 @@ proof fn support_is_older(network: Network, fact: Fact) {
 // The ranks fall on the way down a claim's supports, so that way ends in evidence.
 proof fn survivor_is_built(network: Network, record: Ledger, fact: Fact, levels: Int) {
   require network.is_settled() and network.follows(record)
-  require network.has(fact) and network.rank_of(fact) <= levels
+  require network.has(fact) and network.rank_of(fact) - evidence_rank <= levels
   decreases levels
   claim record.builds_within(fact, levels)
 

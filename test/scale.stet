@@ -282,6 +282,62 @@ fn chosen_chain() {
   ensure(heap.justifications(conclusion) == [[own_report]], "the claim stands on its own report")
 }
 
+// In each of these, a choice that only searched one way would go through the whole chain.
+fn choices_beside_a_chain() {
+  var heap = FactHeap<Int>.new()
+  base = heap.add_claim(0, [heap.add_evidence(0)])
+  top = add_chain(edit heap, base)
+
+  timed("choose a new claim for the base of a chain, 100,000 times", () => {
+    for _ in 0..100_000 { heap.choose(base, [add_newer_spare(edit heap, base)]) }
+  })
+
+  timed("choose a new claim that rests on the chain, for each of 100,000 others", () => {
+    for number in 0..100_000 {
+      conclusion = heap.add_claim(0, [heap.add_evidence(number)])
+      spare = heap.add_claim(0, [top])
+      heap.justify(conclusion, [spare])
+      heap.choose(conclusion, [spare])
+    }
+  })
+
+  // The claim that's chosen here is lowered, and still has to rank above new evidence.
+  var report = heap.add_evidence(0)
+  lowered = heap.add_claim(0, [report])
+  heap.justify(base, [lowered])
+  heap.choose(base, [lowered])
+  timed("replace the report beneath the chain's chosen claim a million times", () => {
+    for _ in 0..claim_count {
+      outdated = replace(edit report, heap.add_evidence(0))
+      heap.justify(lowered, [report])
+      ensure(heap.withdraw([outdated]).size == 1, "only the outdated report goes")
+    }
+  })
+}
+
+fn choices_within_a_chain() {
+  var heap = FactHeap<Int>.new()
+  var chain: List<Fact> = [heap.add_evidence(0)]
+  for number in 0..claim_count { chain.push(heap.add_claim(number, [chain[number]])) }
+
+  timed("choose a new claim beside the old premise, for 100,000 of a chain's claims", () => {
+    for at in reverse 1..claim_count by 10 {
+      premises = [chain[at - 1], heap.add_claim(0, [heap.add_evidence(0)])]
+      heap.justify(chain[at], premises)
+      heap.choose(chain[at], premises)
+    }
+  })
+
+  middle = claim_count / 2
+  between = heap.add_claim(0, [chain[middle]])
+  heap.justify(chain[middle + 1], [between])
+  timed("choose a new claim that comes between the halves of the chain", () => {
+    heap.choose(chain[middle + 1], [between])
+  })
+
+  ensure(heap.withdraw([chain[0]]).size == claim_count + 2, "the whole chain falls")
+}
+
 fn main() {
   long_circle()
   shared_standard()
@@ -295,4 +351,6 @@ fn main() {
   notices_about_one_claim()
   small_choices()
   chosen_chain()
+  choices_beside_a_chain()
+  choices_within_a_chain()
 }

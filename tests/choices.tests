@@ -122,13 +122,17 @@ test "a circle still falls after a claim has chosen a newer one" {
   [a, b] = ["a", "b"].map(name => heap.add_evidence(name)) else panic("there are two")
   x = heap.add_claim("x", [a])
   top = heap.add_claim("top", [x])
-  y = heap.add_claim("y", [b])
+
+  // The wider of x's uses and y's premises decides which of the two claims is reordered.
+  is_wide_above = each(false, true)
+  wide = heap.add_claim("wide", List.filled(9, if is_wide_above { top } else { b }))
+  y = heap.add_claim("y", [if is_wide_above { b } else { wide }])
   heap.justify(x, [y])
   heap.justify(y, [x])
   heap.justify(y, [top])
   heap.choose(x, [y])
   expect removed_by(edit heap, a) == "a"
-  expect removed_by(edit heap, b) == "b y x top"
+  expect heap.withdraw([b]).size == 5 and heap.size() == 0
 }
 
 test "a choice about what fell doesn't touch the facts that took its memory" {
