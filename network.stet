@@ -13,6 +13,7 @@ part proofs/rescue
 part proofs/reclaim
 part proofs/notices
 part proofs/changes
+part proofs/choices
 part proofs/survivors
 part proofs/walk
 

@@ -257,6 +257,27 @@ fn FactHeap.check_premises(self, premises: [Fact]) fails Refusal {
 // other claim moves. The choice lasts until the next one for this claim, or until a withdrawal or a
 // notice removes a fact or strikes a justification that the claim's tree uses.
 pub fn FactHeap.choose(edit self, conclusion: Fact, premises: [Fact]) fails Refusal {
+  claim succeeds == (old self).can_choose(conclusion, premises)
+  claim if fails why {
+    identical(self, old self) and @explains_choice(why, conclusion, premises)
+  }
+
+  claim if succeeds { @beneath(conclusion) == premises }
+  claim every other: Fact {
+    if @has(other) and other != conclusion { @beneath(other) == (old self).beneath(other) }
+  }
+
+  claim if succeeds and (old self).beneath(conclusion) == premises { identical(self, old self) }
+  claim identical(@values, old @values) and @ledger == old @ledger
+  claim never panics except [Network.ranks_are_used_up]
+  claim terminates
+
+  prove if @has_justification(conclusion, premises) {
+    @has(conclusion) and not conclusion.is_evidence and premises.size > 0
+  } by {
+    network.held_rules_stand(@network, Rule { conclusion, premises })
+  }
+
   if conclusion.is_evidence { fail :not_a_claim(conclusion) }
   if not @has(conclusion) { fail :gone(conclusion) }
   if premises.is_empty() { fail :no_premises }
@@ -264,6 +285,37 @@ pub fn FactHeap.choose(edit self, conclusion: Fact, premises: [Fact]) fails Refu
     :chosen => {}
     :missing => fail :no_such_justification(conclusion)
     :circular => fail :circular(conclusion)
+  }
+}
+
+// The premises directly beneath a standing fact, in any tree that unfolds it.
+pub spec fn FactHeap.beneath(self, fact: Fact) -> [Fact] { @network.support_of(fact) }
+
+// Whether the fact is the root, or is somewhere beneath it in its tree.
+pub spec fn FactHeap.tree_has(self, root: Fact, fact: Fact) -> Bool {
+  @network.tree_has(root, fact)
+}
+
+// Whether the justification was given, hasn't been struck, and still has every premise.
+spec fn FactHeap.has_justification(self, conclusion: Fact, premises: [Fact]) -> Bool {
+  @ledger.rules.has(Rule { conclusion, premises }) and every premise in premises { @has(premise) }
+}
+
+// The claim has the justification, and can show it without being beneath itself.
+pub spec fn FactHeap.can_choose(self, conclusion: Fact, premises: [Fact]) -> Bool {
+  @has_justification(conclusion, premises)
+    and every premise in premises { not @tree_has(premise, conclusion) }
+}
+
+// What a refusal says is true of the choice.
+spec fn FactHeap.explains_choice(self, why: Refusal, conclusion: Fact, premises: [Fact]) -> Bool {
+  match why {
+    :not_a_claim(fact) => fact == conclusion and fact.is_evidence
+    :gone(fact) => fact == conclusion and not @has(fact)
+    :no_premises => premises.is_empty()
+    :no_such_justification(fact) => fact == conclusion and not @has_justification(fact, premises)
+    :circular(fact) => fact == conclusion and any premise in premises { @tree_has(premise, fact) }
+    :not_evidence(_) | :full => false
   }
 }
 

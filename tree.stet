@@ -28,7 +28,7 @@ pub fn Network.tree_of<T: Owned>(self, root: Fact, values: Slots<T>) -> List<Tre
     invariant @is_walking(root, walk)
     decreases (@nodes.size - walk.unfolded.size, @steps_left(walk.path))
 
-    proof unfolded_fit(self, walk.unfolded)
+    proof node_set_fits(self, walk.unfolded)
     @advance(edit walk, proof_only(root), values)
   }
 

@@ -80,7 +80,7 @@ proof fn one_more_row(rows: [TreeRow], row: TreeRow) {
   claim children(longer, rows.size) == []
 }
 
-proof fn unfolded_fit(network: Network, unfolded: Set<NodeId>) {
+proof fn node_set_fits(network: Network, unfolded: Set<NodeId>) {
   require every node in unfolded { Int(node) < network.nodes.size }
   claim unfolded.size <= network.nodes.size
 

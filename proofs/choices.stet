@@ -1,0 +1,189 @@
+// Says what a choice does, and what holds while it searches and reorders.
+part of network
+
+// Whether the fact is the root, or is somewhere beneath it in its tree.
+pub spec fn Network.tree_has(self, root: Fact, fact: Fact) -> Bool {
+  any depth: Depth { @tree_has_within(root, fact, depth.levels) }
+}
+
+spec fn Network.tree_has_within(self, root: Fact, fact: Fact, levels: Int) -> Bool {
+  decreases levels
+
+  root == fact
+    or (levels > 0
+      and any premise in @support_of(root) { @tree_has_within(premise, fact, levels - 1) })
+}
+
+pub spec fn Network.any_tree_has(self, roots: [Fact], fact: Fact) -> Bool {
+  any root in roots { @tree_has(root, fact) }
+}
+
+// No fact or justification has been gained or lost.
+pub spec fn keeps_facts_and_rules(before: Network, after: Network) -> Bool {
+  keeps_places = after.extent() == before.extent()
+    and every position: u32 { after.is_occupied(position) == before.is_occupied(position) }
+
+  keeps_facts = every fact: Fact {
+    after.has(fact) == before.has(fact) and after.has_evidence(fact) == before.has_evidence(fact)
+  }
+
+  keeps_places and keeps_facts and every rule: Rule { after.holds(rule) == before.holds(rule) }
+}
+
+// Nothing but ranks has changed, and the same facts stand.
+spec fn only_reranks(before: Network, after: Network) -> Bool {
+  keeps_nodes = after.nodes.size == before.nodes.size and every at in 0..before.nodes.size {
+    after.nodes[at].support == before.nodes[at].support
+      and after.nodes[at].first_use == before.nodes[at].first_use
+      and after.stands(NodeId(at)) == before.stands(NodeId(at))
+  }
+
+  keeps_nodes
+    and identical(after, Network { ..before, nodes: after.nodes, last_rank: after.last_rank })
+}
+
+spec fn Network.outranks(self, fact: Fact, premises: [Fact]) -> Bool {
+  every premise in premises { @rank_of(premise) < @rank_of(fact) }
+}
+
+// If this is a premise of a support, then the nodes have whatever is next in that direction.
+spec fn Network.is_followed(self, id: PremiseId, nodes: Set<NodeId>, direction: Direction) -> Bool {
+  if not @is_support_premise(id) { return true }
+  fact = @premises[id].fact
+  match direction {
+    :up => nodes.has(@user_of(id))
+    :down => nodes.has(fact) or @nodes[fact].rank == evidence_rank
+  }
+}
+
+// Whether a search comes to this premise when it opens the node.
+spec fn Network.leads_from(self, id: PremiseId, node: NodeId, direction: Direction) -> Bool {
+  match direction {
+    :up => @is_use_of(id, node)
+    :down => Int(node) < @nodes.size and @is_premise_of(id, @nodes[node].support)
+  }
+}
+
+// Decreases along the list of premises that a search follows.
+spec fn Network.distance(self, id: PremiseId, direction: Direction) -> Int {
+  match direction {
+    :up => @height(id)
+    :down => @rest(id).size
+  }
+}
+
+// Every premise that the search has passed has been followed.
+spec fn Network.is_searching(self, search: Search, direction: Direction) -> Bool {
+  Search { found, opened, premise } = search
+
+  is_in_place = opened <= found.size
+    and (premise == no_premise
+      or (opened > 0 and @leads_from(premise, found.key_at(opened - 1), direction)))
+
+  misses_nothing = every at in 0..min(opened, found.size) {
+    every id: PremiseId {
+      if @leads_from(id, found.key_at(at), direction)
+          and (at < opened - 1 or @distance(id, direction) > @distance(premise, direction)) {
+        @is_followed(id, found, direction)
+      }
+    }
+  }
+
+  is_in_place and misses_nothing and every node in found { @stands(node) }
+}
+
+// A search in that direction would find nothing more.
+spec fn Network.is_closed(self, nodes: Set<NodeId>, direction: Direction) -> Bool {
+  every node in nodes {
+    @stands(node) and every id: PremiseId {
+      if @leads_from(id, node, direction) { @is_followed(id, nodes, direction) }
+    }
+  }
+}
+
+spec fn Network.rests_on(self, node: NodeId, fact: Fact) -> Bool {
+  Int(node) < @handles.size and @tree_has(@handles[Int(node)], fact)
+}
+
+spec fn Network.all_rest_on(self, nodes: Set<NodeId>, fact: Fact) -> Bool {
+  every node in nodes { @rests_on(node, fact) }
+}
+
+spec fn Network.any_rests_on(self, nodes: Set<NodeId>, fact: Fact) -> Bool {
+  any node in nodes { @rests_on(node, fact) }
+}
+
+proof fn tree_has_root(network: Network, root: Fact) {
+  claim network.tree_has(root, root)
+
+  depth = Depth { levels: 0 }
+  prove network.tree_has_within(root, root, depth.levels)
+}
+
+// A claim rests on all that the premises of its support do.
+proof fn user_rests_on_the_same(network: Network, id: PremiseId) {
+  require network.is_support_premise(id)
+  claim every fact: Fact {
+    if network.rests_on(network.premises[id].fact, fact) {
+      network.rests_on(network.user_of(id), fact)
+    }
+  }
+
+  premises_match_rule(network, network.premises[id].justification)
+  user = network.handles[Int(network.user_of(id))]
+  premise = network.handles[Int(network.premises[id].fact)]
+  prove every fact: Fact {
+    if network.tree_has(premise, fact) { network.tree_has(user, fact) }
+  } by {
+    tree_has_subtree(network, user, premise, fact)
+  }
+}
+
+proof fn tree_has_subtree(network: Network, root: Fact, premise: Fact, fact: Fact) {
+  require network.support_of(root).has(premise)
+  claim if network.tree_has(premise, fact) { network.tree_has(root, fact) }
+
+  prove every depth: Depth {
+    if network.tree_has_within(premise, fact, depth.levels) { network.tree_has(root, fact) }
+  } by {
+    deeper = Depth { levels: max(depth.levels, 0) + 1 }
+    prove network.tree_has_within(root, fact, deeper.levels)
+  }
+}
+
+// Ranks fall on the way down a tree, in any order that suits its supports.
+proof fn lower_trees_lack(before: Network, after: Network, fact: Fact) {
+  require after.is_settled() and only_reranks(before, after)
+  claim every root: Fact {
+    if after.has(root) and after.rank_of(root) < after.rank_of(fact) {
+      not before.tree_has(root, fact)
+    }
+  }
+
+  prove every root: Fact { before.support_of(root) == after.support_of(root) }
+  prove every root: Fact {
+    every depth: Depth {
+      if after.has(root) and after.rank_of(root) < after.rank_of(fact) {
+        not before.tree_has_within(root, fact, depth.levels)
+      }
+    }
+  } by {
+    lower_tree_lacks(before, after, root, fact, depth.levels)
+  }
+}
+
+proof fn lower_tree_lacks(before: Network, after: Network, root: Fact, fact: Fact, levels: Int) {
+  require after.is_settled() and after.has(root) and after.rank_of(root) < after.rank_of(fact)
+  require every other: Fact { before.support_of(other) == after.support_of(other) }
+  decreases levels
+  claim not before.tree_has_within(root, fact, levels)
+
+  if levels > 0 and not after.has_evidence(root) {
+    support_is_older(after, root)
+    prove every premise in after.support_of(root) {
+      not before.tree_has_within(premise, fact, levels - 1)
+    } by {
+      lower_tree_lacks(before, after, premise, fact, levels - 1)
+    }
+  }
+}
