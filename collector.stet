@@ -19,16 +19,19 @@ pub fn Network.withdraw(edit self, evidence: [Fact]) {
   }
 
   claim drops_broken_rules(old self, self) and lists_fallen(old self, self)
+  claim moves_only_broken_trees(old self, self)
   claim never panics except [Network.ranks_are_used_up]
   claim terminates
 
   @decide(evidence)
+  spec decided = self
 
   // No link has been cut yet, so each justification still stands for the same rule.
   prove keeps_links(old self, self)
   prove every id: JustificationId { @rule_of(id) == (old self).rule_of(id) }
   @reclaim_suspects()
   @suspects.clear()
+  proof whole_trees_stay(old self, decided, self)
 }
 
 // Leaves as suspects just the evidence, and the claims that can't be built up without it and the
@@ -42,6 +45,7 @@ fn Network.decide(edit self, evidence: [Fact]) {
   }
 
   claim suspects_only_dependents(old self, self, evidence)
+  claim unseats_only_shaken(old self, self) and @rescues_no_evidence()
   claim never panics except [Network.ranks_are_used_up]
   claim terminates
 
@@ -74,11 +78,13 @@ fn Network.suspect_evidence(edit self, evidence: [Fact]) {
   proved require @is_settled() and @suspects.is_empty()
   proved require every fact in evidence { @has_evidence(fact) }
   claim suspects_evidence(old self, self, evidence)
+  claim unseats_only_shaken(old self, self)
   claim never panics
 
   @doubting = proof_only(@premises.map(_ => no_justification))
   for at, fact in evidence {
     invariant suspects_evidence(old self, self, evidence[..at])
+    invariant unseats_only_shaken(old self, self)
 
     node = NodeId(fact.position)
     if not @is_suspect(node) { @suspect(node) }
@@ -89,11 +95,13 @@ fn Network.unseat_struck(edit self) {
   proved require @is_suspecting() and @strikes_held()
   claim @is_suspecting() and suspects_more(old self, self) and @rests_on_nothing_struck()
   claim @doubting == old @doubting
+  claim unseats_only_shaken(old self, self)
   claim never panics
   claim terminates
 
   for at in 0..@struck.size {
     invariant @is_suspecting() and suspects_more(old self, self)
+    invariant unseats_only_shaken(old self, self)
     invariant every earlier in 0..at { not @is_support(@struck.key_at(earlier)) }
 
     @unseat(@struck.key_at(at))
@@ -105,6 +113,7 @@ fn Network.unseat_struck(edit self) {
 fn Network.spread_suspicion(edit self) {
   proved require @is_suspecting() and @has_spread(0, 0, 0)
   claim @is_suspecting() and suspects_more(old self, self)
+  claim unseats_only_shaken(old self, self)
   claim every id: PremiseId {
     if @holds_premise(id) { @is_doubted(id) == not @stands(@premises[id].fact) }
   }
@@ -116,11 +125,13 @@ fn Network.spread_suspicion(edit self) {
   var next_claim = first_count
   for at in 0..first_count {
     invariant @is_suspecting() and suspects_more(old self, self)
+    invariant unseats_only_shaken(old self, self)
     invariant next_claim == @suspects.size and @has_spread(at, first_count, next_claim)
 
     @doubt_uses(@suspects[at])
     while next_claim < @suspects.size {
       invariant @is_suspecting() and suspects_more(old self, self)
+      invariant unseats_only_shaken(old self, self)
       invariant first_count <= next_claim <= @suspects.size
         and @has_spread(at + 1, first_count, next_claim)
       decreases @nodes.size - next_claim
@@ -139,6 +150,7 @@ fn Network.doubt_uses(edit self, suspect: NodeId) {
   }
 
   claim @is_suspecting() and suspects_more(old self, self)
+  claim unseats_only_shaken(old self, self)
   claim every id: PremiseId {
     @is_doubted(id) == ((old self).is_doubted(id) or @is_use_of(id, suspect))
   }
@@ -149,6 +161,7 @@ fn Network.doubt_uses(edit self, suspect: NodeId) {
   var premise = suspect.first_use
   while premise != no_premise {
     invariant @is_suspecting() and suspects_more(old self, self)
+    invariant unseats_only_shaken(old self, self)
     invariant premise == no_premise or @is_use_of(premise, suspect)
     invariant every id: PremiseId {
       @is_doubted(id)
@@ -169,6 +182,7 @@ fn Network.doubt(edit self, premise: PremiseId) {
   proved require @is_suspecting() and @holds_premise(premise) and not @is_doubted(premise)
   proved require @suspects.has(@premises[premise].fact)
   claim @is_suspecting() and suspects_more(old self, self)
+  claim unseats_only_shaken(old self, self)
   claim every id: PremiseId {
     @is_doubted(id) == ((old self).is_doubted(id) or id == premise)
   }

@@ -14,6 +14,7 @@ part proofs/reclaim
 part proofs/notices
 part proofs/changes
 part proofs/choices
+part proofs/lasting
 part proofs/survivors
 part proofs/walk
 
@@ -130,6 +131,7 @@ pub fn Network.add_evidence(edit self, fact: Fact) {
   proved require @is_settled() and @has_place_for(fact)
   claim @is_settled() and adds_fact(old self, self, fact) and @has_evidence(fact)
   claim every rule: Rule { @holds(rule) == (old self).holds(rule) }
+  claim keeps_supports(old self, self)
 
   @add_node(fact, evidence_rank)
 }
@@ -138,6 +140,7 @@ pub fn Network.add_claim(edit self, fact: Fact, premises: [Fact]) {
   proved require @is_settled() and @has_place_for(fact) and @accepts(premises)
   claim @is_settled() and adds_fact(old self, self, fact) and not @has_evidence(fact)
   claim adds_rule(old self, self, Rule { conclusion: fact, premises })
+  claim keeps_supports(old self, self)
 
   @add_node(fact, @next_rank())
   @justify(fact, premises)
@@ -186,6 +189,12 @@ pub fn Network.justify(edit self, fact: Fact, premises: [Fact]) {
   }
 
   claim adds_rule(old self, self, Rule { conclusion: fact, premises })
+  claim every other: Fact {
+    if @has(other) and (other != fact or not (old self).has_evidence(fact)) {
+      @support_of(other) == (old self).support_of(other)
+    }
+  }
+
   claim never panics
 
   proof justifications_fit(self)

@@ -164,6 +164,12 @@ spec fn only_adds<T: Owned>(before: FactHeap<T>, after: FactHeap<T>, fact: Fact)
   }
 }
 
+spec fn moves_nothing<T: Owned>(before: FactHeap<T>, after: FactHeap<T>) -> Bool {
+  every fact: Fact {
+    if before.has(fact) { after.beneath(fact) == before.beneath(fact) }
+  }
+}
+
 pub fn FactHeap.new() -> FactHeap<T> {
   claim result.ledger == Ledger {}
   claim result.limits() == (u32.max_value(), u32.max_value())
@@ -182,6 +188,7 @@ pub fn FactHeap.add_evidence(edit self, take value: T) -> Fact fails Refusal {
   }
 
   claim if succeeds { @ledger == (old @ledger).with_evidence(result) }
+  claim moves_nothing(old self, self)
   claim never panics
   claim terminates
 
@@ -205,6 +212,7 @@ pub fn FactHeap.add_claim(edit self, take value: T, premises: [Fact]) -> Fact fa
   }
 
   claim if succeeds { @ledger == (old @ledger).with_rule(result, premises) }
+  claim moves_nothing(old self, self)
   claim never panics except [Network.ranks_are_used_up]
   claim terminates
 
@@ -229,6 +237,7 @@ pub fn FactHeap.justify(edit self, conclusion: Fact, premises: [Fact]) fails Ref
 
   claim identical(@values, old @values)
   claim if succeeds { @ledger == (old @ledger).with_rule(conclusion, premises) }
+  claim moves_nothing(old self, self)
   claim never panics
   claim terminates
 
@@ -336,6 +345,7 @@ pub fn FactHeap.withdraw(edit self, evidence: [Fact]) -> List<Fallen<T>> fails R
 
   claim if succeeds { @ledger == (old @ledger).without(evidence) }
   claim if succeeds { accounts_for(old @values, @values, result) }
+  claim network.moves_only_broken_trees(old @network, @network)
   claim never panics except [Network.ranks_are_used_up]
   claim terminates
 
@@ -360,6 +370,7 @@ pub fn FactHeap.apply(edit self, notice: [Entry]) -> Applied<T> fails Refusal {
   claim if fails why { identical(self, old self) and @explains_notice(why, notice) }
   claim if succeeds { @ledger == notices.amended(old @ledger, notice) }
   claim if succeeds { accounts_for(old @values, @values, result.fallen) }
+  claim network.moves_only_broken_trees(old @network, @network)
   claim if succeeds {
     network.is_true_impact(old @network, @network, notice, result.impact)
   }

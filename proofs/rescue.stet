@@ -37,6 +37,8 @@ spec fn Network.overlooks(self, id: JustificationId) -> Bool {
 
 // Some claims among the suspects have been cleared, and none that could be is newly overlooked.
 spec fn rescues_some(before: Network, after: Network) -> Bool {
+  if not keeps_links(before, after) { return false }
+
   clears_only_claims = every node: NodeId {
     if after.stands(node) != before.stands(node) {
       after.stands(node)
@@ -45,13 +47,17 @@ spec fn rescues_some(before: Network, after: Network) -> Bool {
     }
   }
 
+  moves_only_suspects = every at in 0..before.nodes.size {
+    after.nodes[at].support == before.nodes[at].support or before.suspects.has(NodeId(at))
+  }
+
   overlooks_no_more = every id: JustificationId {
     if after.overlooks(id) { before.overlooks(id) }
   }
 
-  keeps_links(before, after)
-    and after.suspects == before.suspects
+  after.suspects == before.suspects
     and clears_only_claims
+    and moves_only_suspects
     and overlooks_no_more
 }
 

@@ -1,0 +1,107 @@
+// Proves that a claim stays on its support, chosen or not, for as long as its tree is whole.
+part of network
+
+pub spec fn keeps_supports(before: Network, after: Network) -> Bool {
+  every fact: Fact {
+    if before.has(fact) { after.support_of(fact) == before.support_of(fact) }
+  }
+}
+
+// Every fact and every justification that the root's tree used is still there.
+pub spec fn keeps_tree_whole(before: Network, after: Network, root: Fact) -> Bool {
+  every fact: Fact {
+    if before.tree_has(root, fact) {
+      after.has(fact)
+        and (before.has_evidence(fact)
+          or after.holds(Rule { conclusion: fact, premises: before.support_of(fact) }))
+    }
+  }
+}
+
+pub spec fn moves_only_broken_trees(before: Network, after: Network) -> Bool {
+  every root: Fact {
+    if before.has(root) and keeps_tree_whole(before, after, root) {
+      after.support_of(root) == before.support_of(root)
+    }
+  }
+}
+
+// The justification is struck, or uses a fact that has been suspected.
+spec fn Network.is_shaken(self, id: JustificationId) -> Bool { @is_lost_with(id, @suspects) }
+
+// A claim has only been moved or suspected if its support was shaken.
+spec fn unseats_only_shaken(before: Network, after: Network) -> Bool {
+  after.nodes.size == before.nodes.size and every node: NodeId {
+    if before.stands(node) {
+      support = before.nodes[node].support
+      if support != no_justification
+          and (after.suspects.has(node) or after.nodes[node].support != support) {
+        after.is_shaken(support)
+      }
+    }
+  }
+}
+
+spec fn Network.rescues_no_evidence(self) -> Bool {
+  every node in @suspects {
+    if @stands(node) { @nodes[node].support != no_justification }
+  }
+}
+
+// How the network in which the collector has decided relates to those before and after.
+spec fn decides_between(before: Network, decided: Network, after: Network) -> Bool {
+  drops_struck = every id: JustificationId {
+    if decided.struck.has(id) and before.rule_of(id) is some(rule) { not after.holds(rule) }
+  }
+
+  before.is_settled()
+    and keeps_cells(before, decided)
+    and unseats_only_shaken(before, decided)
+    and decided.rescues_no_evidence()
+    and drops_struck
+    and every fact: Fact { after.has(fact) == decided.has(fact) }
+}
+
+proof fn whole_trees_stay(before: Network, decided: Network, after: Network) {
+  require decides_between(before, decided, after) and keeps_supports(after, decided)
+  claim moves_only_broken_trees(before, after)
+
+  prove every root: Fact {
+    if before.has(root) and keeps_tree_whole(before, after, root) {
+      after.support_of(root) == before.support_of(root)
+    }
+  } by {
+    whole_tree_is_left_alone(before, decided, after, root)
+    tree_has_root(before, root)
+    prove decided.support_of(root) == before.support_of(root)
+  }
+}
+
+// Suspicion only climbs from premises, so it can't enter a tree that has lost nothing.
+proof fn whole_tree_is_left_alone(before: Network, decided: Network, after: Network, root: Fact) {
+  require decides_between(before, decided, after)
+  require before.has(root) and keeps_tree_whole(before, after, root)
+  decreases before.rank_of(root) - evidence_rank
+  claim not decided.suspects.has(NodeId(root.position))
+  claim decided.nodes[root.position].support == before.nodes[root.position].support
+
+  tree_has_root(before, root)
+  if not before.has_evidence(root) {
+    support = before.nodes[root.position].support
+    support_is_older(before, root)
+    premises_match_rule(before, support)
+    prove every premise in before.support_of(root) {
+      not decided.suspects.has(NodeId(premise.position))
+    } by {
+      prove every fact: Fact {
+        if before.tree_has(premise, fact) { before.tree_has(root, fact) }
+      } by {
+        tree_has_subtree(before, root, premise, fact)
+      }
+
+      whole_tree_is_left_alone(before, decided, after, premise)
+    }
+
+    prove not decided.is_shaken(support)
+  }
+}
