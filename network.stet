@@ -323,6 +323,7 @@ pub fn Network.justifications_of<T: Owned>(self, fact: Fact, values: Slots<T>) -
     if @holds(rule) and rule.conclusion == fact { result.has(rule.premises) }
   }
 
+  claim if not @has_evidence(fact) { result.size > 0 and result[0] == @support_of(fact) }
   claim never panics
   claim terminates
 
@@ -333,6 +334,12 @@ pub fn Network.justifications_of<T: Owned>(self, fact: Fact, values: Slots<T>) -
   var found = List<List<Fact>>(), justification = support
   loop {
     invariant @justifies(justification, node)
+    invariant if found.is_empty() {
+      justification == support
+    } else {
+      found[0] == @support_of(fact)
+    }
+
     invariant every premises in found { @holds(Rule { conclusion: fact, premises }) }
     invariant every id: JustificationId {
       if @justifies(id, node) and @is_passed(support, id, justification) {

@@ -2,6 +2,7 @@
 // its proofs, and the package's users can't import it.
 import ./ledger { Depth }
 import ./notice { strikes }
+import ./outline { children }
 import ./support { Entry, Fact, FactHeap, Ledger, Refusal, Rule }
 
 spec fn names(batches: [List<Fact>], fact: Fact) -> Bool {
@@ -208,6 +209,34 @@ pub fn preview_foretells(edit heap: FactHeap<Int>, notice: [Entry]) -> Bool {
 
   applied = heap.apply(notice) catch _ { return false }
   applied.impact == foretold
+}
+
+// What a reader sees after a choice: the chosen premises are beneath the claim in its own tree and
+// in any other that unfolds it, and they come first among its justifications.
+pub fn show_choice(edit heap: FactHeap<Int>, conclusion: Fact, premises: [Fact], root: Fact)
+    fails Refusal {
+  claim if succeeds {
+    heap.supporting_tree(conclusion) is some(rows) and children(rows, 0) == premises
+  }
+
+  claim if succeeds and heap.supporting_tree(root) is some(rows) {
+    every at, row in rows {
+      if row.fact == conclusion and row.basis == :premises { children(rows, at) == premises }
+    }
+  }
+
+  claim if succeeds {
+    heap.justifications(conclusion) is some(found) and found.size > 0 and found[0] == premises
+  }
+
+  heap.choose(conclusion, premises)
+}
+
+// A writer is never refused a justification that's made only of evidence.
+pub proof fn evidence_can_be_chosen(heap: FactHeap<Int>, rule: Rule) {
+  require heap.ledger.rules.has(rule)
+    and every premise in rule.premises { heap.is_evidence(premise) }
+  claim heap.can_choose(rule.conclusion, rule.premises)
 }
 
 // Each justification that any of these claims was given needs another of them, or a fact that's

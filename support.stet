@@ -469,6 +469,10 @@ pub fn FactHeap.justifications(self, fact: Fact) -> List<List<Fact>>? {
     }
   }
 
+  claim if result is some(found) and not fact.is_evidence {
+    found.size > 0 and found[0] == @beneath(fact)
+  }
+
   claim never panics
   claim terminates
 
@@ -486,6 +490,13 @@ pub fn FactHeap.supporting_tree(self, fact: Fact) -> List<TreeRow>? {
 
   // So a move in an impact is a change in what's directly beneath the root.
   claim if result is some(rows) { outline.children(rows, 0) == @network.support_of(fact) }
+
+  // Every tree that unfolds a claim shows the same premises beneath it.
+  claim if result is some(rows) {
+    every at, row in rows {
+      if row.basis == :premises { outline.children(rows, at) == @beneath(row.fact) }
+    }
+  }
 
   claim never panics
   claim terminates

@@ -19,6 +19,10 @@ pub fn Network.tree_of<T: Owned>(self, root: Fact, values: Slots<T>) -> List<Tre
 
   claim every row in result { @has(row.fact) }
   claim children(result, 0) == @support_of(root)
+  claim every at, row in result {
+    if row.basis == :premises { children(result, at) == @support_of(row.fact) }
+  }
+
   claim never panics
   claim terminates
 
