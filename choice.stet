@@ -127,8 +127,6 @@ fn Network.rank_above(edit self, fact: Fact, premises: [Fact]) -> Bool {
       and @rank_of(@handles[Int(id)]) >= @rank_of(fact)
   }
 
-  prove if not newer.is_empty() { newer.has(newer[0]) and not @outranks(fact, premises) }
-  prove -@last_rank <= @rank_of(fact) <= @last_rank
   proof lower_trees_lack(self, self, fact)
   if newer.is_empty() { return true }
 
@@ -148,15 +146,17 @@ fn Network.rank_above(edit self, fact: Fact, premises: [Fact]) -> Bool {
 
   if above.is_done() {
     if newer.any(premise => above.found.has(premise)) { return false }
+
+    // Nor is an older premise raised with the claim, since it ranks too low to rest on it.
     prove every premise in premises { not above.found.has(NodeId(premise.position)) }
     @reorder(above.found, :up)
-    prove @outranks(fact, premises)
   } else {
     if below.found.has(node) { return false }
     @reorder(below.found, :down)
-    prove @outranks(fact, premises)
   }
 
+  // The premises now rank below the claim, which shows that none of them rested on it.
+  prove @outranks(fact, premises)
   proof lower_trees_lack(old self, self, fact)
   true
 }
@@ -230,7 +230,6 @@ fn Network.reorder(edit self, claims: Set<NodeId>, direction: Direction) {
 
   var in_order = claims.keys()
   in_order.sort_by_int(node => direction.sign * node.rank)
-  prove in_order.all_distinct(node => node)
   prove every node: NodeId { in_order.has(node) == claims.has(node) }
   for at, node in in_order {
     invariant only_reranks(old self, self)

@@ -161,7 +161,6 @@ fn Network.doubt_uses(edit self, suspect: NodeId) {
   var premise = suspect.first_use
   while premise != no_premise {
     invariant @is_suspecting() and suspects_more(old self, self)
-    invariant unseats_only_shaken(old self, self)
     invariant premise == no_premise or @is_use_of(premise, suspect)
     invariant every id: PremiseId {
       @is_doubted(id)
@@ -429,6 +428,7 @@ fn Network.remove_struck(edit self) {
   claim terminates
 
   for at in 0..@struck.size {
+    // Removing one leaves the later ones, so each is still held when its turn comes.
     invariant every other in 0..@struck.size {
       @holds_justification(@struck.key_at(other)) == (other >= at)
     }

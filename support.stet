@@ -164,6 +164,7 @@ spec fn only_adds<T: Owned>(before: FactHeap<T>, after: FactHeap<T>, fact: Fact)
   }
 }
 
+// So no addition undoes a choice.
 spec fn moves_nothing<T: Owned>(before: FactHeap<T>, after: FactHeap<T>) -> Bool {
   every fact: Fact {
     if before.has(fact) { after.beneath(fact) == before.beneath(fact) }

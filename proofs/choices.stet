@@ -113,12 +113,7 @@ spec fn Network.any_rests_on(self, nodes: Set<NodeId>, fact: Fact) -> Bool {
   any node in nodes { @rests_on(node, fact) }
 }
 
-proof fn tree_has_root(network: Network, root: Fact) {
-  claim network.tree_has(root, root)
-
-  depth = Depth { levels: 0 }
-  prove network.tree_has_within(root, root, depth.levels)
-}
+proof fn tree_has_root(network: Network, root: Fact) { claim network.tree_has(root, root) }
 
 // A claim rests on all that the premises of its support do.
 proof fn user_rests_on_the_same(network: Network, id: PremiseId) {
@@ -160,7 +155,6 @@ proof fn lower_trees_lack(before: Network, after: Network, fact: Fact) {
     }
   }
 
-  prove every root: Fact { before.support_of(root) == after.support_of(root) }
   prove every root: Fact {
     every depth: Depth {
       if after.has(root) and after.rank_of(root) < after.rank_of(fact) {
