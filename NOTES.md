@@ -33,7 +33,6 @@ None.
 - Like a withdrawal, a notice is refused as `:gone` if its evidence or claim is a handle that this heap can't have given. Such a handle among a strike's premises only gets the strike skipped.
 - An impact lists each claim that fell, lost a justification or moved. A survivor has moved if the premises directly beneath it in its tree differ from before, so a change to another copy of the same justification isn't a move.
 - A lost justification that was given twice is listed twice. A removed premise that it names twice is listed twice among its removed premises.
-- A choice is refused as `:circular` if a chosen premise is the claim, or has the claim in its tree, since rule 5 or rule 11 would have to give. That holds even if the premise has a spare that avoids the claim. The writer can choose that spare first.
-- A choice that names evidence as its claim is refused as `:not_a_claim`, standing or not. `:gone` is only said of the claim, so one that names a removed premise is refused as `:no_such_justification`.
-- A choice with several faults is refused for the first of these: `:not_a_claim`, `:gone`, `:no_premises`, `:no_such_justification`, `:circular`.
-- Once a choice has ended, nothing remembers it. The claim may move even if the chosen premises all survive, and doesn't go back by itself.
+- A choice is refused as `:circular` even if the premise that rests on the claim has a spare that avoids it, since no other claim may move.
+- Once a choice has ended, nothing remembers it, so a claim that moved doesn't go back by itself.
+- A choice whose claim is a handle that this heap can't have given is refused as `:gone`.

@@ -1,5 +1,5 @@
 # support
-A collector for derived facts. It holds evidence, such as test reports, and claims that rest on evidence and on other claims. A claim can have several justifications, and lives only while every premise of at least one of them lives, all the way down to standing evidence. Withdraw some evidence, and it reclaims the claims that lost their support, lists them, and gives a supporting tree for anything that's left. A change notice can also take back a justification or a claim, can be tried first, and reports all that it does.
+A collector for derived facts. It holds evidence, such as test reports, and claims that rest on evidence and on other claims. A claim can have several justifications, and lives only while every premise of at least one of them lives, all the way down to standing evidence. Withdraw some evidence, and it reclaims the claims that lost their support, lists them, and gives a supporting tree for anything that's left. A change notice can also take back a justification or a claim, can be tried first, and reports all that it does. A writer can choose which justification a tree shows.
 
 Add it to a Stet project with `stet add PATH/TO/THIS/FOLDER acme/support`, where `acme` is any scope that you like.
 
@@ -107,6 +107,62 @@ An `Impact` has three lists.
 
 Entries are judged against the heap as it was before the notice, and a repeated one counts once. A preview changes nothing, but needs a heap that you may edit, since it tries the notice in place and then undoes it.
 
+## Choosing what a tree shows
+`choose(claim, premises)` names one of a claim's justifications, by its premises in the order given. The claim's tree, and every tree that unfolds the claim, then shows those premises directly beneath it, and `justifications` lists them first. The others stay as spares, and no other claim moves. This example is demo/choice.stet.
+
+```stet
+import acme/support { Fact, FactHeap }
+
+fn print_tree(heap: FactHeap<Text>, root: Fact) {
+  for row in heap.supporting_tree(root) else [] {
+    Console.print("{"  ".repeat(row.depth)}{heap.get(row.fact) else ""}")
+  }
+}
+
+fn main() {
+  var heap = FactHeap<Text>.new()
+  analysis = heap.add_evidence("analysis")
+  lasts = heap.add_claim("lasts", [analysis])
+  airworthy = heap.add_claim("airworthy", [lasts])
+  rig = heap.add_evidence("rig")
+  tested = heap.add_claim("tested", [rig])
+  heap.justify(lasts, [tested])
+
+  // The authority would rather see the test.
+  heap.choose(lasts, [tested])
+  print_tree(heap, airworthy)
+
+  heap.justify(tested, [airworthy])
+  heap.choose(tested, [airworthy]) catch :circular(_) { Console.print("refused: a circle") }
+
+  // The tree loses a fact, so the choice ends, and the spare takes over.
+  _ = heap.withdraw([rig])
+  print_tree(heap, airworthy)
+}
+```
+```text
+airworthy
+  lasts
+    tested
+      rig
+refused: a circle
+airworthy
+  lasts
+    analysis
+```
+
+**A choice lasts** until you choose again for that claim, or until a withdrawal or a notice removes a fact or strikes a justification that the claim's tree uses, at any depth. The claim is then rescued or reclaimed as usual. It may move, even if the chosen premises survive, and an impact reports that as a move from them. Additions, previews and choices for other claims never undo a choice.
+
+Choosing what's already shown succeeds, and changes nothing. A choice that can't be honored changes nothing either, and fails with the first of these that applies.
+
+| Refusal | Why |
+|-|-|
+| `:not_a_claim(fact)` | It names evidence as the claim, standing or not. |
+| `:gone(claim)` | The claim has fallen. |
+| `:no_premises` | It names no premises. |
+| `:no_such_justification(claim)` | The claim has no justification with just those premises in that order. It may have been struck, or have lost a premise. |
+| `:circular(claim)` | One of the premises is the claim, or has the claim in its tree. If that premise can stand without the claim, make the choices that show it first. |
+
 ## Calls
 A `FactHeap<T>` keeps a value of your type `T` for each fact. A `Fact` is a handle of twelve bytes, which can be a Map's key. Use it only with the heap that it came from, since another heap may take it for one of its own.
 
@@ -115,6 +171,7 @@ A `FactHeap<T>` keeps a value of your type `T` for each fact. A `Fact` is a hand
 | `add_evidence(value)` | Adds a fact that stands until it's withdrawn. |
 | `add_claim(value, premises)` | Adds a claim with its first justification. |
 | `justify(claim, premises)` | Gives a claim another justification, which may close a circle. |
+| `choose(claim, premises)` | Makes trees show that justification of the claim. |
 | `withdraw(evidence)` | Withdraws a list of evidence, and skips any that's already withdrawn. Returns the handle and value of all that was removed, starting with the evidence. |
 | `preview(notice)` | Returns the `Impact` that applying the notice next would have. |
 | `apply(notice)` | Applies the notice. Returns its `impact`, and in `fallen` the handle and value of all that was removed. |
@@ -126,7 +183,7 @@ A `FactHeap<T>` keeps a value of your type `T` for each fact. A `Fact` is a hand
 
 `get`, `supporting_tree` and `justifications` return none for a fact that has fallen. A fall is final: adding the evidence again doesn't bring a claim back.
 
-The first four calls fail with a `Refusal` if they're given a fact that's `:gone` (other than evidence that's withdrawn again), a justification with `:no_premises`, or a fact of the wrong kind (`:not_a_claim`, `:not_evidence`). `preview` and `apply` refuse a whole notice if it names a fact of the wrong kind, standing or not, or strikes a justification with `:no_premises`. They only say `:gone` of evidence or a claim that this heap never had. A heap is `:full` at 2^32 - 1 facts, or as many premises.
+`add_evidence`, `add_claim`, `justify` and `withdraw` fail with a `Refusal` if they're given a fact that's `:gone` (other than evidence that's withdrawn again), a justification with `:no_premises`, or a fact of the wrong kind (`:not_a_claim`, `:not_evidence`). `preview` and `apply` refuse a whole notice if it names a fact of the wrong kind, standing or not, or strikes a justification with `:no_premises`. They only say `:gone` of evidence or a claim that this heap never had. A heap is `:full` at 2^32 - 1 facts, or as many premises.
 
 ## How it works
 Each claim rests on one of its justifications, its *support*, and the supports never form a circle. A withdrawal has three steps (collector.stet).
@@ -137,6 +194,8 @@ Each claim rests on one of its justifications, its *support*, and the supports n
 A notice takes the same steps (impact.stet), in which a claim whose support is struck moves or is suspected too, and a struck justification rescues nothing. The impact is read off before the third step. A preview then puts back what the first two changed, in place of reclaiming.
 
 The time of either is linear in the affected neighborhood: the suspects, their justifications, the justifications that use them, and the alternatives of each claim that lost its support. For a notice, it also has the justifications of each claim that an entry names, and the premises that the impact lists. So strike many of one claim's justifications in one notice, and not in one each. Nothing recurses. Besides its value, a fact takes about 24 bytes, and a justification takes 20, plus 20 for each premise.
+
+A choice looks through the claim's justifications for the one that it names, and makes that the support (choice.stet). If its premises all count as older than the claim, that's all. Otherwise it searches up through what rests on the claim, and down through the trees of the newer premises, in step. The side that's finished first shows whether there would be a circle, and is reordered so that the premises count as older. So a choice takes about as long as searching and sorting the *smaller* side, and is only slow if both are large.
 
 These times are from test/scale.stet, on one core of a small virtual machine, with a million claims.
 
@@ -152,9 +211,11 @@ These times are from test/scale.stet, on one core of a small virtual machine, wi
 | Preview withdrawing a report that one claim rests on | 250 ns |
 | Strike a spare justification | 300 ns |
 | Preview and then apply a strike that fells the chain | 1 s |
+| Choose a new claim on a new report, even for the base of the chain | 200 ns |
+| Choose a new claim that comes between the halves of the chain | 0.1 s |
 
 ## What's proved
-The main claims are in support.stet and proved.stet, and are about the real code, links and all. They compare a heap with its *ledger*: the evidence that hasn't been withdrawn, and every justification that was given and hasn't been struck. ledger.stet defines what can be built up from one, notice.stet what a notice does to one, outline.stet what makes a tree sound, and proofs/changes.stet what makes an impact true. The invariants and lemmas behind them are in proofs/.
+The main claims are in support.stet and proved.stet, and are about the real code, links and all. They compare a heap with its *ledger*: the evidence that hasn't been withdrawn, and every justification that was given and hasn't been struck. ledger.stet defines what can be built up from one, notice.stet what a notice does to one, outline.stet what makes a tree sound, proofs/changes.stet what makes an impact true, and proofs/lasting.stet how long a choice lasts. The invariants and lemmas behind them are in proofs/.
 
 - **A claim stands exactly when it can be built up from standing evidence by justifications that aren't struck,** after every call. So claims that only justify one another all fall, a justification that's missing a premise supports nothing, and no claim falls while it has a complete one.
 - **The order of notices and withdrawals never changes the survivors,** even if they overlap or some are refused. Nor does how standing evidence is split among withdrawals.
@@ -163,14 +224,17 @@ The main claims are in support.stet and proved.stet, and are about the real code
 - **An impact tells all that changed and nothing else.** It lists just the facts that were removed, the claims that fell, lost a justification or moved, and the entries that had nothing to act on, once each. For each claim it has just the justifications that were lost, and what it says of those, of a fall and of a move is true.
 - **A preview gives exactly the impact or the refusal that applying the notice next does,** in the same order, and leaves the heap identical.
 - **Whatever stands has a sound tree.** It uses only justifications that were given and aren't struck, with all of their premises in order, has no circle, ends in standing evidence, and unfolds no claim twice.
+- **After a choice that isn't refused, every tree that unfolds the claim shows the chosen premises, and no other claim has moved.** No fact, value or justification is gained or lost. Choosing what's already shown leaves the heap identical.
+- **A choice is refused only if it can't be honored:** the claim doesn't have that justification, or would be beneath itself.
+- **A choice lasts.** No addition moves a claim, and a withdrawal or a notice only moves one whose tree lost a fact or a justification.
 - `add_evidence` makes evidence, and `add_claim` makes a claim. Evidence stands until a withdrawal or a notice names it.
-- `justifications` lists a justification from when it's given until it's struck or loses a premise, and lists no other.
+- `justifications` lists a justification from when it's given until it's struck or loses a premise, and lists no other. It starts with the one that the tree uses.
 - A withdrawal or an applied notice lists exactly the facts that it removed, once each and with their values, and leaves every other value as it was.
 - No later call brings back a fact that fell, or gives its handle to another. The memory that it and its justifications took is listed for reuse, except that a fact's slot is retired after 2^32 - 1 uses.
 - An added value is found under a handle that wasn't in use, and adding a fact or a justification removes or changes no other value.
 - `has`, `get`, `facts` and `size` agree about what stands.
 - A call that's refused changes nothing. It's refused only for the reasons above, and what the refusal says is true. A heap is only `:full` at 2^32 - 1 facts and retired slots, or as many premises.
-- **Every call ends, and none panics,** whatever handles it's given. The one exception is a deliberate panic once a heap's count of added and rescued claims has reached 2^63 - 2.
+- **Every call ends, and none panics,** whatever handles it's given. The one exception is a deliberate panic once a heap's count of the claims that were added, rescued or reordered by a choice has reached 2^63 - 2.
 - The collector only suspects the withdrawn evidence, and claims that have a justification which is struck or uses another suspect.
 
 Where the proofs stop:
@@ -179,10 +243,10 @@ Where the proofs stop:
 - A handle from another heap, or one that a copy of this heap gave out, may be taken for one of this heap's own. The rules then hold of the fact that it was taken for, and a withdrawal or a notice may skip it as already gone.
 
 ## What's only tested
-- **That a call's work stays in its neighborhood.** test/scale.stet makes up to a million small withdrawals, previews, notices, rescues and trees in a heap of a million claims, under a time limit. It also makes single withdrawals and previews that go through a million justifications or premises of one claim. network.tests checks that suspicion stops at a claim that can move to an older justification.
-- The order of what's listed: a withdrawal or an impact starts with the evidence, its claims with those that fell, and `justifications` with the one that the tree uses. Skipped entries are in the order given, and `fallen` in that of `removed`.
-- That a justification which was given twice is listed twice, by `justifications` and in an impact, and one that was given once only once. Likewise a removed premise that it names twice.
-- That the count which leads to the panic only goes up by one for each added or rescued claim.
-- The wording of a refusal. That a notice with several faulty entries is refused for the first. If another call has several faults, nothing says which one it's refused for.
+- **That a call's work stays in its neighborhood.** test/scale.stet makes up to a million small withdrawals, previews, notices, choices, rescues and trees in a heap of a million claims, under a time limit. It also makes single withdrawals and previews that go through a million justifications or premises of one claim. network.tests checks that suspicion stops at a claim that can move to an older justification, and that a choice only reorders its smaller side.
+- The order of what's listed: a withdrawal or an impact starts with the evidence, and its claims with those that fell. Skipped entries are in the order given, and `fallen` in that of `removed`.
+- That a justification which was given twice is listed twice, by `justifications` and in an impact, even after a choice, and one that was given once only once. Likewise a removed premise that it names twice.
+- That the count which leads to the panic only goes up by one for each claim that's added, rescued or reordered.
+- The wording of a refusal. That a notice with several faulty entries is refused for the first, and a choice with several faults for the first in the table above. If another call has several faults, nothing says which one it's refused for.
 
 tests/model.tests also compares the package with a plain model that shares nothing with the claims, on random histories and on every one of a family of small heaps. The indexes of the heap's internal links are still checked at run time, though they're proved to be in range.

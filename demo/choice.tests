@@ -1,0 +1,18 @@
+import system { FakeLog, FakeStdout }
+
+test "the choice is shown until its tree loses a fact" {
+  var stdout = FakeStdout.new()
+  code = with Console = edit stdout, Log = FakeLog.new() { main() }
+  expect code == 0
+  expect stdout.out.utf8_lossy() == """
+    airworthy
+      lasts
+        tested
+          rig
+    refused: a circle
+    airworthy
+      lasts
+        analysis
+
+    """
+}
