@@ -359,7 +359,17 @@ pub fn FactHeap.withdraw(edit self, evidence: [Fact]) -> List<Fallen<T>> fails R
   @network.withdraw(evidence.filter(fact => @has(fact)))
   @ledger = proof_only(@ledger.without(evidence))
   proof network.survivors_are_built(@network, @ledger)
-  remove_values(edit @values, @network.fallen)
+  fallen = remove_values(edit @values, @network.fallen)
+
+  // Together these reach the prover's limit in some releases that import the package.
+  prove @network.follows(@ledger)
+  prove @network.agrees_on_kinds()
+  prove @network.matches(@values)
+  prove every rule in @ledger.rules {
+    every fact in rule.premises { @network.has(fact) or @values.is_spent(fact) }
+  }
+
+  fallen
 }
 
 // Applies a change notice, whose entries take effect together, and reclaims every claim that can no
