@@ -215,35 +215,48 @@ These times are from test/scale.stet, on one core of a small virtual machine, wi
 | Choose a new claim that comes between the halves of the chain | 0.1 s |
 
 ## What's proved
-The main claims are in support.stet and proved.stet, and are about the real code, links and all. They compare a heap with its *ledger*: the evidence that hasn't been withdrawn, and every justification that was given and hasn't been struck. ledger.stet defines what can be built up from one, notice.stet what a notice does to one, outline.stet what makes a tree sound, proofs/changes.stet what makes an impact true, and proofs/lasting.stet how long a choice lasts. The invariants and lemmas behind them are in proofs/.
+These rules are proved of the real code, for every heap and every input, within the limits that follow them.
 
+What stands:
 - **A claim stands exactly when it can be built up from standing evidence by justifications that aren't struck,** after every call. So claims that only justify one another all fall, a justification that's missing a premise supports nothing, and no claim falls while it has a complete one.
-- **The order of notices and withdrawals never changes the survivors,** even if they overlap or some are refused. Nor does how standing evidence is split among withdrawals.
-- Whether a withdrawal or a notice is refused doesn't depend on the others. A withdrawal that names only this heap's evidence never is, and leaves none of it standing.
-- A notice that isn't refused leaves none of the evidence that it withdraws, the claims that it retires or the justifications that it strikes.
-- **An impact tells all that changed and nothing else.** It lists just the facts that were removed, the claims that fell, lost a justification or moved, and the entries that had nothing to act on, once each. For each claim it has just the justifications that were lost, and what it says of those, of a fall and of a move is true.
-- **A preview gives exactly the impact or the refusal that applying the notice next does,** in the same order, and leaves the heap identical.
-- **Whatever stands has a sound tree.** It uses only justifications that were given and aren't struck, with all of their premises in order, has no circle, ends in standing evidence, and unfolds no claim twice.
-- **After a choice that isn't refused, every tree that unfolds the claim shows the chosen premises, and no other claim has moved.** No fact, value or justification is gained or lost. Choosing what's already shown leaves the heap identical.
-- **A choice is refused only if it can't be honored:** the claim doesn't have that justification, or would be beneath itself.
-- **A choice lasts.** No addition moves a claim, and a withdrawal or a notice only moves one whose tree lost a fact or a justification.
 - `add_evidence` makes evidence, and `add_claim` makes a claim. Evidence stands until a withdrawal or a notice names it.
+- **Making the same notices and withdrawals in another order leaves the same survivors,** even if they overlap or some are refused. So does splitting the same standing evidence among withdrawals in another way. The survivors' trees may differ.
+
+Withdrawals and notices:
+- Unless it's refused, a withdrawal or a notice leaves none of the evidence that it withdraws, the claims that it retires or the justifications that it strikes.
+- It lists exactly the facts that it removed, once each and with their values, and leaves every other value as it was.
+- It only suspects the withdrawn evidence, and claims with a justification that's struck or that uses another suspect.
+- **An impact tells all that changed and nothing else.** It lists the facts that were removed, the claims that fell, lost a justification or moved, and the entries that had nothing to act on, once each. What it says of each claim's fall, move and lost justifications is true and complete.
+- **A preview gives exactly the impact or the refusal that applying the notice next does,** in the same order, and leaves the heap identical.
+
+Trees and choices:
+- **Whatever stands has a sound tree.** It uses only justifications that were given and aren't struck, with all of their premises in order, has no circle, ends in standing evidence, and unfolds no claim twice.
 - `justifications` lists a justification from when it's given until it's struck or loses a premise, and lists no other. It starts with the one that the tree uses.
-- A withdrawal or an applied notice lists exactly the facts that it removed, once each and with their values, and leaves every other value as it was.
-- No later call brings back a fact that fell, or gives its handle to another. The memory that it and its justifications took is listed for reuse, except that a fact's slot is retired after 2^32 - 1 uses.
-- An added value is found under a handle that wasn't in use, and adding a fact or a justification removes or changes no other value.
+- **After a choice that isn't refused, every tree that unfolds the claim shows the chosen premises, and no other claim has moved.** No fact, value or justification is gained or lost. Choosing what's already shown leaves the heap identical.
+- **A choice is refused only if** the claim doesn't have that justification, or one of the chosen premises is the claim or has it in its present tree.
+- **A choice lasts while the claim's tree loses nothing.** No addition moves a claim, and a withdrawal or a notice only moves one whose tree lost a fact or a justification. After such a loss, at any depth, the claim may move even if the chosen premises survive.
+
+Handles and values:
+- An added value is found under a handle that wasn't in use. Adding a fact or a justification removes or changes no other value.
 - `has`, `get`, `facts` and `size` agree about what stands.
-- A call that's refused changes nothing. It's refused only for the reasons above, and what the refusal says is true. A heap is only `:full` at 2^32 - 1 facts and retired slots, or as many premises.
+- No later call brings back a fact that fell, or gives its handle to another. The memory that it and its justifications took is freed for later additions, except that a fact's slot is retired after 2^32 - 1 uses.
+
+Refusals and panics:
+- A call that's refused leaves the heap as it was, though a refused addition doesn't hand your value back. A call is refused only for the reasons above, and what the refusal says is true.
+- No withdrawal or notice changes whether another is refused. A withdrawal that names only this heap's evidence never is.
+- A heap is only `:full` when a call would take it past 2^32 - 1 premises, or as many facts, counting retired slots.
 - **Every call ends, and none panics,** whatever handles it's given. The one exception is a deliberate panic once a heap's count of the claims that were added, rescued or reordered by a choice has reached 2^63 - 2.
-- The collector only suspects the withdrawn evidence, and claims that have a justification which is struck or uses another suspect.
 
 Where the proofs stop:
-- They're checked for a heap of Ints. The code never looks inside a value, and if a claim of your own relies on some, your release proves those for your type.
-- They assume that memory doesn't run out, and say nothing of time.
+- They say nothing of time, and assume that memory doesn't run out.
+- They treat all copies of a justification as one. How many copies are kept or listed is only tested.
+- They're checked for a heap of Ints, and the code never looks inside a value. Your own release proves those that it relies on again, for your type.
 - A handle from another heap, or one that a copy of this heap gave out, may be taken for one of this heap's own. The rules then hold of the fact that it was taken for, and a withdrawal or a notice may skip it as already gone.
 
+To read the proofs, start with support.stet and proved.stet. They compare a heap with its *ledger*: the evidence that hasn't been withdrawn, and every justification that was given and hasn't been struck. ledger.stet defines what can be built up from one, notice.stet what a notice does to one, outline.stet what makes a tree sound, proofs/changes.stet what makes an impact true, and proofs/lasting.stet how long a choice lasts. The invariants and lemmas behind them are in proofs/.
+
 ## What's only tested
-- **That a call's work stays in its neighborhood.** test/scale.stet makes up to a million small withdrawals, previews, notices, choices, rescues and trees in a heap of a million claims, under a time limit. It also makes single withdrawals and previews that go through a million justifications or premises of one claim. network.tests checks that suspicion stops at a claim that can move to an older justification, and that a choice only reorders its smaller side.
+- **That a call's work stays in its neighborhood.** test/scale.stet makes up to a million small withdrawals, previews, notices, choices, rescues and trees in a heap of a million claims, under a time limit. It also makes single withdrawals and previews that go through a million justifications or premises of one claim. network.tests checks that suspicion stops at a claim that can move to an older justification, and that a choice only reorders its smaller side. But for a choice of newer claims, even the smaller side can be half of the heap, and thousands of such choices take minutes (REVIEWS.md).
 - The order of what's listed: a withdrawal or an impact starts with the evidence, and its claims with those that fell. Skipped entries are in the order given, and `fallen` in that of `removed`.
 - That a justification which was given twice is listed twice, by `justifications` and in an impact, even after a choice, and one that was given once only once. Likewise a removed premise that it names twice.
 - That the count which leads to the panic only goes up by one for each claim that's added, rescued or reordered.
