@@ -338,6 +338,74 @@ fn choices_within_a_chain() {
   ensure(heap.withdraw([chain[0]]).size == claim_count + 2, "the whole chain falls")
 }
 
+data Choice { conclusion: Fact, premises: List<Fact> }
+
+// Gives up once the time is over, since choices that are too slow take many minutes in all.
+fn timed_choices(title: Str, edit heap: FactHeap<Int>, choices: [Choice]) {
+  deadline = Clock.monotonic() + 10s
+  timed(title, () => {
+    for at, choice in choices {
+      ensure(Clock.monotonic() < deadline, "only {at} were made in time: {title}")
+      heap.choose(choice.conclusion, choice.premises)
+    }
+  })
+}
+
+fn pick_three(edit rng: random.Rng, facts: [Fact]) -> List<Fact> {
+  List.filled_by(3, _ => facts[rng.below(facts.size)])
+}
+
+// Adds a million claims, in layers as wide as the base. Each has two justifications from the layer
+// below. Returns the choice of each one's second, from the bottom up.
+fn add_layers(edit heap: FactHeap<Int>, edit rng: random.Rng, base: [Fact]) -> List<Choice> {
+  var below = copy base, seconds = List<Choice>()
+  while seconds.size < claim_count {
+    var layer = List<Fact>()
+    for _ in base {
+      conclusion = heap.add_claim(0, pick_three(edit rng, below))
+      premises = pick_three(edit rng, below)
+      heap.justify(conclusion, premises)
+      seconds.push(Choice { conclusion, premises })
+      layer.push(conclusion)
+    }
+
+    below = layer
+  }
+
+  seconds
+}
+
+fn pick_100_000(edit rng: random.Rng, take choices: List<Choice>) -> List<Choice> {
+  rng.shuffle(edit choices)
+  choices.truncate(100_000)
+  choices
+}
+
+// Twenty layers that all rest on one report, through a standard, and some choices to make there.
+data Layers { heap: FactHeap<Int>, report: Fact, standard: Fact, choices: List<Choice> }
+
+fn Layers.new() -> Layers {
+  var heap = FactHeap<Int>.new(), rng = random.new(1)
+  report = heap.add_evidence(0)
+  standard = heap.add_claim(0, [report])
+  base = List.filled_by(50_000, number => heap.add_claim(number, [standard]))
+  seconds = add_layers(edit heap, edit rng, base)
+  Layers { heap, report, standard, choices: pick_100_000(edit rng, seconds) }
+}
+
+fn Layers.replace_report(edit self) {
+  _ = add_newer_spare(edit @heap, @standard)
+  timed("replace the report beneath 20 layers with a new claim", limit: 10s, work: () => {
+    ensure(@heap.withdraw([@report]).size == 1, "only the old report goes")
+  })
+}
+
+fn choices_after_a_replacement() {
+  var layers = Layers.new()
+  layers.replace_report()
+  timed_choices("then make 100,000 choices in those layers", edit layers.heap, layers.choices)
+}
+
 fn main() {
   long_circle()
   shared_standard()
@@ -353,4 +421,5 @@ fn main() {
   chosen_chain()
   choices_beside_a_chain()
   choices_within_a_chain()
+  choices_after_a_replacement()
 }
