@@ -1,3 +1,5 @@
+import random
+
 test "a steady turnover of facts needs no more memory" {
   var facts = Slots<Int>.new(max_count), network = Network.new(5)
   lasting = facts.add(0, is_evidence: true)
@@ -114,4 +116,46 @@ test "a preview that rescues, moves and fells claims puts back every cell and th
   expect impact.claims.map(change => change.fact) == [z, y, x]
   expect network.nodes == before.nodes and network.justifications == before.justifications
   expect network.last_rank == before.last_rank
+}
+
+// A network and its handles, for tests that look at its ranks.
+type Builder { facts: Slots<Int> = Slots.new(max_count), network: Network = Network.new(max_count) }
+
+fn Builder.add_evidence(edit self) -> Fact {
+  fact = @facts.add(0, is_evidence: true)
+  @network.add_evidence(fact)
+  fact
+}
+
+fn Builder.add_claim(edit self, premises: [Fact]) -> Fact {
+  fact = @facts.add(0, is_evidence: false)
+  @network.add_claim(fact, premises)
+  fact
+}
+
+fn Builder.in_order(self, facts: [Fact]) -> List<Fact> {
+  facts.sorted_by(fact => @network.nodes[fact.position].rank)
+}
+
+fn pick_few(edit rng: random.Rng, facts: [Fact]) -> List<Fact> {
+  List.filled_by(1 + rng.below(3), _ => facts[rng.below(facts.size)])
+}
+
+// A choice of premises that rank below its claim needs no search, so this keeps such choices quick.
+test "claims that are rescued together keep their order, if their supports allow it" (seed: u64) {
+  var rng = random.new(seed), builder = Builder {}
+  report = builder.add_evidence()
+  var claims: List<Fact> = [builder.add_claim([report])]
+  for _ in 0..rng.below(40) {
+    conclusion = builder.add_claim(pick_few(edit rng, claims))
+    for _ in 0..rng.below(3) {
+      builder.network.justify(conclusion, pick_few(edit rng, claims))
+    }
+
+    claims.push(conclusion)
+  }
+
+  builder.network.justify(claims[0], [builder.add_claim([builder.add_evidence()])])
+  builder.network.withdraw([report])
+  expect builder.in_order(claims) == claims
 }
