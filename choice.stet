@@ -234,7 +234,7 @@ fn Network.reorder(edit self, claims: Set<NodeId>, direction: Direction) {
   for at, node in in_order {
     invariant only_reranks(old self, self)
       and @last_rank == old @last_rank + at
-      and @last_rank < suspect_rank
+      and @last_rank < Int.max_value()
     invariant every done in 0..at {
       @nodes[in_order[done]].rank == direction.sign * (old @last_rank + done + 1)
     }

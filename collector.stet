@@ -55,21 +55,19 @@ fn Network.decide(edit self, evidence: [Fact]) {
   @rescue_suspects()
 }
 
-fn Network.is_suspect(self, node: NodeId) -> Bool { node.rank == suspect_rank }
-
 // A plain withdrawal strikes nothing, so it never has to hash an id.
 fn Network.is_usable(self, justification: JustificationId) -> Bool {
   justification.doubts == 0 and (@struck.is_empty() or not @struck.has(justification))
 }
 
-// This has to come before any change to a node's rank or support.
+// This has to come before any change to a node.
 fn Network.keep_original(edit self, node: NodeId) {
   if edit @originals is some(originals) { _ = originals.get_or_insert(node, @nodes[node]) }
 }
 
 fn Network.suspect(edit self, node: NodeId) {
   @keep_original(node)
-  node.rank = suspect_rank
+  node.is_suspect = true
   @suspects.push(node)
   @premises.prefetch(Int(node.first_use))
 }
@@ -87,7 +85,7 @@ fn Network.suspect_evidence(edit self, evidence: [Fact]) {
     invariant unseats_only_shaken(old self, self)
 
     node = NodeId(fact.position)
-    if not @is_suspect(node) { @suspect(node) }
+    if not node.is_suspect { @suspect(node) }
   }
 }
 
@@ -202,7 +200,7 @@ inline fn Network.unseat(edit self, justification: JustificationId) {
   proved require @holds_justification(justification)
 
   conclusion = justification.conclusion
-  if conclusion.support == justification and not @is_suspect(conclusion) {
+  if conclusion.support == justification and not conclusion.is_suspect {
     if @older_justification(conclusion) is some(other) {
       @keep_original(conclusion)
       conclusion.support = other
@@ -236,6 +234,7 @@ fn Network.older_justification(self, node: NodeId) -> JustificationId? {
   none
 }
 
+// Whether every premise ranks below this, and none is a suspect.
 fn Network.ranks_below(self, justification: JustificationId, rank: Int) -> Bool {
   proved require @holds_justification(justification)
   claim result == @is_below(justification, rank)
@@ -247,13 +246,13 @@ fn Network.ranks_below(self, justification: JustificationId, rank: Int) -> Bool 
     invariant premise == no_premise or @is_premise_of(premise, justification)
     invariant every id: PremiseId {
       if @is_premise_of(id, justification) and @rest(id).size > @rest(premise).size {
-        @nodes[@premises[id].fact].rank < rank
+        @stands_below(@premises[id].fact, rank)
       }
     }
 
     decreases @rest(premise).size
 
-    if premise.fact.rank >= rank { return false }
+    if premise.fact.is_suspect or premise.fact.rank >= rank { return false }
     premise = premise.next_premise
   }
 
@@ -262,27 +261,39 @@ fn Network.ranks_below(self, justification: JustificationId, rank: Int) -> Bool 
 
 // Clears each suspect that can be built up from facts that aren't suspects. A circle is never
 // cleared from inside, since each of its members waits for another.
+//
+// The lowest goes first, so that claims keep their order even if they need new ranks. Otherwise a
+// spare that ranked below its claim might not any more, and choosing it would take a search.
 fn Network.rescue_suspects(edit self) {
-  proved require @is_rescuing() and @rescued.is_empty() and @has_no_stale_doubts()
+  proved require @is_rescuing() and @has_no_stale_doubts() and @queues_nothing()
   claim @is_decided() and rescues_some(old self, self)
   claim never panics except [Network.ranks_are_used_up]
   claim terminates
 
   for at in 0..@suspects.size {
-    // Of the suspects so far, none that could be rescued has been left.
-    invariant @is_rescuing() and @rescued.is_empty() and @has_no_stale_doubts()
+    invariant @is_rescuing() and @has_no_stale_doubts() and rescues_some(old self, self)
     invariant every id: JustificationId {
       if @overlooks(id) { not @suspects[..at].has(@justifications[id].conclusion) }
     }
 
     node = @suspects[at]
-    if @is_suspect(node) and @usable_justification(node) is some(justification) {
+    if @usable_justification(node) is not none { @rescuable.push(node.rank, node) }
+  }
+
+  while @rescuable.pop() is some(next) {
+    invariant @is_rescuing() and @has_no_stale_doubts() and rescues_some(old self, self)
+    invariant @overlooks_nothing()
+    decreases (@suspect_count(), @rescuable.entries().size)
+
+    node = next.item
+    if node.is_suspect and @usable_justification(node) is some(justification) {
       @rescue(justification)
-      @spread_rescue()
+      @clear_uses(node)
     }
   }
 }
 
+// Prefers the claim's support.
 fn Network.usable_justification(self, node: NodeId) -> JustificationId? {
   proved require @has_supports() and @lists_suspects() and @suspects.has(node)
   claim if result is some(id) {
@@ -316,45 +327,25 @@ fn Network.usable_justification(self, node: NodeId) -> JustificationId? {
 }
 
 fn Network.rescue(edit self, justification: JustificationId) {
-  proved require @is_rescuing() and @overlooks(justification)
-  claim @is_rescuing()
-    and rescues_some(old self, self)
-    and @stands(@justifications[justification].conclusion)
-  claim @doubting == old @doubting and @rescues_left() == (old self).rescues_left()
-  claim every node: NodeId { @is_in_doubt(node) == (old self).is_in_doubt(node) }
+  proved require @is_rescuing() and @has_no_stale_doubts() and @would_rescue(justification)
+  claim @is_rescuing() and rescues_some(old self, self)
   claim never panics except [Network.ranks_are_used_up]
 
-  // With no doubts, none of its premises is a suspect, so they all rank below the new rank.
+  // With no doubts, none of its premises is a suspect, so they all rank below a new rank.
   proof doubts_are_premises(self, justification)
   conclusion = justification.conclusion
   @keep_original(conclusion)
+  if not @ranks_below(justification, conclusion.rank) { conclusion.rank = @next_rank() }
   conclusion.support = justification
-  conclusion.rank = @next_rank()
-  @rescued.push(conclusion)
+  conclusion.is_suspect = false
 }
 
-// Takes back the doubts that each rescued claim caused, which may rescue others.
-fn Network.spread_rescue(edit self) {
-  proved require @is_rescuing() and @has_no_stale_doubts()
-  claim @is_rescuing() and @rescued.is_empty() and @has_no_stale_doubts()
-  claim rescues_some(old self, self)
-  claim never panics except [Network.ranks_are_used_up]
-  claim terminates
-
-  while @rescued.pop() is some(node) {
-    invariant @is_rescuing() and @has_no_stale_doubts() and rescues_some(old self, self)
-    decreases @rescues_left()
-
-    @clear_uses(node)
-  }
-}
-
+// Takes back the doubts that a rescued claim caused.
 fn Network.clear_uses(edit self, node: NodeId) {
   proved require @is_rescuing() and @stands(node)
   proved require every id: PremiseId { @is_stale(id) == @is_use_of(id, node) }
   claim @is_rescuing() and @has_no_stale_doubts() and rescues_some(old self, self)
-  claim @rescues_left() == (old self).rescues_left()
-  claim never panics except [Network.ranks_are_used_up]
+  claim never panics
   claim terminates
 
   var premise = node.first_use
@@ -371,18 +362,20 @@ fn Network.clear_uses(edit self, node: NodeId) {
   }
 }
 
-// Takes back one doubt, and rescues the claim if that was all that held it back.
+// Takes back one doubt, and queues the claim if that was all that held it back.
 fn Network.clear(edit self, premise: PremiseId) {
   proved require @is_rescuing() and @is_stale(premise)
   claim @is_rescuing() and rescues_some(old self, self)
-  claim @rescues_left() == (old self).rescues_left()
   claim every id: PremiseId { @is_stale(id) == ((old self).is_stale(id) and id != premise) }
-  claim never panics except [Network.ranks_are_used_up]
+  claim never panics
 
   justification = premise.justification
+  conclusion = justification.conclusion
   @doubting = proof_only(@doubting.with_item_at(Int(premise), no_justification))
   justification.doubts -= 1
-  if @is_usable(justification) and @is_suspect(justification.conclusion) { @rescue(justification) }
+  if @is_usable(justification) and conclusion.is_suspect {
+    @rescuable.push(conclusion.rank, conclusion)
+  }
 }
 
 // Each justification of a fallen claim is struck or has a fallen premise, so this frees those too.
@@ -404,7 +397,7 @@ fn Network.reclaim_suspects(edit self) {
     }
 
     node = @suspects[at]
-    if not @is_suspect(node) { continue }
+    if not node.is_suspect { continue }
     @remove_uses(node)
     @fallen.push(u32(node))
   }

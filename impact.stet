@@ -136,7 +136,7 @@ fn Network.falling(self) -> List<NodeId> {
   claim result.all_distinct(node => node)
   claim never panics
 
-  @suspects.filter(node => @is_suspect(node))
+  @suspects.filter(node => node.is_suspect)
 }
 
 fn Network.handle_of<T: Owned>(self, node: NodeId, values: Slots<T>) -> Fact {
@@ -380,7 +380,7 @@ fn Network.change_of<T: Owned>(
 
   ClaimChange {
     fact: @handle_of(node, values),
-    fell: @is_suspect(node),
+    fell: node.is_suspect,
     lost: lost.map(justification => @loss_of(justification, values)),
     moved: @move_of(node, values),
   }
@@ -442,7 +442,7 @@ fn Network.loss_of<T: Owned>(self, justification: JustificationId, values: Slots
 
   proof premises_match_rule(self, justification)
   premises = @premises_of(justification, values)
-  removed = premises.filter(fact => @is_suspect(NodeId(fact.position)))
+  removed = premises.filter(fact => NodeId(fact.position).is_suspect)
   Loss { premises, was_struck: @struck.has(justification), removed }
 }
 
@@ -453,7 +453,7 @@ fn Network.move_of<T: Owned>(self, node: NodeId, values: Slots<T>) -> Move? {
   claim never panics
   claim terminates
 
-  if @is_suspect(node) { return none }
+  if node.is_suspect { return none }
   original = try @originals?.get(node)
   if original.support == node.support { return none }
 

@@ -23,6 +23,7 @@ import ./notice { ClaimChange, Entry, Impact, Loss, Move, strikes }
 import ./outline {
   Basis, TreeRow, children, has_no_circle, is_beneath, is_outline, is_sound_tree, unfolds,
 }
+import ./queue { Queue }
 import ./slots { Fact, Slots, max_count }
 
 type NodeId = index of Network.nodes
@@ -33,11 +34,8 @@ type PremiseId = index of Network.premises
 const no_justification = JustificationId(max_count)
 const no_premise = PremiseId(max_count)
 
-// A suspect ranks above everything, so no claim can move to a justification that uses one.
-const suspect_rank = Int.max_value()
-
 // Evidence rests on nothing, so it ranks below every claim, even one that a choice has lowered.
-const evidence_rank = -suspect_rank
+const evidence_rank = -Int.max_value()
 
 type Node {
   // The justification that a claim rests on now, and the way in to the ring of all that it has.
@@ -50,6 +48,9 @@ type Node {
   // When a claim was added, or last rescued or reordered by a choice. It's negated if that choice
   // lowered the claim.
   rank: Int,
+
+  // A node that has fallen stays a suspect until it's reused.
+  is_suspect: Bool = false,
 }
 
 type Justification {
@@ -84,7 +85,7 @@ pub type Network {
 
   // A withdrawal's work lists, which it leaves empty so that the next needn't allocate them.
   suspects: List<NodeId> = [],
-  rescued: List<NodeId> = [],
+  rescuable: Queue<NodeId> = Queue.new(),
 
   // During a notice, the justifications that it strikes.
   struck: Set<JustificationId> = Set(),
@@ -157,12 +158,13 @@ fn Network.add_node(edit self, fact: Fact, rank: Int) {
 }
 
 fn Network.next_rank(edit self) -> Int {
-  if @last_rank >= suspect_rank - 1 { @ranks_are_used_up() }
+  if @last_rank >= Int.max_value() - 1 { @ranks_are_used_up() }
   @last_rank += 1
   @last_rank
 }
 
-// One more would make a claim look like a suspect. At a billion a second, that takes 290 years.
+// One more could lower a claim to the rank of evidence. At a billion a second, that takes 290
+// years.
 pub fn Network.ranks_are_used_up(self) -> never {
   proved require @last_rank >= Int.max_value() - 1
 

@@ -94,10 +94,10 @@ test "a choice reorders its smaller side, and uses up a rank for each claim ther
 
 test "a claim with the last rank isn't taken for a suspect" {
   [report, x] = new_facts(2) else panic("there are two")
-  var network = Network { max_premises: 9, last_rank: suspect_rank - 2 }
+  var network = Network { max_premises: 9, last_rank: Int.max_value() - 2 }
   network.add_evidence(report)
   network.add_claim(x, [report])
-  expect not network.is_suspect(NodeId(x.position))
+  expect not network.nodes[x.position].is_suspect
 }
 
 test "a preview that rescues, moves and fells claims puts back every cell and the last rank" {

@@ -1,14 +1,15 @@
 // Says what holds while suspects are rescued.
 part of network
 
-// The claims that stand are soundly supported. Every use of a suspect is doubted, and so is every
-// use of a claim that's waiting in `rescued`.
+// The claims that stand are soundly supported, and every use of a suspect is doubted.
 spec fn Network.is_rescuing(self) -> Bool {
   doubts_all_it_should = every id: PremiseId {
-    if @holds_premise(id) and @is_in_doubt(@premises[id].fact) { @is_doubted(id) }
+    if @holds_premise(id) and not @stands(@premises[id].fact) { @is_doubted(id) }
   }
 
-  waits_once = @rescued.all_distinct(node => node) and every node in @rescued { @stands(node) }
+  queues_only_suspects = every node: NodeId {
+    if @is_queued(node) { @suspects.has(node) }
+  }
 
   @has_supports()
     and @is_ranked()
@@ -16,23 +17,35 @@ spec fn Network.is_rescuing(self) -> Bool {
     and @counts_doubts()
     and @lists_suspects()
     and doubts_all_it_should
-    and waits_once
+    and queues_only_suspects
 }
 
-spec fn Network.is_in_doubt(self, node: NodeId) -> Bool { not @stands(node) or @rescued.has(node) }
+spec fn Network.is_queued(self, node: NodeId) -> Bool {
+  any entry in @rescuable.entries() { entry.item == node }
+}
+
+spec fn Network.queues_nothing(self) -> Bool { @rescuable.entries().is_empty() }
 
 // The premise is doubted though its fact has been cleared, so that doubt has to be taken back.
 spec fn Network.is_stale(self, id: PremiseId) -> Bool {
-  @holds_premise(id) and @is_doubted(id) and not @is_in_doubt(@premises[id].fact)
+  @holds_premise(id) and @is_doubted(id) and @stands(@premises[id].fact)
 }
 
 spec fn Network.has_no_stale_doubts(self) -> Bool {
   every id: PremiseId { not @is_stale(id) }
 }
 
-// The justification would rescue its claim, but hasn't been used to.
-spec fn Network.overlooks(self, id: JustificationId) -> Bool {
+spec fn Network.would_rescue(self, id: JustificationId) -> Bool {
   @can_use(id) and not @stands(@justifications[id].conclusion)
+}
+
+// The justification would rescue its claim, which isn't waiting for that.
+spec fn Network.overlooks(self, id: JustificationId) -> Bool {
+  @would_rescue(id) and not @is_queued(@justifications[id].conclusion)
+}
+
+spec fn Network.overlooks_nothing(self) -> Bool {
+  every id: JustificationId { not @overlooks(id) }
 }
 
 // Some claims among the suspects have been cleared, and none that could be is newly overlooked.
@@ -61,18 +74,12 @@ spec fn rescues_some(before: Network, after: Network) -> Bool {
     and overlooks_no_more
 }
 
-// Rescuing a claim leaves this as it is, and taking one from `rescued` makes it smaller.
-spec fn Network.rescues_left(self) -> Int {
-  @nodes.count(node => node.rank == suspect_rank) + @rescued.size
-}
+spec fn Network.suspect_count(self) -> Int { @nodes.count(node => node.is_suspect) }
 
 // Every suspect that can be rescued has been, and a justification has doubts just if it uses one
 // of the others.
 spec fn Network.is_decided(self) -> Bool {
-  @is_rescuing()
-    and @rescued.is_empty()
-    and @has_no_stale_doubts()
-    and every id: JustificationId { not @overlooks(id) }
+  @is_rescuing() and @queues_nothing() and @has_no_stale_doubts() and @overlooks_nothing()
 }
 
 // Only suspects have stopped standing, and all of them stood before.

@@ -4,9 +4,12 @@ part of network
 // The number of nodes, whether they're in use or not.
 pub spec fn Network.extent(self) -> Int { @nodes.size }
 
-// A node that has fallen keeps a suspect's rank until it's reused.
 spec fn Network.stands(self, node: NodeId) -> Bool {
-  Int(node) < @nodes.size and @nodes[node].rank != suspect_rank
+  Int(node) < @nodes.size and not @nodes[node].is_suspect
+}
+
+spec fn Network.stands_below(self, node: NodeId, rank: Int) -> Bool {
+  @stands(node) and @nodes[node].rank < rank
 }
 
 pub spec fn Network.is_occupied(self, position: u32) -> Bool { @stands(NodeId(position)) }
@@ -52,15 +55,16 @@ spec fn Network.is_given_rank(self, rank: Int) -> Bool {
   rank == evidence_rank or -@last_rank <= rank <= @last_rank
 }
 
-// Each node that stands has a rank that has been given out, and a claim's support is one of its own
-// justifications.
+// Each node has a rank that has been given out, and the support of a claim that stands is one of
+// its own justifications.
 spec fn Network.has_supports(self) -> Bool {
-  in_range = 0 <= @last_rank < suspect_rank
+  in_range = 0 <= @last_rank < Int.max_value()
 
   nodes_are_right = every node: NodeId {
-    if @stands(node) {
-      Node { support, rank, .. } = @nodes[node]
-      @is_given_rank(rank) and (support == no_justification or @justifies(support, node))
+    if Int(node) < @nodes.size {
+      Node { support, rank, is_suspect, .. } = @nodes[node]
+      @is_given_rank(rank)
+        and (is_suspect or support == no_justification or @justifies(support, node))
     }
   }
 
@@ -74,7 +78,7 @@ spec fn Network.has_supports(self) -> Bool {
   in_range and nodes_are_right and only_claims_are_justified
 }
 
-// Each claim that stands ranks above every premise of its support, so those stand too. That's why
+// Each claim that stands ranks above every premise of its support, and those stand too. That's why
 // following the supports down from any claim ends in evidence.
 spec fn Network.is_ranked(self) -> Bool {
   every id: PremiseId {
@@ -82,7 +86,7 @@ spec fn Network.is_ranked(self) -> Bool {
       Premise { fact, justification, .. } = @premises[id]
       conclusion = @justifications[justification].conclusion
       if @stands(conclusion) and @nodes[conclusion].support == justification {
-        @nodes[fact].rank < @nodes[conclusion].rank
+        @stands_below(fact, @nodes[conclusion].rank)
       }
     }
   }
@@ -100,7 +104,7 @@ pub spec fn Network.is_settled(self) -> Bool {
     }
   }
 
-  @has_supports() and @is_ranked() and premises_stand and none_is_doubted and @rescued.is_empty()
+  @has_supports() and @is_ranked() and premises_stand and none_is_doubted and @queues_nothing()
 }
 
 // Nothing is left over from a withdrawal or a notice.
@@ -152,8 +156,7 @@ spec fn keeps_premise(before: Network, after: Network, id: PremiseId) -> Bool {
 // Links have been made or cut, but the facts are the same, with the same ranks and supports.
 spec fn only_relinks(before: Network, after: Network) -> Bool {
   keeps_nodes = after.handles == before.handles and every at in 0..before.nodes.size {
-    after.nodes[at].rank == before.nodes[at].rank
-      and after.nodes[at].support == before.nodes[at].support
+    after.nodes[at] == Node { ..before.nodes[at], first_use: after.nodes[at].first_use }
   }
 
   keeps_justifications = after.justifications.size == before.justifications.size
@@ -166,7 +169,7 @@ spec fn only_relinks(before: Network, after: Network) -> Bool {
     and keeps_justifications
     and after.last_rank == before.last_rank
     and after.suspects == before.suspects
-    and after.rescued == before.rescued
+    and identical(after.rescuable, before.rescuable)
 }
 
 spec fn Network.has_room_for_justification(self) -> Bool {
@@ -225,10 +228,9 @@ spec fn opens_justification(
   }
 
   keeps_nodes = after.handles == before.handles and every at in 0..before.nodes.size {
-    Node { support, rank, .. } = before.nodes[at]
-    is_first = at == Int(conclusion) and support == no_justification
-    after.nodes[at].rank == rank
-      and after.nodes[at].support == if is_first { added } else { support }
+    node = before.nodes[at]
+    is_first = at == Int(conclusion) and node.support == no_justification
+    after.nodes[at] == Node { ..node, support: if is_first { added } else { node.support } }
   }
 
   is_new and keeps_others and keeps_nodes and identical(after, Network {

@@ -80,7 +80,7 @@ spec fn Network.is_suspecting(self) -> Bool {
     }
   }
 
-  none_is_cleared = @rescued.is_empty() and every node in @suspects { not @stands(node) }
+  none_is_cleared = @queues_nothing() and every node in @suspects { not @stands(node) }
 
   @has_supports()
     and @counts_doubts()
@@ -202,7 +202,7 @@ spec fn Network.has_spread(self, done: Int, from: Int, to: Int) -> Bool {
 
 spec fn Network.is_below(self, justification: JustificationId, rank: Int) -> Bool {
   every id: PremiseId {
-    if @is_premise_of(id, justification) { @nodes[@premises[id].fact].rank < rank }
+    if @is_premise_of(id, justification) { @stands_below(@premises[id].fact, rank) }
   }
 }
 
