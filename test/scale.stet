@@ -400,6 +400,17 @@ fn Layers.replace_report(edit self) {
   })
 }
 
+fn choices_before_a_replacement() {
+  var layers = Layers.new()
+  timed_choices("make 100,000 choices in 20 layers", edit layers.heap, layers.choices)
+  layers.replace_report()
+  ended = layers.choices.count(choice => {
+    layers.heap.justifications(choice.conclusion)?.first() != choice.premises
+  })
+
+  ensure(ended == 0, "the replacement ended {ended} choices")
+}
+
 fn choices_after_a_replacement() {
   var layers = Layers.new()
   layers.replace_report()
@@ -421,5 +432,6 @@ fn main() {
   chosen_chain()
   choices_beside_a_chain()
   choices_within_a_chain()
+  choices_before_a_replacement()
   choices_after_a_replacement()
 }

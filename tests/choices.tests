@@ -145,3 +145,75 @@ test "a choice about what fell doesn't touch the facts that took its memory" {
   expect_refusal(edit heap, x, [b], :gone(x))
   expect_refusal(edit heap, y, [a], :no_such_justification(y))
 }
+
+// The writer has chosen to show that lasts was tested, and there's a new report to replace the rig.
+data Retest {
+  heap: FactHeap<Text>,
+  analysis: Fact,
+  rig: Fact,
+  lasts: Fact,
+  tested: Fact,
+  rig2: Fact,
+  retested: Fact,
+}
+
+fn Retest.new() -> Retest {
+  var heap = FactHeap<Text>.new()
+  analysis = heap.add_evidence("analysis")
+  rig = heap.add_evidence("rig")
+  lasts = heap.add_claim("lasts", [analysis])
+  tested = heap.add_claim("tested", [rig])
+  heap.justify(lasts, [tested])
+  rig2 = heap.add_evidence("rig2")
+  retested = heap.add_claim("retested", [rig2])
+  heap.justify(tested, [retested])
+  heap.choose(lasts, [tested])
+  Retest { heap, analysis, rig, lasts, tested, rig2, retested }
+}
+
+test "a choice outlasts a loss deeper in its tree, and ends when it loses a premise" {
+  var r = Retest.new()
+  lost = Loss { premises: [r.rig], was_struck: false, removed: [r.rig] }
+  moved = Move { before: [r.rig], after: [r.retested] }
+  expect r.heap.preview([:withdraw(r.rig)]).claims
+    == [ClaimChange { fact: r.tested, fell: false, lost: [lost], moved }]
+
+  if each(false, true) {
+    expect r.heap.apply([:strike(r.tested, [r.rig])]).fallen.is_empty()
+  } else {
+    expect removed_by(edit r.heap, r.rig) == "rig"
+  }
+
+  expect rows(r.heap, r.lasts) == "lasts tested retested rig2"
+  impact = r.heap.apply([:withdraw(r.rig2)]).impact
+  expect impact.removed == [r.rig2, r.retested, r.tested]
+  expect impact.claims.first_where(change => change.fact == r.lasts)?.moved
+    == Move { before: [r.tested], after: [r.analysis] }
+}
+
+test "a choice that leads into a circle ends, and doesn't come back" {
+  var r = Retest.new()
+  r.heap.justify(r.tested, [r.lasts])
+  expect removed_by(edit r.heap, r.rig) == "rig"
+  expect rows(r.heap, r.lasts) == "lasts tested retested rig2"
+  expect removed_by(edit r.heap, r.rig2) == "rig2 retested"
+  expect rows(r.heap, r.tested) == "tested lasts analysis"
+
+  rig3 = r.heap.add_evidence("rig3")
+  r.heap.justify(r.tested, [rig3])
+  r.heap.choose(r.tested, [rig3])
+  expect rows(r.heap, r.lasts) == "lasts analysis"
+}
+
+test "choosing what's already shown counts as a choice" {
+  var heap = FactHeap<Text>.new()
+  analysis = heap.add_evidence("analysis")
+  rig = heap.add_evidence("rig")
+  tested = heap.add_claim("tested", [rig])
+  lasts = heap.add_claim("lasts", [tested])
+  heap.justify(lasts, [analysis])
+  heap.choose(lasts, [tested])
+  heap.justify(tested, [heap.add_claim("retested", [heap.add_evidence("rig2")])])
+  expect removed_by(edit heap, rig) == "rig"
+  expect rows(heap, lasts) == "lasts tested retested rig2"
+}
