@@ -15,6 +15,9 @@ data Model {
 
   // The premises directly beneath each claim in its tree.
   shown: Map<Int, List<Int>> = Map(),
+
+  // The claims for which that's the writer's choice.
+  chosen: Set<Int> = Set(),
 }
 
 fn Model.survivors(self) -> List<Int> {
@@ -48,6 +51,16 @@ fn Model.skips(self, change: Change) -> Bool {
     :withdraw(number) | :retire(number) => not @survivors().has(number)
     :strike(rule) => not @complete_rules().has(rule)
   }
+}
+
+// The survivors that can't be built up while every choice is kept.
+fn Model.stuck(self) -> List<Int> {
+  rules = @rules.filter(rule => {
+    not @chosen.has(rule.conclusion) or @shown.get(rule.conclusion) == rule.premises
+  })
+
+  built = Model { standing_evidence: @standing_evidence, rules }.survivors()
+  @survivors().filter(number => not built.has(number))
 }
 
 // The facts in the trees of these.
@@ -104,13 +117,14 @@ fn Pair.choose(edit self, rule: Rule) {
   } else {
     @heap.choose(fact, premises)
     @model.shown[rule.conclusion] = rule.premises
+    @model.chosen.add(rule.conclusion)
   }
 
   @expect_agreement()
 }
 
-// A claim may move if its tree used something that's gone, and the heap says where to. Every other
-// claim has to stay as it was.
+// A claim may move if its tree used something that's gone, and the heap says where to. But one
+// whose choice survives may only move if it's stuck. Every other claim has to stay as it was.
 fn Pair.accept_moves(edit self) {
   (survivors, rules) = (@model.survivors(), @model.complete_rules())
   broken = @model.shown.filter_map((conclusion, premises) => {
@@ -118,8 +132,15 @@ fn Pair.accept_moves(edit self) {
   })
 
   free_to_move = survivors.filter(number => @model.trees([number]).any(used => broken.has(used)))
+  @model.chosen.retain(number => not broken.has(number))
+  stuck = @model.stuck()
   for number in free_to_move {
-    @model.shown[number] = @numbers(beneath(@heap, @facts[number]))
+    premises = @numbers(beneath(@heap, @facts[number]))
+    if premises != @model.shown.get(number) {
+      expect not @model.chosen.has(number) or stuck.has(number)
+      _ = @model.chosen.swap_remove(number)
+      @model.shown[number] = premises
+    }
   }
 }
 
@@ -370,6 +391,30 @@ test "the trees are the model's, through choices, additions, notices and withdra
     } else {
       pair.apply(pair.pick_notice(edit rng))
     }
+  }
+}
+
+// Gives the claims that use a report a new claim on a new report, and withdraws the old one.
+fn Pair.replace_at_random(edit self, edit rng: random.Rng) {
+  report = rng.choice(@model.standing_evidence) else return
+  @add_evidence()
+  @add_claim([@facts.size - 1])
+  for rule in @model.complete_rules() {
+    if rule.premises.has(report) and rng.chance(0.5) {
+      @justify(rule.conclusion, [@facts.size - 1])
+    }
+  }
+
+  if rng.chance(0.5) { @withdraw([report]) } else { @apply([:withdraw(report)]) }
+}
+
+test "choices last as the model's do, while reports are replaced" (seed: u64) {
+  var rng = random.new(seed), pair = Pair {}
+  for _ in 0..25 { pair.add_at_random(edit rng) }
+  for _ in 0..6 {
+    for _ in 0..rng.below(6) { pair.add_at_random(edit rng) }
+    for _ in 0..rng.below(12) { pair.choose_at_random(edit rng) }
+    pair.replace_at_random(edit rng)
   }
 }
 
