@@ -15,7 +15,7 @@ None.
 9. Evidence stands until it's withdrawn, and a justification is kept until it's struck or loses a premise.
 10. No call panics or runs forever, short of running out of memory or making 2^63 - 2 additions and rescues. Each claim that a choice has to reorder counts as a rescue.
 11. After a choice that isn't refused, every tree that unfolds the claim shows the chosen premises directly beneath it. No other claim has moved, nothing is removed, and no justification is gained or lost.
-12. A choice lasts until the next one for that claim, or until a withdrawal or a notice removes a fact or strikes a justification that the claim's tree uses. Additions, previews and choices for other claims never undo it.
+12. A claim keeps showing its chosen justification until the next choice for that claim, or until that justification is struck or loses a premise. The one exception is a survivor that can't be built up while all surviving choices are kept, because they lead it into a circle. A claim whose tree lost nothing never moves, and choices never change which claims survive.
 13. No choice is refused that can be honored.
 
 ## Other rules
@@ -34,5 +34,4 @@ None.
 - An impact lists each claim that fell, lost a justification or moved. A survivor has moved if the premises directly beneath it in its tree differ from before, so a change to another copy of the same justification isn't a move.
 - A lost justification that was given twice is listed twice. A removed premise that it names twice is listed twice among its removed premises.
 - A choice is refused as `:circular` even if the premise that rests on the claim has a spare that avoids it, since no other claim may move.
-- Once a choice has ended, nothing remembers it, so a claim that moved doesn't go back by itself.
 - A choice whose claim is a handle that this heap can't have given is refused as `:gone`.

@@ -135,7 +135,7 @@ fn main() {
   heap.justify(tested, [airworthy])
   heap.choose(tested, [airworthy]) catch :circular(_) { Console.print("refused: a circle") }
 
-  // The tree loses a fact, so the choice ends, and the spare takes over.
+  // The chosen premise falls, so the choice ends, and the spare takes over.
   _ = heap.withdraw([rig])
   print_tree(heap, airworthy)
 }
@@ -151,9 +151,11 @@ airworthy
     analysis
 ```
 
-**A choice lasts** until you choose again for that claim, or until a withdrawal or a notice removes a fact or strikes a justification that the claim's tree uses, at any depth. The claim is then rescued or reclaimed as usual. It may move, even if the chosen premises survive, and an impact reports that as a move from them. Additions, previews and choices for other claims never undo a choice.
+**A choice lasts** until you choose again for that claim, or the chosen justification is struck or loses a premise. A loss deeper in the tree doesn't end it, and a claim with no choice, whose tree lost something, takes a spare that lets the choices be kept. A choice that has ended never comes back by itself. Additions, previews, refused calls and choices for other claims neither make nor end one.
 
-Choosing what's already shown succeeds, and changes nothing. A choice that can't be honored changes nothing either, and fails with the first of these that applies.
+**The one exception is a circle.** After a loss, a survivor may be *stuck*: it can't be built up from evidence while all the surviving choices are kept. Then **the lowest stuck claim that can move gives way.** That's one with a spare in which no premise is stuck, and with no such claim beneath it in its old tree. If there are several, it may be any of them. It moves to such a spare, which ends its choice, and this is repeated only while some claim is still stuck. A notice's impact reports each move.
+
+Choosing what's already shown moves nothing, but counts as a choice. A choice that can't be honored changes nothing, and fails with the first of these that applies.
 
 | Refusal | Why |
 |-|-|

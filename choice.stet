@@ -1,5 +1,5 @@
-// Moves a claim to the justification that a writer chose. Nothing marks it as chosen, since the
-// collector leaves a claim on its support for as long as its tree is whole.
+// Moves a claim to the justification that a writer chose, and marks it so that the collector leaves
+// it there.
 //
 // But the collector relies on a claim ranking above its support's premises, and the chosen ones may
 // be newer. Then either the claim is raised, with all that rests on it, or those premises are
@@ -40,10 +40,7 @@ pub fn Network.choose<T: Owned>(
     (result == :circular) == (old self).any_tree_has(premises, fact)
   }
 
-  claim if result != :chosen or (old self).support_of(fact) == premises {
-    identical(self, old self)
-  }
-
+  claim if result != :chosen { identical(self, old self) }
   claim if result == :chosen { @support_of(fact) == premises }
   claim every other: Fact {
     if @has(other) and other != fact { @support_of(other) == (old self).support_of(other) }
@@ -58,6 +55,7 @@ pub fn Network.choose<T: Owned>(
   proof support_is_older(self, fact)
   if not @rank_above(fact, premises) { return :circular }
   node.support = justification
+  node.is_chosen = true
   prove every id: JustificationId { @rule_of(id) == (old self).rule_of(id) }
   :chosen
 }

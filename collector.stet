@@ -102,7 +102,7 @@ fn Network.unseat_struck(edit self) {
     invariant unseats_only_shaken(old self, self)
     invariant every earlier in 0..at { not @is_support(@struck.key_at(earlier)) }
 
-    @unseat(@struck.key_at(at))
+    @unseat(@struck.key_at(at), is_lost: true)
   }
 }
 
@@ -191,18 +191,23 @@ fn Network.doubt(edit self, premise: PremiseId) {
   @doubting = proof_only(@doubting.with_item_at(Int(premise), justification))
   prove @doubting.count_of(justification) <= @premises.size
   justification.doubts += 1
-  @unseat(justification)
+
+  // A claim may yet be rescued, but evidence is only suspected if it's withdrawn.
+  @unseat(justification, is_lost: premise.fact.support == no_justification)
 }
 
 // If a claim rests on this justification, which is no longer usable, moves or suspects that claim.
-// A withdrawal takes a fifth longer if it isn't inlined.
-inline fn Network.unseat(edit self, justification: JustificationId) {
+// One that chose it only moves if it's known to be lost.
+//
+// A withdrawal takes a fifth longer if this isn't inlined.
+inline fn Network.unseat(edit self, justification: JustificationId, is_lost: Bool) {
   proved require @holds_justification(justification)
 
   conclusion = justification.conclusion
   if conclusion.support == justification and not conclusion.is_suspect {
-    if @older_justification(conclusion) is some(other) {
-      @keep_original(conclusion)
+    @keep_original(conclusion)
+    if is_lost { conclusion.is_chosen = false }
+    if not conclusion.is_chosen and @older_justification(conclusion) is some(other) {
       conclusion.support = other
     } else {
       @suspect(conclusion)
@@ -261,35 +266,66 @@ fn Network.ranks_below(self, justification: JustificationId, rank: Int) -> Bool 
 
 // Clears each suspect that can be built up from facts that aren't suspects. A circle is never
 // cleared from inside, since each of its members waits for another.
-//
-// The lowest goes first, so that claims keep their order even if they need new ranks. Otherwise a
-// spare that ranked below its claim might not any more, and choosing it would take a search.
 fn Network.rescue_suspects(edit self) {
   proved require @is_rescuing() and @has_no_stale_doubts() and @queues_nothing()
   claim @is_decided() and rescues_some(old self, self)
   claim never panics except [Network.ranks_are_used_up]
   claim terminates
 
+  @queue_suspects()
+  @rescue_queued()
+  if @held_back.is_empty() { return }
+  @end_lost_choices()
+  @rescue_queued()
+
+  // Any claim that's still held back is led into a circle by choices that survive. The lowest gives
+  // way, which may let the others keep theirs.
+  while @held_back.pop() is some(next) {
+    @try_rescue(next.item)
+    @rescue_queued()
+  }
+}
+
+fn Network.queue_suspects(edit self) {
   for at in 0..@suspects.size {
     invariant @is_rescuing() and @has_no_stale_doubts() and rescues_some(old self, self)
     invariant every id: JustificationId {
       if @overlooks(id) { not @suspects[..at].has(@justifications[id].conclusion) }
     }
 
-    node = @suspects[at]
-    if @usable_justification(node) is not none { @rescuable.push(node.rank, node) }
+    if @usable_justification(@suspects[at]) is some(justification) { @queue_claim(justification) }
   }
+}
 
+// Queues the suspect that this justification could rescue.
+fn Network.queue_claim(edit self, justification: JustificationId) {
+  node = justification.conclusion
+  if node.is_chosen and node.support != justification {
+    @held_back.push(node.rank, node)
+  } else {
+    @rescuable.push(node.rank, node)
+  }
+}
+
+// Rescues all that can be rescued without ending a choice.
+//
+// The lowest goes first, so that claims keep their order even if they need new ranks. Otherwise a
+// spare that ranked below its claim might not any more, and choosing it would take a search.
+fn Network.rescue_queued(edit self) {
   while @rescuable.pop() is some(next) {
     invariant @is_rescuing() and @has_no_stale_doubts() and rescues_some(old self, self)
     invariant @overlooks_nothing()
     decreases (@suspect_count(), @rescuable.entries().size)
 
-    node = next.item
-    if node.is_suspect and @usable_justification(node) is some(justification) {
-      @rescue(justification)
-      @clear_uses(node)
-    }
+    @try_rescue(next.item)
+  }
+}
+
+// A claim may be queued for each of its justifications, so it may not be a suspect any more.
+fn Network.try_rescue(edit self, node: NodeId) {
+  if node.is_suspect and @usable_justification(node) is some(justification) {
+    @rescue(justification)
+    @clear_uses(node)
   }
 }
 
@@ -336,6 +372,7 @@ fn Network.rescue(edit self, justification: JustificationId) {
   conclusion = justification.conclusion
   @keep_original(conclusion)
   if not @ranks_below(justification, conclusion.rank) { conclusion.rank = @next_rank() }
+  if conclusion.support != justification { conclusion.is_chosen = false }
   conclusion.support = justification
   conclusion.is_suspect = false
 }
@@ -370,11 +407,10 @@ fn Network.clear(edit self, premise: PremiseId) {
   claim never panics
 
   justification = premise.justification
-  conclusion = justification.conclusion
   @doubting = proof_only(@doubting.with_item_at(Int(premise), no_justification))
   justification.doubts -= 1
-  if @is_usable(justification) and conclusion.is_suspect {
-    @rescuable.push(conclusion.rank, conclusion)
+  if @is_usable(justification) and justification.conclusion.is_suspect {
+    @queue_claim(justification)
   }
 }
 

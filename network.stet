@@ -5,6 +5,7 @@
 part choice
 part collector
 part impact
+part lost_choices
 part tree
 part proofs/links
 part proofs/settled
@@ -49,6 +50,9 @@ type Node {
   // lowered the claim.
   rank: Int,
 
+  // Whether the support is the writer's choice.
+  is_chosen: Bool = false,
+
   // A node that has fallen stays a suspect until it's reused.
   is_suspect: Bool = false,
 }
@@ -87,10 +91,13 @@ pub type Network {
   suspects: List<NodeId> = [],
   rescuable: Queue<NodeId> = Queue.new(),
 
+  // The suspects that a spare could rescue, but only by ending their choices.
+  held_back: Queue<NodeId> = Queue.new(),
+
   // During a notice, the justifications that it strikes.
   struck: Set<JustificationId> = Set(),
 
-  // During a notice, each node whose rank or support has been changed, as it was before. A plain
+  // During a notice, each node that has been changed, as it was before. A plain
   // withdrawal has no use for them, and doesn't pay to keep them.
   originals: Map<NodeId, Node>? = none,
 

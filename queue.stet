@@ -9,6 +9,8 @@ pub spec fn Queue.entries(self) -> [Keyed<Item>] { @heap.items() }
 
 pub fn Queue.new() -> Queue<Item> { Queue {} }
 
+pub fn Queue.is_empty(self) -> Bool { @heap.is_empty() }
+
 pub fn Queue.push(edit self, key: i128, take item: Item) {
   @heap.push(Keyed { key, item }, (a, b) => a.key < b.key)
 }

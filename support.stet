@@ -264,8 +264,8 @@ fn FactHeap.check_premises(self, premises: [Fact]) fails Refusal {
 }
 
 // Chooses which of a claim's justifications its tree shows, by its premises in the order given. No
-// other claim moves. The choice lasts until the next one for this claim, or until a withdrawal or a
-// notice removes a fact or strikes a justification that the claim's tree uses.
+// other claim moves. The choice lasts until the next one for this claim, or until the justification
+// is struck or loses a premise. It only ends sooner if a loss makes the choices lead into a circle.
 pub fn FactHeap.choose(edit self, conclusion: Fact, premises: [Fact]) fails Refusal {
   claim succeeds == (old self).can_choose(conclusion, premises)
   claim if fails why {
@@ -277,7 +277,6 @@ pub fn FactHeap.choose(edit self, conclusion: Fact, premises: [Fact]) fails Refu
     if @has(other) and other != conclusion { @beneath(other) == (old self).beneath(other) }
   }
 
-  claim if succeeds and (old self).beneath(conclusion) == premises { identical(self, old self) }
   claim identical(@values, old @values) and @ledger == old @ledger
   claim never panics except [Network.ranks_are_used_up]
   claim terminates

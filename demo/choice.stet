@@ -23,7 +23,7 @@ fn main() {
   heap.justify(tested, [airworthy])
   heap.choose(tested, [airworthy]) catch :circular(_) { Console.print("refused: a circle") }
 
-  // The tree loses a fact, so the choice ends, and the spare takes over.
+  // The chosen premise falls, so the choice ends, and the spare takes over.
   _ = heap.withdraw([rig])
   print_tree(heap, airworthy)
 }

@@ -1,6 +1,6 @@
 import system { FakeLog, FakeStdout }
 
-test "the choice is shown until its tree loses a fact" {
+test "the choice is shown until it loses a premise" {
   var stdout = FakeStdout.new()
   code = with Console = edit stdout, Log = FakeLog.new() { main() }
   expect code == 0

@@ -49,7 +49,7 @@ test "an impact's move starts from the chosen premises" {
   expect impact.claims == [ClaimChange { fact: m.lasts, fell: false, lost: [chosen], moved }]
 }
 
-test "a newer claim can be chosen, and is shown until its own tree breaks" {
+test "a newer claim can be chosen, and is shown until it falls" {
   var m = Mount.new()
   m.heap.justify(m.lasts, [m.tested])
   m.heap.choose(m.lasts, [m.tested])
@@ -216,4 +216,32 @@ test "choosing what's already shown counts as a choice" {
   heap.justify(tested, [heap.add_claim("retested", [heap.add_evidence("rig2")])])
   expect removed_by(edit heap, rig) == "rig"
   expect rows(heap, lasts) == "lasts tested retested rig2"
+}
+
+test "a choice that lost a premise ends before it can cost another claim its own" {
+  var heap = FactHeap<Text>.new()
+  [rig, analysis] = ["rig", "analysis"].map(name => heap.add_evidence(name)) else panic("two")
+  tested = heap.add_claim("tested", [rig])
+  lasts = heap.add_claim("lasts", [tested])
+  measured = heap.add_claim("measured", [rig])
+  strong = heap.add_claim("strong", [measured])
+  heap.choose(lasts, [tested])
+  heap.choose(strong, [measured])
+  for conclusion in [lasts, strong] { heap.justify(conclusion, [analysis]) }
+  heap.justify(tested, [strong])
+
+  // Both choices are in doubt, and lasts is the lower, but only strong's is lost.
+  expect removed_by(edit heap, rig) == "rig measured"
+  expect rows(heap, lasts) == "lasts tested strong analysis"
+}
+
+test "a claim above a circle keeps its choice if one beneath it can give way" {
+  var r = Retest.new()
+  r.heap.justify(r.tested, [r.lasts])
+  airworthy = r.heap.add_claim("airworthy", [r.rig, r.lasts])
+  r.heap.justify(airworthy, [r.analysis])
+  r.heap.justify(airworthy, [r.tested, r.lasts])
+  r.heap.choose(airworthy, [r.tested, r.lasts])
+  _ = r.heap.withdraw([r.rig, r.rig2])
+  expect rows(r.heap, airworthy) == "airworthy tested lasts analysis lasts"
 }

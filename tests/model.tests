@@ -63,6 +63,26 @@ fn Model.stuck(self) -> List<Int> {
   @survivors().filter(number => not built.has(number))
 }
 
+// Whether these can give up their choices one at a time, and leave no claim stuck. Each has to be
+// stuck then, with a spare that isn't, and to have no such claim beneath it.
+fn Model.can_give_way(self, movers: [Int]) -> Bool {
+  stuck = @stuck()
+  if movers.is_empty() { return stuck.is_empty() }
+  ready = @complete_rules()
+    .filter(rule => stuck.has(rule.conclusion) and not rule.premises.any(one => stuck.has(one)))
+    .map(rule => rule.conclusion)
+
+  for mover in movers {
+    if not ready.has(mover) { continue }
+    if @trees([mover]).any(number => number != mover and ready.has(number)) { continue }
+    var next = copy self
+    _ = next.chosen.swap_remove(mover)
+    if next.can_give_way(movers.filter(number => number != mover)) { return true }
+  }
+
+  false
+}
+
 // The facts in the trees of these.
 fn Model.trees(self, roots: [Int]) -> List<Int> {
   var found = Set.of(roots)
@@ -133,7 +153,7 @@ fn Pair.accept_moves(edit self) {
 
   free_to_move = survivors.filter(number => @model.trees([number]).any(used => broken.has(used)))
   @model.chosen.retain(number => not broken.has(number))
-  stuck = @model.stuck()
+  (before, stuck) = (copy @model, @model.stuck())
   for number in free_to_move {
     premises = @numbers(beneath(@heap, @facts[number]))
     if premises != @model.shown.get(number) {
@@ -142,6 +162,8 @@ fn Pair.accept_moves(edit self) {
       @model.shown[number] = premises
     }
   }
+
+  expect before.can_give_way(before.chosen.difference(@model.chosen).keys())
 }
 
 fn Pair.withdraw(edit self, evidence: [Int]) {
