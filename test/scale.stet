@@ -317,8 +317,7 @@ fn choices_beside_a_chain() {
 
 fn choices_within_a_chain() {
   var heap = FactHeap<Int>.new()
-  var chain: List<Fact> = [heap.add_evidence(0)]
-  for number in 0..claim_count { chain.push(heap.add_claim(number, [chain[number]])) }
+  chain = add_numbered_chain(edit heap)
 
   timed("choose a new claim beside the old premise, for 100,000 of a chain's claims", () => {
     for at in reverse 1..claim_count by 10 {
@@ -417,6 +416,99 @@ fn choices_after_a_replacement() {
   timed_choices("then make 100,000 choices in those layers", edit layers.heap, layers.choices)
 }
 
+// Gives a claim another justification, which is one new claim on these premises.
+fn add_step(edit heap: FactHeap<Int>, conclusion: Fact, premises: [Fact]) -> Choice {
+  step = heap.add_claim(0, premises)
+  heap.justify(conclusion, [step])
+  Choice { conclusion, premises: [step] }
+}
+
+fn shown_premises(heap: FactHeap<Int>, conclusion: Fact) -> List<Fact> {
+  heap.justifications(conclusion)?.first() else panic("a claim that stands has a justification")
+}
+
+fn choices_after_a_choice() {
+  var heap = FactHeap<Int>.new(), rng = random.new(1)
+  reports = List.filled_by(20_000, number => heap.add_evidence(number))
+  seconds = add_layers(edit heap, edit rng, reports)
+  middle = seconds[claim_count / 2].conclusion
+  heap.choose(middle, add_step(edit heap, middle, shown_premises(heap, middle)).premises)
+  choices = pick_100_000(edit rng, seconds)
+  timed_choices("make 100,000 choices in 50 layers, after one of a new claim", edit heap, choices)
+}
+
+// Returns a report, and then a million claims that each rest on the fact before.
+fn add_numbered_chain(edit heap: FactHeap<Int>) -> List<Fact> {
+  var chain: List<Fact> = [heap.add_evidence(0)]
+  for number in 0..claim_count { chain.push(heap.add_claim(number, [chain[number]])) }
+  chain
+}
+
+fn new_tests_in_a_chain() {
+  var heap = FactHeap<Int>.new(), choices = List<Choice>()
+  chain = add_numbered_chain(edit heap)
+  for at in 2..claim_count by 100 {
+    premises = [chain[at - 1], heap.add_evidence(0)]
+    choices.push(add_step(edit heap, chain[at], premises))
+  }
+
+  timed_choices("choose a new test for 10,000 of a chain's claims", edit heap, choices)
+  ensure(heap.supporting_tree(chain[claim_count])?.size == 1_020_001, "the tree has each test")
+}
+
+fn new_tests_in_layers() {
+  var heap = FactHeap<Int>.new(), rng = random.new(1), claims = List<Fact>()
+  var below = List.filled_by(50_000, number => heap.add_evidence(number))
+  for _ in 0..20 {
+    below = below.map(_ => heap.add_claim(0, pick_three(edit rng, below)))
+    claims.extend(below)
+  }
+
+  rng.shuffle(edit claims)
+  choices = claims[..100_000].map(conclusion => {
+    var premises = shown_premises(heap, conclusion)
+    premises.push(heap.add_evidence(0))
+    add_step(edit heap, conclusion, premises)
+  })
+
+  timed_choices("choose a new test for 100,000 claims in 20 layers", edit heap, choices)
+}
+
+fn refuse_circle(edit heap: FactHeap<Int>, choice: Choice) {
+  heap.choose(choice.conclusion, choice.premises) catch :circular(_) { return }
+  ensure(false, "the circle is refused")
+}
+
+fn timed_refusals(title: Str, edit heap: FactHeap<Int>, circles: [Choice]) {
+  deadline = Clock.monotonic() + 1s
+  timed(title, () => {
+    for at, circle in circles {
+      ensure(Clock.monotonic() < deadline, "only {at} were refused in time: {title}")
+      refuse_circle(edit heap, circle)
+    }
+  })
+}
+
+fn add_spare(edit heap: FactHeap<Int>, conclusion: Fact, premises: [Fact]) -> Choice {
+  heap.justify(conclusion, premises)
+  Choice { conclusion, premises }
+}
+
+fn smallest_circles() {
+  var heap = FactHeap<Int>.new(), circles = List<Choice>()
+  chain = add_numbered_chain(edit heap)
+  for at in 2..claim_count by 100 {
+    for premise in [chain[at + 1], chain[at]] {
+      circles.push(add_spare(edit heap, chain[at], [premise]))
+    }
+  }
+
+  timed_refusals("refuse 20,000 of the smallest circles in a chain", edit heap, circles)
+  longest = add_spare(edit heap, chain[1], [chain[claim_count]])
+  timed("then refuse the longest", limit: 10s, work: () => refuse_circle(edit heap, longest))
+  ensure(heap.supporting_tree(chain[claim_count])?.size == claim_count + 1, "the chain is whole")
+}
+
 fn main() {
   long_circle()
   shared_standard()
@@ -434,4 +526,8 @@ fn main() {
   choices_within_a_chain()
   choices_before_a_replacement()
   choices_after_a_replacement()
+  choices_after_a_choice()
+  new_tests_in_a_chain()
+  new_tests_in_layers()
+  smallest_circles()
 }
