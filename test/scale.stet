@@ -509,6 +509,77 @@ fn smallest_circles() {
   ensure(heap.supporting_tree(chain[claim_count])?.size == claim_count + 1, "the chain is whole")
 }
 
+// Adds up to three claims in a row, each on the one before and perhaps a new report.
+fn add_few(edit heap: FactHeap<Int>, edit rng: random.Rng, base: Fact) -> Fact {
+  var top = base
+  for _ in 0..rng.below(4) {
+    top = heap.add_claim(0, [top, if rng.chance(0.5) { heap.add_evidence(0) } else { base }])
+  }
+
+  top
+}
+
+// Each choice or circle here is about a few neighbors in a chain, whatever has been done to that.
+fn small_choices_at_random() {
+  var heap = FactHeap<Int>.new(), rng = random.new(1)
+  chain = add_numbered_chain(edit heap)
+  var report = chain[0]
+  for _ in 0..3 {
+    var choices = List<Choice>(), circles = List<Choice>()
+    for _ in 0..10_000 {
+      at = 10 + rng.below(claim_count - 20)
+      below = add_few(edit heap, edit rng, chain[at - 1 - rng.below(5)])
+      choices.push(add_spare(edit heap, chain[at], [chain[at - 1], below]))
+      above = add_few(edit heap, edit rng, chain[at + rng.below(5)])
+      circles.push(add_spare(edit heap, chain[at], [above]))
+    }
+
+    timed_choices("make 10,000 small choices in a chain, at random", edit heap, choices)
+    timed_refusals("refuse 10,000 short circles there", edit heap, circles)
+
+    outdated = replace(edit report, heap.add_evidence(0))
+    heap.justify(chain[1], [heap.add_claim(0, [report])])
+    timed("replace the report beneath it with a new claim", () => { _ = heap.withdraw([outdated]) })
+  }
+}
+
+// Each new claim goes just above or just below the last, so any room between ranks is soon used up.
+fn crowded_choices() {
+  for chance_above in [0.0, 0.5, 1.0] {
+    var heap = FactHeap<Int>.new(), rng = random.new(1), choices = List<Choice>()
+    chain = add_numbered_chain(edit heap)
+    var lower = chain[claim_count / 2], upper = chain[claim_count / 2 + 1]
+    for _ in 0..100_000 {
+      choice = add_step(edit heap, upper, [lower])
+      if rng.chance(chance_above) { lower = choice.premises[0] } else { upper = choice.premises[0] }
+      choices.push(choice)
+    }
+
+    timed_choices("choose 100,000 new claims at one place in a chain", edit heap, choices)
+  }
+}
+
+// The claim has a long chain above it, and the premise has another beneath it. Both were added
+// between the two, but neither has any bearing on the choice.
+fn choices_between_chains() {
+  var heap = FactHeap<Int>.new()
+  report = heap.add_evidence(0)
+  claims = List.filled_by(10_000, number => heap.add_claim(number, [report]))
+  earlier_top = add_chain(edit heap, report)
+  _ = add_chain(edit heap, heap.add_claim(0, claims))
+  middles = claims.map(fact => heap.add_claim(0, [heap.add_claim(0, [fact])]))
+  later_top = add_chain(edit heap, report)
+
+  var circles = List<Choice>(), choices = List<Choice>()
+  for at, conclusion in reverse claims {
+    circles.push(add_step(edit heap, conclusion, [later_top, middles[at]]))
+    choices.push(add_step(edit heap, conclusion, [earlier_top]))
+  }
+
+  timed_refusals("refuse 10,000 short circles between two chains", edit heap, circles)
+  timed_choices("make 10,000 choices between two chains", edit heap, choices)
+}
+
 fn main() {
   long_circle()
   shared_standard()
@@ -530,4 +601,7 @@ fn main() {
   new_tests_in_a_chain()
   new_tests_in_layers()
   smallest_circles()
+  small_choices_at_random()
+  crowded_choices()
+  choices_between_chains()
 }
