@@ -2,28 +2,12 @@
 // it there.
 //
 // But the collector relies on a claim ranking above its support's premises, and the chosen ones may
-// be newer. Then either the claim is raised, with all that rests on it, or those premises are
-// lowered, with all that they rest on. One side can be most of the heap, so the two are searched in
-// step, and the first to be finished is the one that's reordered.
+// not. So one search goes up from the claim and another down from the premises, in step. If they
+// meet, there would be a circle. Otherwise their ranks soon pass one another, and the claims that
+// they opened on the way are put in the room between them. Nothing further out is touched.
 part of network
 
 pub type ChoiceOutcome = chosen | missing | circular
-
-table Direction | sign: Int {
-  up            | 1
-  down          | -1
-}
-
-// Finds all the claims that rest on some others, or that they rest on, a premise at a time.
-type Search {
-  found: Set<NodeId>,
-
-  // How many of those have been opened, and the next premise to follow from the last of them.
-  opened: Size = 0,
-  premise: PremiseId = no_premise,
-}
-
-fn Search.is_done(self) -> Bool { @premise == no_premise and @opened == @found.size }
 
 // Makes the justification with these premises the claim's support. It changes nothing if there's
 // none, or if the claim would then be beneath itself.
@@ -111,138 +95,52 @@ fn Network.rank_above(edit self, fact: Fact, premises: [Fact]) -> Bool {
   claim never panics except [Network.ranks_are_used_up]
   claim terminates
 
-  proof support_is_older(self, fact)
-  proof tree_has_root(self, fact)
   node = NodeId(fact.position)
-  newer = premises.map(premise => NodeId(premise.position)).filter(id => id.rank >= node.rank)
-  prove every premise in premises {
-    newer.has(NodeId(premise.position)) or @rank_of(premise) < @rank_of(fact)
+  higher = premises.map(premise => NodeId(premise.position)).filter(id => id.rank >= node.rank)
+  top = higher.map(id => id.rank).max() else return true
+  if higher.has(node) { return false }
+
+  var above = @start_search(:up, [node], from: node.rank, to: top)
+  var below = @start_search(:down, higher, from: top, to: node.rank)
+  while not has_room_between(above, below) {
+    @step(edit above, below.found)
+    @step(edit below, above.found)
+    @scout(edit above, below.found)
+    @scout(edit below, above.found)
+    if above.has_met or below.has_met { return false }
   }
 
-  prove every id in newer {
-    @stands(id)
-      and premises.has(@handles[Int(id)])
-      and @rank_of(@handles[Int(id)]) >= @rank_of(fact)
-  }
-
-  proof lower_trees_lack(self, self, fact)
-  if newer.is_empty() { return true }
-
-  var above = Search { found: Set.of([node]) }, below = Search { found: Set.of(newer) }
-  while not above.is_done() and not below.is_done() {
-    invariant @is_searching(above, :up)
-      and above.found.has(node)
-      and @all_rest_on(above.found, fact)
-    invariant @is_searching(below, :down) and every id in newer { below.found.has(id) }
-    invariant if @any_rests_on(below.found, fact) { @any_tree_has(premises, fact) }
-    decreases (@nodes.size - above.opened, @height(above.premise))
-
-    proof node_set_fits(self, above.found)
-    @step_up(edit above)
-    @step_down(edit below)
-  }
-
-  if above.is_done() {
-    if newer.any(premise => above.found.has(premise)) { return false }
-
-    // Nor is an older premise raised with the claim, since it ranks too low to rest on it.
-    prove every premise in premises { not above.found.has(NodeId(premise.position)) }
-    @reorder(above.found, :up)
-  } else {
-    if below.found.has(node) { return false }
-    @reorder(below.found, :down)
-  }
-
-  // The premises now rank below the claim, which shows that none of them rested on it.
-  prove @outranks(fact, premises)
-  proof lower_trees_lack(old self, self, fact)
+  @reorder(above, below)
   true
 }
 
-// Follows one use of a claim that was found, or else opens the next claim.
-fn Network.step_up(self, edit search: Search) {
-  proved require @is_settled() and @is_searching(search, :up) and not search.is_done()
-  claim @is_searching(search, :up) and every node in old search.found { search.found.has(node) }
-  claim every fact: Fact {
-    if @all_rest_on(old search.found, fact) { @all_rest_on(search.found, fact) }
-  }
+// How far the searches have passed one another, up to the gap between new ranks.
+fn room_between(above: Search, below: Search) -> Rank { min(above.reach + below.reach, rank_gap) }
 
-  claim search.opened > old search.opened
-    or (search.opened == old search.opened
-      and @height(search.premise) < @height(old search.premise))
-  claim never panics
-
-  premise = search.premise
-  if premise == no_premise {
-    search.premise = search.found.key_at(search.opened).first_use
-    search.opened += 1
-    return
-  }
-
-  user = premise.justification.conclusion
-  if user.support == premise.justification {
-    proof user_rests_on_the_same(self, premise)
-    search.found.add(user)
-  }
-
-  search.premise = premise.next_use
+// The more claims there are to move, the further apart they have to end up. So where many choices
+// crowd into one place, a long search is paid for by the many short ones that it makes room for.
+fn has_room_between(above: Search, below: Search) -> Bool {
+  places = i128(above.opened.size + below.opened.size + 1)
+  room_between(above, below) >= min(places * places, rank_gap)
 }
 
-// Follows one premise of the support of a claim that was found, or else opens the next claim.
-fn Network.step_down(self, edit search: Search) {
-  proved require @is_settled() and @is_searching(search, :down) and not search.is_done()
-  claim @is_searching(search, :down) and every node in old search.found { search.found.has(node) }
-  claim every fact: Fact {
-    if @any_rests_on(search.found, fact) { @any_rests_on(old search.found, fact) }
-  }
-
-  claim never panics
-
-  premise = search.premise
-  if premise == no_premise {
-    support = search.found.key_at(search.opened).support
-    if support != no_justification { search.premise = support.first_premise }
-    search.opened += 1
-    return
-  }
-
-  proof user_rests_on_the_same(self, premise)
-  if premise.fact.rank != evidence_rank { search.found.add(premise.fact) }
-  search.premise = premise.next_premise
+// Spaces the opened claims evenly in the room between the searches, with those from below first.
+fn Network.reorder(edit self, above: Search, below: Search) {
+  // The room may be just beyond the ranks that have been given out.
+  _ = @next_rank()
+  room = room_between(above, below)
+  spacing = room / (above.opened.size + below.opened.size + 1)
+  @push_back(below, below.reach, spacing)
+  @push_back(above, room - below.reach, spacing)
 }
 
-// Ranks the claims above all others, or below them, and keeps their order among themselves.
-fn Network.reorder(edit self, claims: Set<NodeId>, direction: Direction) {
-  proved require @is_settled() and @is_closed(claims, direction)
-  claim @is_settled() and only_reranks(old self, self)
-  claim every node: NodeId {
-    if claims.has(node) {
-      direction.sign * @nodes[node].rank > old @last_rank
-    } else if Int(node) < @nodes.size {
-      @nodes[node].rank == (old self).nodes[node].rank
-    }
-  }
-
-  claim never panics except [Network.ranks_are_used_up]
-  claim terminates
-
-  var in_order = claims.keys()
-  in_order.sort_by_int(node => direction.sign * node.rank)
-  prove every node: NodeId { in_order.has(node) == claims.has(node) }
-  for at, node in in_order {
-    invariant only_reranks(old self, self)
-      and @last_rank == old @last_rank + at
-      and @last_rank < Int.max_value()
-    invariant every done in 0..at {
-      @nodes[in_order[done]].rank == direction.sign * (old @last_rank + done + 1)
-    }
-
-    invariant every other: NodeId {
-      if Int(other) < @nodes.size and not claims.has(other) {
-        @nodes[other].rank == (old self).nodes[other].rank
-      }
-    }
-
-    node.rank = direction.sign * @next_rank()
+// Moves a search's opened claims in its direction, to just short of a level. Each keeps its place
+// in their order, and one that's already far enough stays where it is.
+fn Network.push_back(edit self, search: Search, end: Rank, spacing: Rank) {
+  direction = search.direction
+  var level = end
+  for node in reverse search.opened {
+    level -= spacing
+    if direction.level(node.rank) < level { node.rank = direction.level(level) }
   }
 }

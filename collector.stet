@@ -240,7 +240,7 @@ fn Network.older_justification(self, node: NodeId) -> JustificationId? {
 }
 
 // Whether every premise ranks below this, and none is a suspect.
-fn Network.ranks_below(self, justification: JustificationId, rank: Int) -> Bool {
+fn Network.ranks_below(self, justification: JustificationId, rank: Rank) -> Bool {
   proved require @holds_justification(justification)
   claim result == @is_below(justification, rank)
   claim never panics

@@ -6,6 +6,7 @@ part choice
 part collector
 part impact
 part lost_choices
+part search
 part tree
 part proofs/links
 part proofs/settled
@@ -35,20 +36,27 @@ type PremiseId = index of Network.premises
 const no_justification = JustificationId(max_count)
 const no_premise = PremiseId(max_count)
 
+// A claim ranks above every premise of its support. Unrelated claims may have the same rank.
+type Rank = i128
+
+// New ranks are this far apart, so that a choice can put claims between others without moving
+// those.
+const rank_gap: Rank = 1 << 62
+const max_rank: Rank = (Int.max_value() - 1) * rank_gap
+
 // Evidence rests on nothing, so it ranks below every claim, even one that a choice has lowered.
-const evidence_rank = -Int.max_value()
+const evidence_rank: Rank = -2 * max_rank
 
 type Node {
+  // Claims rank in the order that they were added, except where a choice or a rescue changed that.
+  rank: Rank,
+
   // The justification that a claim rests on now, and the way in to the ring of all that it has.
   // Evidence has none.
   support: JustificationId = no_justification,
 
   // The start of the list of premises that name this fact.
   first_use: PremiseId = no_premise,
-
-  // When a claim was added, or last rescued or reordered by a choice. It's negated if that choice
-  // lowered the claim.
-  rank: Int,
 
   // Whether the support is the writer's choice.
   is_chosen: Bool = false,
@@ -85,7 +93,9 @@ pub type Network {
   vacant_justifications: List<JustificationId> = [],
   vacant_premises: List<PremiseId> = [],
   pub readonly max_premises: u32,
-  last_rank: Int = 0,
+
+  // No claim's rank is further from 0 than this.
+  last_rank: Rank = 0,
 
   // A withdrawal's work lists, which it leaves empty so that the next needn't allocate them.
   suspects: List<NodeId> = [],
@@ -155,7 +165,7 @@ pub fn Network.add_claim(edit self, fact: Fact, premises: [Fact]) {
 }
 
 // The node counts as evidence until it's justified.
-fn Network.add_node(edit self, fact: Fact, rank: Int) {
+fn Network.add_node(edit self, fact: Fact, rank: Rank) {
   proved require @is_settled() and @has_place_for(fact) and @is_given_rank(rank)
   claim @is_settled() and adds_fact(old self, self, fact) and @has_evidence(fact)
   claim every id: JustificationId { @rule_of(id) == (old self).rule_of(id) }
@@ -164,18 +174,17 @@ fn Network.add_node(edit self, fact: Fact, rank: Int) {
   @handles = proof_only(with_note(@handles, fact.position, fact))
 }
 
-fn Network.next_rank(edit self) -> Int {
-  if @last_rank >= Int.max_value() - 1 { @ranks_are_used_up() }
-  @last_rank += 1
+fn Network.next_rank(edit self) -> Rank {
+  if @last_rank > max_rank - rank_gap { @ranks_are_used_up() }
+  @last_rank += rank_gap
   @last_rank
 }
 
-// One more could lower a claim to the rank of evidence. At a billion a second, that takes 290
-// years.
+// At a billion a second, this takes 290 years.
 pub fn Network.ranks_are_used_up(self) -> never {
-  proved require @last_rank >= Int.max_value() - 1
+  proved require @last_rank > (Int.max_value() - 2) * rank_gap
 
-  panic("the heap has added, rescued or reordered 2^63 - 2 claims")
+  panic("the heap has made 2^63 - 2 additions, rescues and choices")
 }
 
 // Overwrites a vacant cell, or adds one at the end.

@@ -59,16 +59,16 @@ test "a new claim or a rescue uses up one rank, and a withdrawal no others" {
   network.add_claim(x, [a])
   network.add_claim(y, [b])
   network.justify(x, [y])
-  expect network.last_rank == 2
+  expect network.last_rank == 2 * rank_gap
 
   // The first withdrawal rescues x, and the second rescues nothing.
   for report in [a, b] {
     network.withdraw([report])
-    expect network.last_rank == 3
+    expect network.last_rank == 3 * rank_gap
   }
 }
 
-test "a choice reorders its smaller side, and uses up a rank for each claim there" {
+test "a choice only reorders the claims in its way, and uses up one rank if there are any" {
   var facts = Slots<Int>.new(max_count), network = Network.new(max_count)
   report = facts.add(0, is_evidence: true)
   network.add_evidence(report)
@@ -88,13 +88,15 @@ test "a choice reorders its smaller side, and uses up a rank for each claim ther
     expect network.choose(fact, [premise], facts) == :chosen
   }
 
-  expect claims.map(fact => network.nodes[fact.position].rank) == [1, 2, 3, 4, -8, 9, 7]
-  expect network.last_rank == 9
+  ranks = claims.map(fact => network.nodes[fact.position].rank)
+  expect ranks[..4] == [1, 2, 3, 4].map(number => number * rank_gap) and ranks[6] == 7 * rank_gap
+  expect ranks[4] < ranks[0] and ranks[5] > ranks[6]
+  expect network.last_rank == 9 * rank_gap
 }
 
 test "a claim with the last rank isn't taken for a suspect" {
   [report, x] = new_facts(2) else panic("there are two")
-  var network = Network { max_premises: 9, last_rank: Int.max_value() - 2 }
+  var network = Network { max_premises: 9, last_rank: max_rank - rank_gap }
   network.add_evidence(report)
   network.add_claim(x, [report])
   expect not network.nodes[x.position].is_suspect
@@ -158,4 +160,20 @@ test "claims that are rescued together keep their order, if their supports allow
   builder.network.justify(claims[0], [builder.add_claim([builder.add_evidence()])])
   builder.network.withdraw([report])
   expect builder.in_order(claims) == claims
+}
+
+test "a chain stays in order when many choices crowd into one place" (seed: u64) {
+  var rng = random.new(seed), builder = Builder {}
+  var chain: List<Fact> = [builder.add_evidence()]
+  for at in 0..4 { chain.push(builder.add_claim([chain[at]])) }
+
+  var place = 1 + rng.below(4)
+  for _ in 0..200 {
+    step = builder.add_claim([chain[place - 1]])
+    builder.network.justify(chain[place], [step])
+    expect builder.network.choose(chain[place], [step], builder.facts) == :chosen
+    chain.insert(place, step)
+    place += rng.below(2)
+    expect builder.in_order(chain.reversed()) == chain
+  }
 }

@@ -46,61 +46,6 @@ spec fn Network.outranks(self, fact: Fact, premises: [Fact]) -> Bool {
   every premise in premises { @rank_of(premise) < @rank_of(fact) }
 }
 
-// If this is a premise of a support, then the nodes have whatever is next in that direction.
-spec fn Network.is_followed(self, id: PremiseId, nodes: Set<NodeId>, direction: Direction) -> Bool {
-  if not @is_support_premise(id) { return true }
-  fact = @premises[id].fact
-  match direction {
-    :up => nodes.has(@user_of(id))
-    :down => nodes.has(fact) or @nodes[fact].rank == evidence_rank
-  }
-}
-
-// Whether a search comes to this premise when it opens the node.
-spec fn Network.leads_from(self, id: PremiseId, node: NodeId, direction: Direction) -> Bool {
-  match direction {
-    :up => @is_use_of(id, node)
-    :down => Int(node) < @nodes.size and @is_premise_of(id, @nodes[node].support)
-  }
-}
-
-// Decreases along the list of premises that a search follows.
-spec fn Network.distance(self, id: PremiseId, direction: Direction) -> Int {
-  match direction {
-    :up => @height(id)
-    :down => @rest(id).size
-  }
-}
-
-// Every premise that the search has passed has been followed.
-spec fn Network.is_searching(self, search: Search, direction: Direction) -> Bool {
-  Search { found, opened, premise } = search
-
-  is_in_place = opened <= found.size
-    and (premise == no_premise
-      or (opened > 0 and @leads_from(premise, found.key_at(opened - 1), direction)))
-
-  misses_nothing = every at in 0..min(opened, found.size) {
-    every id: PremiseId {
-      if @leads_from(id, found.key_at(at), direction)
-          and (at < opened - 1 or @distance(id, direction) > @distance(premise, direction)) {
-        @is_followed(id, found, direction)
-      }
-    }
-  }
-
-  is_in_place and misses_nothing and every node in found { @stands(node) }
-}
-
-// A search in that direction would find nothing more.
-spec fn Network.is_closed(self, nodes: Set<NodeId>, direction: Direction) -> Bool {
-  every node in nodes {
-    @stands(node) and every id: PremiseId {
-      if @leads_from(id, node, direction) { @is_followed(id, nodes, direction) }
-    }
-  }
-}
-
 spec fn Network.rests_on(self, node: NodeId, fact: Fact) -> Bool {
   Int(node) < @handles.size and @tree_has(@handles[Int(node)], fact)
 }

@@ -58,7 +58,7 @@ spec fn Network.is_given_rank(self, rank: Int) -> Bool {
 // Each node has a rank that has been given out, and the support of a claim that stands is one of
 // its own justifications.
 spec fn Network.has_supports(self) -> Bool {
-  in_range = 0 <= @last_rank < Int.max_value()
+  in_range = 0 <= @last_rank <= max_rank
 
   nodes_are_right = every node: NodeId {
     if Int(node) < @nodes.size {

@@ -546,16 +546,16 @@ fn small_choices_at_random() {
 // Each new claim goes just above or just below the last, so any room between ranks is soon used up.
 fn crowded_choices() {
   for chance_above in [0.0, 0.5, 1.0] {
-    var heap = FactHeap<Int>.new(), rng = random.new(1), choices = List<Choice>()
+    var heap = FactHeap<Int>.new(), rng = random.new(1)
     chain = add_numbered_chain(edit heap)
     var lower = chain[claim_count / 2], upper = chain[claim_count / 2 + 1]
-    for _ in 0..100_000 {
-      choice = add_step(edit heap, upper, [lower])
-      if rng.chance(chance_above) { lower = choice.premises[0] } else { upper = choice.premises[0] }
-      choices.push(choice)
-    }
-
-    timed_choices("choose 100,000 new claims at one place in a chain", edit heap, choices)
+    timed("add and choose 100,000 claims at one place in a chain", limit: 10s, work: () => {
+      for _ in 0..100_000 {
+        [step] = add_step(edit heap, upper, [lower]).premises else panic("it's one claim")
+        heap.choose(upper, [step])
+        if rng.chance(chance_above) { lower = step } else { upper = step }
+      }
+    })
   }
 }
 
