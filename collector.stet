@@ -62,10 +62,14 @@ fn Network.is_usable(self, justification: JustificationId) -> Bool {
 
 // This has to come before any change to a node.
 fn Network.keep_original(edit self, node: NodeId) {
+  proved require Int(node) < @nodes.size
+
   if edit @originals is some(originals) { _ = originals.get_or_insert(node, @nodes[node]) }
 }
 
 fn Network.suspect(edit self, node: NodeId) {
+  proved require Int(node) < @nodes.size
+
   @keep_original(node)
   node.is_suspect = true
   @suspects.push(node)
@@ -267,7 +271,7 @@ fn Network.ranks_below(self, justification: JustificationId, rank: Rank) -> Bool
 // Clears each suspect that can be built up from facts that aren't suspects. A circle is never
 // cleared from inside, since each of its members waits for another.
 fn Network.rescue_suspects(edit self) {
-  proved require @is_rescuing() and @has_no_stale_doubts() and @queues_nothing()
+  proved require @is_between_rescues() and @queues_nothing()
   claim @is_decided() and rescues_some(old self, self)
   claim never panics except [Network.ranks_are_used_up]
   claim terminates
@@ -281,14 +285,23 @@ fn Network.rescue_suspects(edit self) {
   // Any claim that's still held back is led into a circle by choices that survive. The lowest gives
   // way, which may let the others keep theirs.
   while @held_back.pop() is some(next) {
+    invariant @is_between_rescues() and rescues_some(old self, self)
+    invariant @overlooks_nothing() and @rescuable.entries().is_empty()
+    decreases (@suspect_count(), @held_back.entries().size)
+
     @try_rescue(next.item)
     @rescue_queued()
   }
 }
 
 fn Network.queue_suspects(edit self) {
+  proved require @is_between_rescues()
+  claim @is_between_rescues() and rescues_some(old self, self) and @overlooks_nothing()
+  claim never panics
+  claim terminates
+
   for at in 0..@suspects.size {
-    invariant @is_rescuing() and @has_no_stale_doubts() and rescues_some(old self, self)
+    invariant @is_between_rescues() and rescues_some(old self, self)
     invariant every id: JustificationId {
       if @overlooks(id) { not @suspects[..at].has(@justifications[id].conclusion) }
     }
@@ -299,6 +312,14 @@ fn Network.queue_suspects(edit self) {
 
 // Queues the suspect that this justification could rescue.
 fn Network.queue_claim(edit self, justification: JustificationId) {
+  proved require @holds_justification(justification)
+  claim every node: NodeId {
+    @is_queued(node) == ((old self).is_queued(node) or @justifies(justification, node))
+  }
+
+  claim never panics
+  claim terminates
+
   node = justification.conclusion
   if node.is_chosen and node.support != justification {
     @held_back.push(node.rank, node)
@@ -312,9 +333,15 @@ fn Network.queue_claim(edit self, justification: JustificationId) {
 // The lowest goes first, so that claims keep their order even if they need new ranks. Otherwise a
 // spare that ranked below its claim might not any more, and choosing it would take a search.
 fn Network.rescue_queued(edit self) {
+  proved require @is_between_rescues() and @overlooks_nothing()
+  claim @is_between_rescues() and rescues_some(old self, self) and holds_back_few(old self, self)
+  claim @overlooks_nothing() and @rescuable.entries().is_empty()
+  claim never panics except [Network.ranks_are_used_up]
+  claim terminates
+
   while @rescuable.pop() is some(next) {
-    invariant @is_rescuing() and @has_no_stale_doubts() and rescues_some(old self, self)
-    invariant @overlooks_nothing()
+    invariant @is_between_rescues() and rescues_some(old self, self)
+    invariant @overlooks_nothing() and holds_back_few(old self, self)
     decreases (@suspect_count(), @rescuable.entries().size)
 
     @try_rescue(next.item)
@@ -323,6 +350,16 @@ fn Network.rescue_queued(edit self) {
 
 // A claim may be queued for each of its justifications, so it may not be a suspect any more.
 fn Network.try_rescue(edit self, node: NodeId) {
+  proved require @is_between_rescues() and @suspects.has(node)
+  claim @is_between_rescues() and rescues_some(old self, self)
+  claim every id: JustificationId {
+    if @justifies(id, node) { not @would_rescue(id) }
+  }
+
+  claim @suspect_count() < (old self).suspect_count() or identical(self, old self)
+  claim never panics except [Network.ranks_are_used_up]
+  claim terminates
+
   if node.is_suspect and @usable_justification(node) is some(justification) {
     @rescue(justification)
     @clear_uses(node)
@@ -363,8 +400,13 @@ fn Network.usable_justification(self, node: NodeId) -> JustificationId? {
 }
 
 fn Network.rescue(edit self, justification: JustificationId) {
-  proved require @is_rescuing() and @has_no_stale_doubts() and @would_rescue(justification)
+  proved require @is_between_rescues() and @would_rescue(justification)
   claim @is_rescuing() and rescues_some(old self, self)
+  claim every node: NodeId {
+    @stands(node) == ((old self).stands(node) or @justifies(justification, node))
+  }
+
+  claim @suspect_count() < (old self).suspect_count()
   claim never panics except [Network.ranks_are_used_up]
 
   // With no doubts, none of its premises is a suspect, so they all rank below a new rank.
@@ -381,7 +423,7 @@ fn Network.rescue(edit self, justification: JustificationId) {
 fn Network.clear_uses(edit self, node: NodeId) {
   proved require @is_rescuing() and @stands(node)
   proved require every id: PremiseId { @is_stale(id) == @is_use_of(id, node) }
-  claim @is_rescuing() and @has_no_stale_doubts() and rescues_some(old self, self)
+  claim @is_between_rescues() and rescues_some(old self, self)
   claim never panics
   claim terminates
 

@@ -16,6 +16,7 @@ part proofs/reclaim
 part proofs/notices
 part proofs/changes
 part proofs/choices
+part proofs/search
 part proofs/lasting
 part proofs/survivors
 part proofs/walk

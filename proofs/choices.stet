@@ -1,4 +1,4 @@
-// Says what a choice does, and what holds while it searches and reorders.
+// Says what a choice does, and what it means for one claim to rest on another.
 part of network
 
 // Whether the fact is the root, or is somewhere beneath it in its tree.
@@ -30,12 +30,10 @@ pub spec fn keeps_facts_and_rules(before: Network, after: Network) -> Bool {
   keeps_places and keeps_facts and every rule: Rule { after.holds(rule) == before.holds(rule) }
 }
 
-// Nothing but ranks has changed, and the same facts stand.
+// Nothing but ranks has changed.
 spec fn only_reranks(before: Network, after: Network) -> Bool {
   keeps_nodes = after.nodes.size == before.nodes.size and every at in 0..before.nodes.size {
-    after.nodes[at].support == before.nodes[at].support
-      and after.nodes[at].first_use == before.nodes[at].first_use
-      and after.stands(NodeId(at)) == before.stands(NodeId(at))
+    after.nodes[at] == Node { ..before.nodes[at], rank: after.nodes[at].rank }
   }
 
   keeps_nodes

@@ -21,10 +21,12 @@ spec fn Network.is_rescuing(self) -> Bool {
 }
 
 spec fn Network.is_queued(self, node: NodeId) -> Bool {
-  any entry in @rescuable.entries() { entry.item == node }
+  @rescuable.holds(node) or @held_back.holds(node)
 }
 
-spec fn Network.queues_nothing(self) -> Bool { @rescuable.entries().is_empty() }
+spec fn Network.queues_nothing(self) -> Bool {
+  @rescuable.entries().is_empty() and @held_back.entries().is_empty()
+}
 
 // The premise is doubted though its fact has been cleared, so that doubt has to be taken back.
 spec fn Network.is_stale(self, id: PremiseId) -> Bool {
@@ -34,6 +36,9 @@ spec fn Network.is_stale(self, id: PremiseId) -> Bool {
 spec fn Network.has_no_stale_doubts(self) -> Bool {
   every id: PremiseId { not @is_stale(id) }
 }
+
+// What holds before and after each claim is rescued.
+spec fn Network.is_between_rescues(self) -> Bool { @is_rescuing() and @has_no_stale_doubts() }
 
 spec fn Network.would_rescue(self, id: JustificationId) -> Bool {
   @can_use(id) and not @stands(@justifications[id].conclusion)
@@ -76,10 +81,17 @@ spec fn rescues_some(before: Network, after: Network) -> Bool {
 
 spec fn Network.suspect_count(self) -> Int { @nodes.count(node => node.is_suspect) }
 
+// More claims are only held back when one is rescued, so that can't go on forever.
+spec fn holds_back_few(before: Network, after: Network) -> Bool {
+  after.suspect_count() < before.suspect_count()
+    or (after.suspect_count() == before.suspect_count()
+      and identical(after.held_back, before.held_back))
+}
+
 // Every suspect that can be rescued has been, and a justification has doubts just if it uses one
 // of the others.
 spec fn Network.is_decided(self) -> Bool {
-  @is_rescuing() and @queues_nothing() and @has_no_stale_doubts() and @overlooks_nothing()
+  @is_between_rescues() and @queues_nothing() and @overlooks_nothing()
 }
 
 // Only suspects have stopped standing, and all of them stood before.
@@ -91,4 +103,9 @@ spec fn lists_losers(before: Network, after: Network) -> Bool {
       after.stands(node) == before.stands(node)
     }
   }
+}
+
+spec fn Network.is_trying(self, trial: Trial) -> Bool {
+  (every node in trial.viable { Int(node) < @nodes.size })
+    and every id, premise in trial.progress { premise == no_premise or @is_premise_of(premise, id) }
 }

@@ -64,6 +64,7 @@ spec fn Network.has_supports(self) -> Bool {
     if Int(node) < @nodes.size {
       Node { support, rank, is_suspect, .. } = @nodes[node]
       @is_given_rank(rank)
+        and (support != no_justification or not @nodes[node].is_chosen)
         and (is_suspect or support == no_justification or @justifies(support, node))
     }
   }
@@ -170,6 +171,7 @@ spec fn only_relinks(before: Network, after: Network) -> Bool {
     and after.last_rank == before.last_rank
     and after.suspects == before.suspects
     and identical(after.rescuable, before.rescuable)
+    and identical(after.held_back, before.held_back)
 }
 
 spec fn Network.has_room_for_justification(self) -> Bool {
