@@ -25,7 +25,11 @@ pub fn Network.choose<T: Owned>(
   }
 
   claim if result != :chosen { identical(self, old self) }
-  claim if result == :chosen { @support_of(fact) == premises }
+  claim if result == :chosen { @support_of(fact) == premises and @is_chosen(fact) }
+  claim every other: Fact {
+    other == fact or @is_chosen(other) == (old self).is_chosen(other)
+  }
+
   claim every other: Fact {
     if @has(other) and other != fact { @support_of(other) == (old self).support_of(other) }
   }

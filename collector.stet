@@ -19,7 +19,7 @@ pub fn Network.withdraw(edit self, evidence: [Fact]) {
   }
 
   claim drops_broken_rules(old self, self) and lists_fallen(old self, self)
-  claim moves_only_broken_trees(old self, self)
+  claim moves_only_broken_trees(old self, self) and keeps_choices(old self, self)
   claim never panics except [Network.ranks_are_used_up]
   claim terminates
 
@@ -32,6 +32,13 @@ pub fn Network.withdraw(edit self, evidence: [Fact]) {
   @reclaim_suspects()
   @suspects.clear()
   proof whole_trees_stay(old self, decided, self)
+  prove every id: JustificationId {
+    if (old self).rule_of(id) is some(rule) { decided.can_use(id) == @holds(rule) }
+  } by {
+    lost_rules_are_dropped(decided, id)
+  }
+
+  proof choices_last(old self, decided, self)
 }
 
 // Leaves as suspects just the evidence, and the claims that can't be built up without it and the
@@ -46,13 +53,16 @@ fn Network.decide(edit self, evidence: [Fact]) {
 
   claim suspects_only_dependents(old self, self, evidence)
   claim unseats_only_shaken(old self, self) and @rescues_no_evidence()
+  claim only_stuck_give_way(old self, self)
   claim never panics except [Network.ranks_are_used_up]
   claim terminates
 
   @suspect_evidence(evidence)
   @unseat_struck()
   @spread_suspicion()
+  spec suspected = self
   @rescue_suspects()
+  proof doomed_choices_are_lost(old self, suspected, self)
 }
 
 // A plain withdrawal strikes nothing, so it never has to hash an id.
@@ -272,26 +282,33 @@ fn Network.ranks_below(self, justification: JustificationId, rank: Rank) -> Bool
 // cleared from inside, since each of its members waits for another.
 fn Network.rescue_suspects(edit self) {
   proved require @is_between_rescues() and @queues_nothing()
-  claim @is_decided() and rescues_some(old self, self)
+  claim @is_decided() and rescues_some(old self, self) and only_stuck_give_way(old self, self)
   claim never panics except [Network.ranks_are_used_up]
   claim terminates
 
+  @stuck = proof_only([])
   @queue_suspects()
   @rescue_queued()
   if @held_back.is_empty() { return }
-  @end_lost_choices()
+  spec tried = self
+  viable = @viable_suspects()
+  @end_lost_choices(viable)
   @rescue_queued()
+  @stuck = proof_only(@suspects.filter(node => not @stands(node)))
+  spec waiting = self
 
   // Any claim that's still held back is led into a circle by choices that survive. The lowest gives
   // way, which may let the others keep theirs.
   while @held_back.pop() is some(next) {
-    invariant @is_between_rescues() and rescues_some(old self, self)
+    invariant @is_between_rescues() and rescues_some(waiting, self)
     invariant @overlooks_nothing() and @rescuable.entries().is_empty()
     decreases (@suspect_count(), @held_back.entries().size)
 
     @try_rescue(next.item)
     @rescue_queued()
   }
+
+  proof waiting_claims_are_stuck(old self, tried, waiting, self, viable.keys())
 }
 
 fn Network.queue_suspects(edit self) {
@@ -314,7 +331,10 @@ fn Network.queue_suspects(edit self) {
 fn Network.queue_claim(edit self, justification: JustificationId) {
   proved require @holds_justification(justification)
   claim every node: NodeId {
-    @is_queued(node) == ((old self).is_queued(node) or @justifies(justification, node))
+    is_added = @justifies(justification, node)
+    is_held = @is_against_choice(justification)
+    @held_back.holds(node) == ((old @held_back).holds(node) or (is_added and is_held))
+      and @rescuable.holds(node) == ((old @rescuable).holds(node) or (is_added and not is_held))
   }
 
   claim never panics
@@ -335,13 +355,14 @@ fn Network.queue_claim(edit self, justification: JustificationId) {
 fn Network.rescue_queued(edit self) {
   proved require @is_between_rescues() and @overlooks_nothing()
   claim @is_between_rescues() and rescues_some(old self, self) and holds_back_few(old self, self)
-  claim @overlooks_nothing() and @rescuable.entries().is_empty()
+  claim @overlooks_nothing() and @rescuable.entries().is_empty() and ends_no_choice(old self, self)
   claim never panics except [Network.ranks_are_used_up]
   claim terminates
 
   while @rescuable.pop() is some(next) {
     invariant @is_between_rescues() and rescues_some(old self, self)
     invariant @overlooks_nothing() and holds_back_few(old self, self)
+    invariant ends_no_choice(old self, self)
     decreases (@suspect_count(), @rescuable.entries().size)
 
     @try_rescue(next.item)
@@ -357,6 +378,7 @@ fn Network.try_rescue(edit self, node: NodeId) {
   }
 
   claim @suspect_count() < (old self).suspect_count() or identical(self, old self)
+  claim ends_no_choice(old self, self) or (old self).waits_for_choice(node)
   claim never panics except [Network.ranks_are_used_up]
   claim terminates
 
@@ -377,6 +399,7 @@ fn Network.usable_justification(self, node: NodeId) -> JustificationId? {
     }
   }
 
+  claim if @can_use(@nodes[node].support) { result == @nodes[node].support }
   claim never panics
   claim terminates
 
@@ -407,6 +430,7 @@ fn Network.rescue(edit self, justification: JustificationId) {
   }
 
   claim @suspect_count() < (old self).suspect_count()
+  claim ends_no_choice(old self, self) or (old self).is_against_choice(justification)
   claim never panics except [Network.ranks_are_used_up]
 
   // With no doubts, none of its premises is a suspect, so they all rank below a new rank.

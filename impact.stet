@@ -9,7 +9,7 @@ pub fn Network.apply<T: Owned>(edit self, notice: [Entry], values: Slots<T>) -> 
   claim @is_settled() and @is_idle() and only_loses_facts(old self, self)
   claim withdraws_named(old self, self, notice) and drops_named_rules(old self, self, notice)
   claim lists_fallen(old self, self) and is_true_impact(old self, self, notice, result)
-  claim moves_only_broken_trees(old self, self)
+  claim moves_only_broken_trees(old self, self) and keeps_choices(old self, self)
   claim never panics except [Network.ranks_are_used_up]
   claim terminates
 
@@ -31,6 +31,7 @@ pub fn Network.apply<T: Owned>(edit self, notice: [Entry], values: Slots<T>) -> 
 
   proof described_changes_are_true(old self, assessed, self, notice, impact.claims)
   proof whole_trees_stay(old self, assessed, self)
+  proof choices_last(old self, assessed, self)
   impact
 }
 
@@ -47,6 +48,7 @@ pub fn Network.preview<T: Owned>(edit self, notice: [Entry], values: Slots<T>) -
   @restore_originals()
   @last_rank = last_rank
   @doubting = proof_only(old @doubting)
+  @stuck = proof_only(old @stuck)
   @end_notice()
   impact
 }
@@ -109,6 +111,7 @@ fn Network.assess<T: Owned>(edit self, notice: [Entry], values: Slots<T>) -> Imp
   claim @is_assessed(values) and @marks_struck(notice) and withdraws_named(old self, self, notice)
   claim keeps_cells(old self, self) and lists_losers(old self, self)
   claim unseats_only_shaken(old self, self) and @rescues_no_evidence()
+  claim only_stuck_give_way(old self, self)
   claim every node: NodeId { @original(node) == (old self).original(node) }
   claim lists_removed(old self, self, result.removed) and @describes_changes(result.claims)
   claim (old self).lists_skipped(notice, result.skipped)

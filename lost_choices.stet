@@ -12,21 +12,24 @@ type Trial {
   progress: Map<JustificationId, PremiseId> = Map(),
 }
 
-// Ends each suspect's choice that's going to lose a premise, so that a spare can rescue the claim.
-fn Network.end_lost_choices(edit self) {
+// Ends each suspect's choice that isn't going to survive, so that a spare can rescue the claim.
+fn Network.end_lost_choices(edit self, viable: Set<NodeId>) {
   proved require @is_between_rescues()
   claim @is_between_rescues() and rescues_some(old self, self)
+  claim ends_lost_choices(old self, self, viable.keys())
   claim never panics
   claim terminates
 
-  viable = @viable_suspects()
   for at in 0..@suspects.size {
     invariant @is_between_rescues() and rescues_some(old self, self)
+    invariant every node: NodeId {
+      is_lost = @suspects[..at].has(node) and (old self).loses_choice(node, viable.keys())
+      @stands(node) == (old self).stands(node)
+        and @has_choice(node) == ((old self).has_choice(node) and not is_lost)
+    }
 
     node = @suspects[at]
-    if node.is_suspect
-        and node.is_chosen
-        and @first_missing(node.support.first_premise, viable) != no_premise {
+    if node.is_suspect and node.is_chosen and not @will_survive(node.support, viable) {
       @keep_original(node)
       node.is_chosen = false
       @rescuable.push(node.rank, node)
@@ -34,40 +37,66 @@ fn Network.end_lost_choices(edit self) {
   }
 }
 
-fn Network.viable_suspects(self) -> Set<NodeId> {
-  proved require @is_between_rescues()
+fn Network.will_survive(self, justification: JustificationId, viable: Set<NodeId>) -> Bool {
+  proved require @holds_justification(justification)
+  claim result == @is_viable(justification, viable.keys())
   claim never panics
   claim terminates
 
+  not @struck.has(justification)
+    and @first_missing(justification.first_premise, viable) == no_premise
+}
+
+fn Network.viable_suspects(self) -> Set<NodeId> {
+  proved require @is_between_rescues()
+  claim @is_complete(result.keys()) and @are_needed(result.keys())
+  claim never panics
+  claim terminates
+
+  proof decided_doubts_match(self)
   var trial = Trial {}
-  for node in @suspects {
-    invariant @is_trying(trial)
+  for at, node in @suspects {
+    invariant @is_trying(trial) and trial.progress.is_empty()
+    invariant every id: JustificationId {
+      if @would_rescue(id) and @suspects[..at].has(@justifications[id].conclusion) {
+        trial.viable.has(@justifications[id].conclusion)
+      }
+    }
 
     if node.is_suspect and @usable_justification(node) is not none { trial.viable.add(node) }
   }
 
   var done = 0
   while done < trial.viable.size {
-    invariant @is_trying(trial) and done >= 0
+    invariant @is_trying(trial) and 0 <= done <= trial.viable.size
+    invariant @has_tried(trial.viable.keys(), trial.viable.keys()[..done], no_premise)
     decreases @nodes.size - done
 
     proof node_set_fits(self, trial.viable)
-    @try_uses(edit trial, trial.viable.key_at(done))
     done += 1
+    @try_uses(edit trial, done)
   }
 
   trial.viable
 }
 
-fn Network.try_uses(self, edit trial: Trial, node: NodeId) {
-  proved require @is_trying(trial) and trial.viable.has(node)
-  claim @is_trying(trial)
+// Tries each use of the last of the first few viable suspects.
+fn Network.try_uses(self, edit trial: Trial, count: Size) {
+  proved require @is_trying(trial) and 0 < count <= trial.viable.size
+  proved require @has_tried(trial.viable.keys(), trial.viable.keys()[..count - 1], no_premise)
+  claim @is_trying(trial) and trial.extends(old trial)
+  claim @has_tried(trial.viable.keys(), trial.viable.keys()[..count], no_premise)
   claim never panics
   claim terminates
 
+  spec done = trial.viable.keys()[..count]
+  node = trial.viable.key_at(count - 1)
   var premise = node.first_use
   while premise != no_premise {
-    invariant @is_trying(trial) and (premise == no_premise or @is_use_of(premise, node))
+    invariant @is_trying(trial) and trial.extends(old trial)
+    invariant every id in done { trial.viable.has(id) }
+    invariant premise == no_premise or @is_use_of(premise, node)
+    invariant @has_tried(trial.viable.keys(), done, premise)
     decreases @height(premise)
 
     @try_justification(edit trial, premise.justification)
@@ -77,7 +106,10 @@ fn Network.try_uses(self, edit trial: Trial, node: NodeId) {
 
 fn Network.try_justification(self, edit trial: Trial, justification: JustificationId) {
   proved require @is_trying(trial) and @holds_justification(justification)
-  claim @is_trying(trial)
+  claim @is_trying(trial) and trial.extends(old trial)
+  claim every node in old trial.viable { trial.viable.has(node) }
+  claim @concludes_known(justification, trial.viable.keys())
+    or not @is_viable(justification, trial.viable.keys())
   claim never panics
   claim terminates
 
@@ -85,21 +117,34 @@ fn Network.try_justification(self, edit trial: Trial, justification: Justificati
   from = trial.progress.get(justification) else justification.first_premise
   missing = @first_missing(from, trial.viable)
   trial.progress[justification] = missing
-  if missing == no_premise { trial.viable.add(justification.conclusion) }
+  if missing == no_premise {
+    prove @is_viable(justification, trial.viable.keys())
+    prove every others: List<NodeId> {
+      if @is_complete(others) { @is_viable(justification, others) }
+    }
+
+    trial.viable.add(justification.conclusion)
+  }
 }
 
 // The first of a justification's premises, from this one on, that isn't known to survive.
 fn Network.first_missing(self, from: PremiseId, viable: Set<NodeId>) -> PremiseId {
   proved require from == no_premise or @holds_premise(from)
-  claim result == no_premise
-    or (from != no_premise and @is_premise_of(result, @premises[from].justification))
+  claim result == no_premise or not @is_known(result, viable.keys())
+  claim every id: JustificationId {
+    if @is_known_up_to(id, from, viable.keys()) { @is_known_up_to(id, result, viable.keys()) }
+  }
+
   claim never panics
   claim terminates
 
   var premise = from
   while premise != no_premise and (not premise.fact.is_suspect or viable.has(premise.fact)) {
-    invariant premise == no_premise
-      or (from != no_premise and @is_premise_of(premise, @premises[from].justification))
+    invariant premise == no_premise or @holds_premise(premise)
+    invariant every id: JustificationId {
+      if @is_known_up_to(id, from, viable.keys()) { @is_known_up_to(id, premise, viable.keys()) }
+    }
+
     decreases @rest(premise).size
 
     premise = premise.next_premise

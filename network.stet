@@ -18,6 +18,8 @@ part proofs/changes
 part proofs/choices
 part proofs/search
 part proofs/lasting
+part proofs/keeping
+part proofs/trial
 part proofs/survivors
 part proofs/walk
 
@@ -123,6 +125,9 @@ pub type Network {
 
   // During a withdrawal, the justification whose doubts include each premise, if there is one.
   doubting: ProofOnly<List<JustificationId>> = proof_only([]),
+
+  // The suspects that the last withdrawal had left when the first surviving choice had to give way.
+  stuck: ProofOnly<List<NodeId>> = proof_only([]),
 }
   claim @handles.size == @nodes.size <= max_count
   claim every position, handle in @handles { handle.position == position }
@@ -150,7 +155,7 @@ pub fn Network.add_evidence(edit self, fact: Fact) {
   proved require @is_settled() and @has_place_for(fact)
   claim @is_settled() and adds_fact(old self, self, fact) and @has_evidence(fact)
   claim every rule: Rule { @holds(rule) == (old self).holds(rule) }
-  claim keeps_supports(old self, self)
+  claim keeps_supports(old self, self) and has_same_choices(old self, self)
 
   @add_node(fact, evidence_rank)
 }
@@ -159,7 +164,7 @@ pub fn Network.add_claim(edit self, fact: Fact, premises: [Fact]) {
   proved require @is_settled() and @has_place_for(fact) and @accepts(premises)
   claim @is_settled() and adds_fact(old self, self, fact) and not @has_evidence(fact)
   claim adds_rule(old self, self, Rule { conclusion: fact, premises })
-  claim keeps_supports(old self, self)
+  claim keeps_supports(old self, self) and has_same_choices(old self, self)
 
   @add_node(fact, @next_rank())
   @justify(fact, premises)
@@ -170,6 +175,7 @@ fn Network.add_node(edit self, fact: Fact, rank: Rank) {
   proved require @is_settled() and @has_place_for(fact) and @is_given_rank(rank)
   claim @is_settled() and adds_fact(old self, self, fact) and @has_evidence(fact)
   claim every id: JustificationId { @rule_of(id) == (old self).rule_of(id) }
+  claim has_same_choices(old self, self)
 
   store(edit @nodes, fact.position, Node { rank })
   @handles = proof_only(with_note(@handles, fact.position, fact))
@@ -208,6 +214,7 @@ pub fn Network.justify(edit self, fact: Fact, premises: [Fact]) {
   }
 
   claim adds_rule(old self, self, Rule { conclusion: fact, premises })
+  claim has_same_choices(old self, self)
   claim every other: Fact {
     if @has(other) and (other != fact or not (old self).has_evidence(fact)) {
       @support_of(other) == (old self).support_of(other)

@@ -164,10 +164,11 @@ spec fn only_adds<T: Owned>(before: FactHeap<T>, after: FactHeap<T>, fact: Fact)
   }
 }
 
-// So no addition undoes a choice.
+// So no addition makes or undoes a choice.
 spec fn moves_nothing<T: Owned>(before: FactHeap<T>, after: FactHeap<T>) -> Bool {
   every fact: Fact {
-    if before.has(fact) { after.beneath(fact) == before.beneath(fact) }
+    after.is_chosen(fact) == before.is_chosen(fact)
+      and if before.has(fact) { after.beneath(fact) == before.beneath(fact) }
   }
 }
 
@@ -272,7 +273,11 @@ pub fn FactHeap.choose(edit self, conclusion: Fact, premises: [Fact]) fails Refu
     identical(self, old self) and @explains_choice(why, conclusion, premises)
   }
 
-  claim if succeeds { @beneath(conclusion) == premises }
+  claim if succeeds { @beneath(conclusion) == premises and @is_chosen(conclusion) }
+  claim every other: Fact {
+    other == conclusion or @is_chosen(other) == (old self).is_chosen(other)
+  }
+
   claim every other: Fact {
     if @has(other) and other != conclusion { @beneath(other) == (old self).beneath(other) }
   }
@@ -299,6 +304,9 @@ pub fn FactHeap.choose(edit self, conclusion: Fact, premises: [Fact]) fails Refu
 
 // The premises directly beneath a standing fact, in any tree that unfolds it.
 pub spec fn FactHeap.beneath(self, fact: Fact) -> [Fact] { @network.support_of(fact) }
+
+// Whether those premises are a writer's choice, which hasn't ended.
+pub spec fn FactHeap.is_chosen(self, fact: Fact) -> Bool { @network.is_chosen(fact) }
 
 // Whether the fact is the root, or is somewhere beneath it in its tree.
 pub spec fn FactHeap.tree_has(self, root: Fact, fact: Fact) -> Bool {
@@ -346,6 +354,7 @@ pub fn FactHeap.withdraw(edit self, evidence: [Fact]) -> List<Fallen<T>> fails R
   claim if succeeds { @ledger == (old @ledger).without(evidence) }
   claim if succeeds { accounts_for(old @values, @values, result) }
   claim network.moves_only_broken_trees(old @network, @network)
+  claim network.keeps_choices(old @network, @network)
   claim never panics except [Network.ranks_are_used_up]
   claim terminates
 
@@ -381,6 +390,7 @@ pub fn FactHeap.apply(edit self, notice: [Entry]) -> Applied<T> fails Refusal {
   claim if succeeds { @ledger == notices.amended(old @ledger, notice) }
   claim if succeeds { accounts_for(old @values, @values, result.fallen) }
   claim network.moves_only_broken_trees(old @network, @network)
+  claim network.keeps_choices(old @network, @network)
   claim if succeeds {
     network.is_true_impact(old @network, @network, notice, result.impact)
   }

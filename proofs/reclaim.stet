@@ -73,7 +73,7 @@ spec fn Network.doubts_match_suspects(self) -> Bool {
 }
 
 proof fn decided_doubts_match(network: Network) {
-  require network.is_decided()
+  require network.is_between_rescues()
   claim network.doubts_match_suspects()
 
   prove every id: JustificationId {

@@ -11,6 +11,10 @@ spec fn Network.is_rescuing(self) -> Bool {
     if @is_queued(node) { @suspects.has(node) }
   }
 
+  keeps_queued_choices = every node: NodeId {
+    if @rescuable.holds(node) { not @waits_for_choice(node) }
+  }
+
   @has_supports()
     and @is_ranked()
     and @rests_on_nothing_struck()
@@ -18,6 +22,7 @@ spec fn Network.is_rescuing(self) -> Bool {
     and @lists_suspects()
     and doubts_all_it_should
     and queues_only_suspects
+    and keeps_queued_choices
 }
 
 spec fn Network.is_queued(self, node: NodeId) -> Bool {
@@ -44,9 +49,22 @@ spec fn Network.would_rescue(self, id: JustificationId) -> Bool {
   @can_use(id) and not @stands(@justifications[id].conclusion)
 }
 
+// The claim is a suspect, and its choice can't rescue it yet.
+spec fn Network.waits_for_choice(self, node: NodeId) -> Bool {
+  @has_choice(node) and not @stands(node) and not @can_use(@nodes[node].support)
+}
+
+spec fn Network.is_against_choice(self, id: JustificationId) -> Bool {
+  if Int(id) >= @justifications.size { return false }
+  node = @justifications[id].conclusion
+  @has_choice(node) and @nodes[node].support != id
+}
+
 // The justification would rescue its claim, which isn't waiting for that.
 spec fn Network.overlooks(self, id: JustificationId) -> Bool {
-  @would_rescue(id) and not @is_queued(@justifications[id].conclusion)
+  if not @would_rescue(id) { return false }
+  node = @justifications[id].conclusion
+  not @rescuable.holds(node) and not (@is_against_choice(id) and @held_back.holds(node))
 }
 
 spec fn Network.overlooks_nothing(self) -> Bool {
@@ -66,7 +84,8 @@ spec fn rescues_some(before: Network, after: Network) -> Bool {
   }
 
   moves_only_suspects = every at in 0..before.nodes.size {
-    after.nodes[at].support == before.nodes[at].support or before.suspects.has(NodeId(at))
+    after.nodes[at] == before.nodes[at]
+      or (before.suspects.has(NodeId(at)) and not before.stands(NodeId(at)))
   }
 
   overlooks_no_more = every id: JustificationId {
@@ -103,9 +122,4 @@ spec fn lists_losers(before: Network, after: Network) -> Bool {
       after.stands(node) == before.stands(node)
     }
   }
-}
-
-spec fn Network.is_trying(self, trial: Trial) -> Bool {
-  (every node in trial.viable { Int(node) < @nodes.size })
-    and every id, premise in trial.progress { premise == no_premise or @is_premise_of(premise, id) }
 }

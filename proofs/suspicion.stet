@@ -96,7 +96,8 @@ spec fn Network.original(self, node: NodeId) -> Node? {
   if Int(node) < @nodes.size { @nodes[node] } else { none }
 }
 
-// Ranks, supports and doubts may have changed, but no link has, and evidence is still evidence.
+// Ranks, supports and doubts may have changed, but no link has, and evidence is still evidence. Any
+// choice that's left is as it was.
 spec fn keeps_cells(before: Network, after: Network) -> Bool {
   keeps_nodes = after.handles == before.handles and every at in 0..before.nodes.size {
     after.nodes[at].first_use == before.nodes[at].first_use
@@ -111,7 +112,14 @@ spec fn keeps_cells(before: Network, after: Network) -> Bool {
         and (now.doubts == was.doubts or before.holds_justification(JustificationId(at)))
     }
 
+  makes_no_choice = after.nodes.size == before.nodes.size and every node: NodeId {
+    if after.has_choice(node) {
+      before.has_choice(node) and after.nodes[node].support == before.nodes[node].support
+    }
+  }
+
   keeps_nodes
+    and makes_no_choice
     and keeps_justifications
     and after.premises == before.premises
     and after.premise_notes == before.premise_notes
@@ -169,7 +177,11 @@ spec fn suspects_more(before: Network, after: Network) -> Bool {
     if after.struck.has(id) and after.is_support(id) { before.is_support(id) }
   }
 
-  keeps_links(before, after) and adds_claims and keeps_the_rest and moves_to_nothing_struck
+  keeps_links(before, after)
+    and adds_claims
+    and keeps_the_rest
+    and moves_to_nothing_struck
+    and ends_only_doomed_choices(before, after)
 }
 
 // Just this evidence is suspected, and nothing is doubted yet.
@@ -186,6 +198,7 @@ spec fn suspects_evidence(before: Network, after: Network, evidence: [Fact]) -> 
 
   after.is_suspecting()
     and keeps_links(before, after)
+    and ends_no_choice(before, after)
     and lists_evidence
     and keeps_the_rest
     and doubts_nothing

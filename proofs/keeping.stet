@@ -1,0 +1,359 @@
+// Proves that a choice lasts for as long as its justification does, unless the choices that survive
+// lead its claim into a circle.
+part of network
+
+// Whether the premises beneath a standing claim are the writer's choice.
+pub spec fn Network.is_chosen(self, fact: Fact) -> Bool {
+  @has(fact) and @has_choice(NodeId(fact.position))
+}
+
+pub spec fn has_same_choices(before: Network, after: Network) -> Bool {
+  every fact: Fact { after.is_chosen(fact) == before.is_chosen(fact) }
+}
+
+// The claim had a choice, whose justification hasn't been struck or lost a premise.
+spec fn choice_survives(before: Network, after: Network, fact: Fact) -> Bool {
+  before.is_chosen(fact)
+    and after.holds(Rule { conclusion: fact, premises: before.support_of(fact) })
+}
+
+// Whether the fact can be built up from standing evidence while all surviving choices are kept.
+spec fn builds_by_choices(before: Network, after: Network, fact: Fact) -> Bool {
+  any depth: Depth { builds_by_choices_within(before, after, fact, depth.levels) }
+}
+
+spec fn builds_by_choices_within(before: Network, after: Network, fact: Fact, levels: Int) -> Bool {
+  decreases levels
+
+  after.has_evidence(fact)
+    or (levels > 0 and any at in 0..after.justifications.size {
+      after.rule_of(JustificationId(at)) is some(rule)
+        and is_allowed(before, after, rule)
+        and rule.conclusion == fact
+        and every premise in rule.premises {
+          builds_by_choices_within(before, after, premise, levels - 1)
+        }
+    })
+}
+
+// The justification survives, and its claim has no other that's a surviving choice.
+spec fn is_allowed(before: Network, after: Network, rule: Rule) -> Bool {
+  after.holds(rule)
+    and if choice_survives(before, after, rule.conclusion) {
+      rule.premises == before.support_of(rule.conclusion)
+    }
+}
+
+// What a withdrawal or a notice does to choices.
+pub spec fn keeps_choices(before: Network, after: Network) -> Bool {
+  makes_none = every fact: Fact {
+    if after.is_chosen(fact) {
+      before.is_chosen(fact) and after.support_of(fact) == before.support_of(fact)
+    }
+  }
+
+  only_ends_stuck = every fact: Fact {
+    if choice_survives(before, after, fact) and not after.is_chosen(fact) {
+      not builds_by_choices(before, after, fact)
+    }
+  }
+
+  makes_none and only_ends_stuck
+}
+
+// The facts can be put in layers, so that every justification only names lower ones.
+spec fn Network.is_layered(self, layers: Map<Fact, Size>) -> Bool {
+  every rule: Rule {
+    if @holds(rule) {
+      every premise in rule.premises {
+        (layers.get(premise) else 0) < (layers.get(rule.conclusion) else 0)
+      }
+    }
+  }
+}
+
+// The exception really takes a circle. Without one, every choice that survives is still shown.
+pub proof fn only_circles_end_choices(before: Network, after: Network, layers: Map<Fact, Size>) {
+  require after.is_settled() and keeps_choices(before, after) and after.is_layered(layers)
+  claim every fact: Fact {
+    if choice_survives(before, after, fact) { after.support_of(fact) == before.support_of(fact) }
+  }
+
+  prove every fact: Fact {
+    if choice_survives(before, after, fact) { builds_by_choices(before, after, fact) }
+  } by {
+    held_rules_stand(after, Rule { conclusion: fact, premises: before.support_of(fact) })
+    depth = Depth { levels: (layers.get(fact) else 0) + 1 }
+    layered_fact_is_built(before, after, layers, fact, depth.levels)
+  }
+}
+
+proof fn layered_fact_is_built(
+  before: Network,
+  after: Network,
+  layers: Map<Fact, Size>,
+  fact: Fact,
+  levels: Int,
+) {
+  require after.is_settled() and after.is_layered(layers)
+  require after.has(fact) and (layers.get(fact) else 0) < levels
+  decreases levels
+  claim builds_by_choices_within(before, after, fact, levels)
+
+  if not after.has_evidence(fact) {
+    support_is_older(after, fact)
+    premises = if choice_survives(before, after, fact) {
+      before.support_of(fact)
+    } else {
+      after.support_of(fact)
+    }
+
+    rule = Rule { conclusion: fact, premises }
+    held_rules_stand(after, rule)
+    prove is_allowed(before, after, rule)
+    prove any at in 0..after.justifications.size { after.rule_of(JustificationId(at)) == rule }
+    prove every premise in premises {
+      builds_by_choices_within(before, after, premise, levels - 1)
+    } by {
+      layered_fact_is_built(before, after, layers, premise, levels - 1)
+    }
+  }
+}
+
+// The rest says the same of the cells, while the collector decides.
+
+spec fn Network.has_choice(self, node: NodeId) -> Bool {
+  Int(node) < @nodes.size and @nodes[node].is_chosen
+}
+
+spec fn ends_no_choice(before: Network, after: Network) -> Bool {
+  every node: NodeId { after.has_choice(node) == before.has_choice(node) }
+}
+
+// The justification is struck, or uses evidence that's being withdrawn.
+spec fn Network.is_doomed(self, id: JustificationId) -> Bool {
+  @struck.has(id) or any premise: PremiseId {
+    @is_premise_of(premise, id)
+      and not @stands(@premises[premise].fact)
+      and @nodes[@premises[premise].fact].support == no_justification
+  }
+}
+
+spec fn ends_only_doomed_choices(before: Network, after: Network) -> Bool {
+  every node: NodeId {
+    if before.has_choice(node) and not after.has_choice(node) {
+      after.is_doomed(before.nodes[node].support)
+    }
+  }
+}
+
+spec fn can_keep_choice(before: Network, decided: Network, node: NodeId) -> Bool {
+  before.has_choice(node) and decided.can_use(before.nodes[node].support)
+}
+
+// Only stuck claims have given up choices that survive, and each needed another to be built first.
+spec fn only_stuck_give_way(before: Network, decided: Network) -> Bool {
+  were_stuck = every node: NodeId {
+    if can_keep_choice(before, decided, node) and not decided.has_choice(node) {
+      decided.stuck.has(node)
+    }
+  }
+
+  wait_for_one_another = every id: JustificationId {
+    if decided.can_use(id) {
+      node = decided.justifications[id].conclusion
+      if decided.stuck.has(node)
+          and (not can_keep_choice(before, decided, node) or id == before.nodes[node].support) {
+        any premise: PremiseId {
+          decided.is_premise_of(premise, id) and decided.stuck.has(decided.premises[premise].fact)
+        }
+      }
+    }
+  }
+
+  were_stuck and wait_for_one_another and every node in decided.stuck { decided.suspects.has(node) }
+}
+
+// `tried` is when the trial was made, and `waiting` is when only stuck claims were left to rescue.
+proof fn waiting_claims_are_stuck(
+  before: Network,
+  tried: Network,
+  waiting: Network,
+  decided: Network,
+  viable: [NodeId],
+) {
+  require keeps_links(before, tried) and ends_no_choice(before, tried)
+  require tried.is_between_rescues() and tried.is_complete(viable) and tried.are_needed(viable)
+  require rescues_some(tried, waiting) and ends_lost_choices(tried, waiting, viable)
+  require waiting.is_between_rescues() and waiting.overlooks_nothing()
+  require waiting.rescuable.entries().is_empty()
+  require rescues_some(waiting, decided) and decided.is_decided()
+  require every node: NodeId {
+    decided.stuck.has(node) == (waiting.suspects.has(node) and not waiting.stands(node))
+  }
+
+  claim only_stuck_give_way(before, decided)
+
+  viable_are_rescued(tried, decided, viable)
+  decided_doubts_match(waiting)
+  prove every node: NodeId {
+    if can_keep_choice(before, decided, node) { waiting.has_choice(node) }
+  }
+
+  prove every node in decided.stuck {
+    if waiting.has_choice(node) { can_keep_choice(before, decided, node) }
+  }
+}
+
+// Just the suspects whose choices aren't viable have lost them.
+spec fn ends_lost_choices(before: Network, after: Network, viable: [NodeId]) -> Bool {
+  every node: NodeId {
+    after.has_choice(node) == (before.has_choice(node) and not before.loses_choice(node, viable))
+  }
+}
+
+spec fn Network.loses_choice(self, node: NodeId, viable: [NodeId]) -> Bool {
+  Int(node) < @nodes.size
+    and @suspects.has(node)
+    and not @stands(node)
+    and not @is_viable(@nodes[node].support, viable)
+}
+
+// A choice that was doomed from the start can't be kept, so it makes no difference that it ended.
+proof fn doomed_choices_are_lost(before: Network, suspected: Network, decided: Network) {
+  require keeps_links(before, suspected) and ends_only_doomed_choices(before, suspected)
+  require rescues_some(suspected, decided) and decided.is_decided()
+  require only_stuck_give_way(suspected, decided)
+  claim only_stuck_give_way(before, decided)
+
+  decided_doubts_match(decided)
+  prove every id: JustificationId {
+    if suspected.is_doomed(id) { not decided.can_use(id) }
+  }
+
+  prove every node: NodeId {
+    can_keep_choice(before, decided, node) == can_keep_choice(suspected, decided, node)
+  }
+}
+
+// How the choices in the decided network relate to those before and after.
+spec fn decides_choices(before: Network, decided: Network, after: Network) -> Bool {
+  keeps_usable = every id: JustificationId {
+    if before.rule_of(id) is some(rule) { decided.can_use(id) == after.holds(rule) }
+  }
+
+  adds_no_rule = every rule: Rule {
+    if after.holds(rule) { before.holds(rule) }
+  }
+
+  same_facts = every fact: Fact {
+    after.has_evidence(fact) == decided.has_evidence(fact)
+      and after.is_chosen(fact) == decided.is_chosen(fact)
+      and if after.has(fact) { before.has(fact) }
+  }
+
+  before.is_settled()
+    and after.is_settled()
+    and decides_between(before, decided, after)
+    and keeps_supports(after, decided)
+    and only_stuck_give_way(before, decided)
+    and keeps_usable
+    and adds_no_rule
+    and same_facts
+}
+
+proof fn choices_last(before: Network, decided: Network, after: Network) {
+  require decides_choices(before, decided, after)
+  claim keeps_choices(before, after)
+
+  prove every fact: Fact {
+    if choice_survives(before, after, fact) and not after.is_chosen(fact) {
+      decided.stuck.has(NodeId(fact.position))
+    }
+  } by {
+    held_rules_stand(after, Rule { conclusion: fact, premises: before.support_of(fact) })
+    surviving_choice_can_be_kept(before, decided, after, fact)
+  }
+
+  prove every fact: Fact {
+    every depth: Depth {
+      if decided.stuck.has(NodeId(fact.position)) {
+        not builds_by_choices_within(before, after, fact, depth.levels)
+      }
+    }
+  } by {
+    stuck_claim_is_not_built(before, decided, after, fact, depth.levels)
+  }
+}
+
+proof fn surviving_choice_can_be_kept(
+  before: Network,
+  decided: Network,
+  after: Network,
+  fact: Fact,
+) {
+  require decides_choices(before, decided, after) and before.has(fact)
+  claim choice_survives(before, after, fact)
+    == can_keep_choice(before, decided, NodeId(fact.position))
+
+  if before.is_chosen(fact) {
+    prove before.rule_of(before.nodes[fact.position].support)
+      == Rule { conclusion: fact, premises: before.support_of(fact) }
+  }
+}
+
+proof fn stuck_claim_is_not_built(
+  before: Network,
+  decided: Network,
+  after: Network,
+  fact: Fact,
+  levels: Int,
+) {
+  require decides_choices(before, decided, after) and decided.stuck.has(NodeId(fact.position))
+  decreases levels
+  claim not builds_by_choices_within(before, after, fact, levels)
+
+  prove not after.has_evidence(fact)
+
+  if levels > 0 {
+    prove every premise: Fact {
+      if decided.stuck.has(NodeId(premise.position)) {
+        not builds_by_choices_within(before, after, premise, levels - 1)
+      }
+    } by {
+      stuck_claim_is_not_built(before, decided, after, premise, levels - 1)
+    }
+
+    prove every rule: Rule {
+      if is_allowed(before, after, rule) and rule.conclusion == fact {
+        any premise in rule.premises { decided.stuck.has(NodeId(premise.position)) }
+      }
+    } by {
+      allowed_rule_waits(before, decided, after, rule)
+    }
+  }
+}
+
+// Each justification that a stuck claim is allowed to use needs another stuck claim.
+proof fn allowed_rule_waits(before: Network, decided: Network, after: Network, rule: Rule) {
+  require decides_choices(before, decided, after) and is_allowed(before, after, rule)
+  require decided.stuck.has(NodeId(rule.conclusion.position))
+  claim any premise in rule.premises { decided.stuck.has(NodeId(premise.position)) }
+
+  node = NodeId(rule.conclusion.position)
+  held_rules_stand(before, rule)
+  surviving_choice_can_be_kept(before, decided, after, rule.conclusion)
+  prove every id: JustificationId {
+    if before.rule_of(id) == rule
+        and (not can_keep_choice(before, decided, node) or id == before.nodes[node].support) {
+      any premise in rule.premises { decided.stuck.has(NodeId(premise.position)) }
+    }
+  } by {
+    prove decided.can_use(id) and decided.justifications[id].conclusion == node
+    premises_match_rule(before, id)
+  }
+
+  if can_keep_choice(before, decided, node) {
+    prove before.rule_of(before.nodes[node].support) == rule
+  }
+}
