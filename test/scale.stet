@@ -580,6 +580,77 @@ fn choices_between_chains() {
   timed_choices("make 10,000 choices between two chains", edit heap, choices)
 }
 
+// Every claim could leave its choice for the analysis, but only the lowest has to.
+fn circle_beneath_choices() {
+  var heap = FactHeap<Int>.new()
+  chain = add_numbered_chain(edit heap)
+  analysis = heap.add_evidence(0)
+  for at in 2..=claim_count {
+    heap.choose(chain[at], [chain[at - 1]])
+    heap.justify(chain[at], [analysis])
+  }
+
+  heap.justify(chain[1], [chain[2]])
+  all_of_them = heap.add_claim(0, chain[1..])
+  timed("withdraw a report that leaves a circle beneath a million choices", () => {
+    ensure(heap.withdraw([chain[0]]).size == 1 and heap.has(all_of_them), "no claim falls")
+  })
+
+  ensure(heap.supporting_tree(chain[claim_count])?.size == claim_count, "only one choice ends")
+}
+
+// A choice is known to be lost as soon as its own report is withdrawn.
+fn chosen_reports() {
+  var heap = FactHeap<Int>.new()
+  chain = add_numbered_chain(edit heap)
+  var report = chain[0]
+  timed("replace a chosen report beneath a chain a million times", () => {
+    for _ in 0..claim_count {
+      heap.choose(chain[1], [report])
+      outdated = replace(edit report, heap.add_evidence(0))
+      heap.justify(chain[1], [report])
+      ensure(heap.withdraw([outdated]).size == 1, "only the outdated report goes")
+    }
+  })
+}
+
+// Each of these goes through the whole chain, as README.md says.
+fn replacements_by_claims() {
+  var heap = FactHeap<Int>.new()
+  chain = add_numbered_chain(edit heap)
+  var report = chain[0]
+  timed("replace the report beneath a chain with a new claim, ten times", () => {
+    for _ in 0..10 {
+      outdated = replace(edit report, heap.add_evidence(0))
+      _ = add_step(edit heap, chain[1], [report])
+      ensure(heap.withdraw([outdated]).size <= 2, "the chain stands")
+    }
+  })
+
+  timed("choose a new claim for its base and then fell that, ten times", () => {
+    for number in 0..10 {
+      brief = heap.add_evidence(number)
+      heap.choose(chain[1], add_step(edit heap, chain[1], [brief]).premises)
+      ensure(heap.withdraw([brief]).size == 2, "only the new claim falls")
+    }
+  })
+}
+
+// Both of these are slow, as README.md says, but only take time in proportion to what they join.
+fn large_choices() {
+  var heap = FactHeap<Int>.new()
+  named = heap.add_claim(0, [heap.add_evidence(0)])
+  upper = add_numbered_chain(edit heap)
+  lower = add_numbered_chain(edit heap)
+  for conclusion in upper[1..] { heap.justify(conclusion, [named]) }
+
+  var other = copy heap
+  join = add_spare(edit heap, upper[1], [lower[claim_count]])
+  timed_choices("choose a newer chain for the base of another", edit heap, [join])
+  spared = add_spare(edit other, named, [lower[claim_count]])
+  timed_choices("choose it for a claim that a million spares name", edit other, [spared])
+}
+
 fn main() {
   long_circle()
   shared_standard()
@@ -604,4 +675,8 @@ fn main() {
   small_choices_at_random()
   crowded_choices()
   choices_between_chains()
+  circle_beneath_choices()
+  chosen_reports()
+  replacements_by_claims()
+  large_choices()
 }
