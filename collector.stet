@@ -510,6 +510,12 @@ fn Network.reclaim_suspects(edit self) {
 
   prove every id: JustificationId {
     if @holds_justification(id) { @justifications[id].doubts == 0 }
+  } by {
+    prove every premise: PremiseId {
+      if (old self).is_premise_of(premise, id) {
+        @is_premise_of(premise, id) and (old self).stands((old self).premises[premise].fact)
+      }
+    }
   }
 
   proof unusable_rules_are_lost(old self, self)

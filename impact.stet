@@ -312,6 +312,17 @@ fn Network.changed_claims<T: Owned>(self, values: Slots<T>) -> List<ClaimChange>
   nodes = changed.keys()
   changes = nodes.map(node => @change_of(node, losses.get(node) else [], values))
   prove every at, node in nodes { changes[at].fact.position == u32(node) }
+
+  // Together these reach the prover's limit.
+  prove changes.all_distinct(change => change.fact)
+  prove every change in changes {
+    @is_changing(NodeId(change.fact.position)) and @describes_change(change)
+  }
+
+  prove every node in nodes {
+    any change in changes { change.fact.position == u32(node) }
+  }
+
   changes
 }
 

@@ -402,7 +402,17 @@ pub fn FactHeap.apply(edit self, notice: [Entry]) -> Applied<T> fails Refusal {
   impact = @network.apply(notice, @values)
   @ledger = proof_only(notices.amended(@ledger, notice))
   proof network.survivors_are_built(@network, @ledger)
-  Applied { impact, fallen: remove_values(edit @values, @network.fallen) }
+  fallen = remove_values(edit @values, @network.fallen)
+
+  // As in `withdraw`, these reach the prover's limit if it takes them together.
+  prove @network.follows(@ledger)
+  prove @network.agrees_on_kinds()
+  prove @network.matches(@values)
+  prove every rule in @ledger.rules {
+    every fact in rule.premises { @network.has(fact) or @values.is_spent(fact) }
+  }
+
+  Applied { impact, fallen }
 }
 
 // Returns exactly the impact or the refusal that `apply` would give next, and changes nothing. It
