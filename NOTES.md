@@ -9,11 +9,11 @@ None.
 3. A withdrawal lists everything that fell, once each, and nothing else. A notice's impact tells all that changed, and nothing else.
 4. A preview gives exactly the impact or the refusal that applying the notice next would give, in the same order. It changes no later answer, trees and new handles included.
 5. Anything that's left has a supporting tree, which uses only justifications that were given and not struck, has no circle, and ends in standing evidence.
-6. Withdrawing, previewing and applying touch only the affected neighborhood, and a choice only that of its claim and its premises, however large the rest of the heap is.
+6. Withdrawing, previewing and applying touch only the affected neighborhood, which may include what rests on a chosen claim. A choice that only rearranges a few facts, or is refused for a short circle, is quick however much lies above and beneath it, and whatever was rescued or chosen before.
 7. What fell is reclaimed for good, and its handle never finds another fact.
 8. A call that's refused changes nothing.
 9. Evidence stands until it's withdrawn, and a justification is kept until it's struck or loses a premise.
-10. No call panics or runs forever, short of running out of memory or making 2^63 - 2 additions and rescues. Each claim that a choice has to reorder counts as a rescue.
+10. No call panics or runs forever, short of running out of memory or making 2^63 - 2 additions, rescues and choices.
 11. After a choice that isn't refused, every tree that unfolds the claim shows the chosen premises directly beneath it. No other claim has moved, nothing is removed, and no justification is gained or lost.
 12. A claim keeps showing its chosen justification until the next choice for that claim, or until that justification is struck or loses a premise. The one exception is a survivor that can't be built up while all surviving choices are kept, because they lead it into a circle. A claim whose tree lost nothing never moves, and choices never change which claims survive.
 13. No choice is refused that can be honored.

@@ -189,15 +189,24 @@ A `FactHeap<T>` keeps a value of your type `T` for each fact. A `Fact` is a hand
 
 ## How it works
 Each claim rests on one of its justifications, its *support*, and the supports never form a circle. A withdrawal has three steps (collector.stet).
-1. **Suspect** each claim whose support uses the evidence or another suspect. A claim that has another justification, made only of evidence and older claims, just moves to it, and what rests on that claim isn't visited.
-2. **Rescue** each suspect that has a justification with no suspect in it, which may rescue others in turn.
+1. **Suspect** each claim whose support uses the evidence or another suspect. A claim that has another justification, made only of evidence and older claims, just moves to it, and what rests on that claim isn't visited. A chosen claim only does that if its choice is struck or names the evidence itself.
+2. **Rescue** each suspect that has a justification with no suspect in it, which may rescue others in turn. The oldest goes first, and a chosen claim waits for its chosen justification. If one is left waiting though a spare is ready, a trial on the side finds the choices that are really lost (lost_choices.stet). After that, only stuck claims can be left waiting.
 3. **Reclaim** the remaining suspects, and every justification that used one. Later additions reuse their memory.
 
 A notice takes the same steps (impact.stet), in which a claim whose support is struck moves or is suspected too, and a struck justification rescues nothing. The impact is read off before the third step. A preview then puts back what the first two changed, in place of reclaiming.
 
-The time of either is linear in the affected neighborhood: the suspects, their justifications, the justifications that use them, and the alternatives of each claim that lost its support. For a notice, it also has the justifications of each claim that an entry names, and the premises that the impact lists. So strike many of one claim's justifications in one notice, and not in one each. Nothing recurses. Besides its value, a fact takes about 24 bytes, and a justification takes 20, plus 20 for each premise.
+The time of either is linear in the affected neighborhood, apart from sorting the claims that are rescued. That neighborhood is the suspects, their justifications, the justifications that use them, and the alternatives of each claim that lost its support. For a notice, it also has the justifications of each claim that an entry names, and the premises that the impact lists. So strike many of one claim's justifications in one notice, and not in one each. Nothing recurses. Besides its value, a fact takes about 40 bytes, and a justification takes 20, plus 20 for each premise.
 
-A choice looks through the claim's justifications for the one that it names, and makes that the support (choice.stet). If its premises all count as older than the claim, that's all. Otherwise it searches up through what rests on the claim, and down through the trees of the newer premises, in step. The side that's finished first shows whether there would be a circle, and is reordered so that the premises count as older. So a choice takes about as long as searching and sorting the *smaller* side, and is only slow if both are large.
+A choice looks through the claim's justifications for the one that it names, and makes that the support (choice.stet). If its premises all count as older than the claim, that's all. Otherwise it searches up from the claim, oldest first, and down from the premises, newest first, in step (search.stet). If the searches meet, there would be a circle. If they pass one another, just the claims that they went through are reordered, so that the premises count as older. So a choice that rearranges a few facts is quick however large the heap is, and so is refusing a short circle.
+
+**These choices can still be slow.**
+- One that really joins two large parts of the heap: much rests on the claim, the premises rest on much, and the second part is newer than the first. It takes about as long as going through the smaller part.
+- One that's refused for a long circle, or for a circle whose every way round passes a great many other facts.
+- **Spares count too.** The search up reads every justification that names a claim, spare or not. So a claim that a million spares name is as slow as one that a million claims rest on, if the premises also rest on many claims that are newer than it. The order that such a choice leaves usually makes repeating it quick.
+- One for a claim that has a great many justifications of its own, since it looks through them. That takes up to 10 ms for a million.
+- Now and then, one of many at the same place, which has to make room for them. They're still quick on average.
+
+**Replacing a report is only instant if the claim is given the new report directly,** or older claims. If it's given a new claim on the new report, the withdrawal goes through all that rests on it, each time. So does one that puts a chosen premise in doubt, whether that premise survives or not.
 
 These times are from test/scale.stet, on one core of a small virtual machine, with a million claims.
 
@@ -205,16 +214,24 @@ These times are from test/scale.stet, on one core of a small virtual machine, wi
 |-|-:|
 | Add a chain of claims | 0.1 s |
 | List the tree of the last one | 0.15 s |
-| Replace the report beneath the chain | 50 ns |
+| Replace the report beneath the chain, directly with a new report | 80 ns |
+| Replace it with a new claim on a new report | 50 ms |
+| The same, beneath 20 layers of 50,000 claims | 2 s |
+| Fell the claim that the base of the chain has chosen | 0.2 s |
 | Rescue the chain as a circle, or reclaim it | 0.05 s |
 | Withdraw a report that one claim rests on | 90 ns |
-| Withdraw 100,000 reports at random from tangled dossiers, in turn | 0.9 s |
-| The same, in one call | 1.4 s |
-| Preview withdrawing a report that one claim rests on | 250 ns |
-| Strike a spare justification | 300 ns |
-| Preview and then apply a strike that fells the chain | 1 s |
-| Choose a new claim on a new report, even for the base of the chain | 200 ns |
-| Choose a new claim that comes between the halves of the chain | 0.1 s |
+| Withdraw 100,000 reports at random from tangled dossiers, in turn | 0.7 s |
+| The same, in one call | 1.1 s |
+| Preview withdrawing a report that one claim rests on | 600 ns |
+| Strike a spare justification | 600 ns |
+| Preview and then apply a strike that fells the chain | 1.5 s |
+| Choose a new claim on a new report, even for the base of the chain | 400 ns |
+| Choose a new claim that comes between two of the chain's | 1 µs |
+| Choose among old claims in 20 layers, even after a replacement | 1.5 µs |
+| Refuse a circle of two claims | 400 ns |
+| Refuse a circle through the whole chain | 0.15 s |
+| Choose the top of a newer chain for the base of another | 0.4 s |
+| Choose it for a claim that a million spares name | 0.1 s |
 
 ## What's proved
 These rules are proved of the real code, for every heap and every input, within the limits that follow them.
@@ -234,9 +251,11 @@ Withdrawals and notices:
 Trees and choices:
 - **Whatever stands has a sound tree.** It uses only justifications that were given and aren't struck, with all of their premises in order, has no circle, ends in standing evidence, and unfolds no claim twice.
 - `justifications` lists a justification from when it's given until it's struck or loses a premise, and lists no other. It starts with the one that the tree uses.
-- **After a choice that isn't refused, every tree that unfolds the claim shows the chosen premises, and no other claim has moved.** No fact, value or justification is gained or lost. Choosing what's already shown leaves the heap identical.
+- **After a choice that isn't refused, every tree that unfolds the claim shows the chosen premises, and no other claim has moved.** No fact, value or justification is gained or lost.
 - **A choice is refused only if** the claim doesn't have that justification, or one of the chosen premises is the claim or has it in its present tree.
-- **A choice lasts while the claim's tree loses nothing.** No addition moves a claim, and a withdrawal or a notice only moves one whose tree lost a fact or a justification. After such a loss, at any depth, the claim may move even if the chosen premises survive.
+- **A claim keeps showing its chosen justification while that survives, unless it's stuck.** A withdrawal or a notice only ends a surviving choice if the claim can't be built up while all surviving choices are kept. That never happens in a heap whose justifications form no circle.
+- Only `choose` makes a choice, even of what's already shown, and it changes no other claim's. So one that has ended never comes back by itself. No addition ends a choice or moves a claim.
+- A withdrawal or a notice only moves a claim whose tree lost a fact or a justification.
 
 Handles and values:
 - An added value is found under a handle that wasn't in use. Adding a fact or a justification removes or changes no other value.
@@ -247,7 +266,7 @@ Refusals and panics:
 - A call that's refused leaves the heap as it was, though a refused addition doesn't hand your value back. A call is refused only for the reasons above, and what the refusal says is true.
 - No withdrawal or notice changes whether another is refused. A withdrawal that names only this heap's evidence never is.
 - A heap is only `:full` when a call would take it past 2^32 - 1 premises, or as many facts, counting retired slots.
-- **Every call ends, and none panics,** whatever handles it's given. The one exception is a deliberate panic once a heap's count of the claims that were added, rescued or reordered by a choice has reached 2^63 - 2.
+- **Every call ends, and none panics,** whatever handles it's given. The one exception is a deliberate panic once a heap's count of additions, rescues and choices has reached 2^63 - 2.
 
 Where the proofs stop:
 - They say nothing of time, and assume that memory doesn't run out.
@@ -255,13 +274,14 @@ Where the proofs stop:
 - They're checked for a heap of Ints, and the code never looks inside a value. Your own release proves those that it relies on again, for your type.
 - A handle from another heap, or one that a copy of this heap gave out, may be taken for one of this heap's own. The rules then hold of the fact that it was taken for, and a withdrawal or a notice may skip it as already gone.
 
-To read the proofs, start with support.stet and proved.stet. They compare a heap with its *ledger*: the evidence that hasn't been withdrawn, and every justification that was given and hasn't been struck. ledger.stet defines what can be built up from one, notice.stet what a notice does to one, outline.stet what makes a tree sound, proofs/changes.stet what makes an impact true, and proofs/lasting.stet how long a choice lasts. The invariants and lemmas behind them are in proofs/.
+To read the proofs, start with support.stet and proved.stet. They compare a heap with its *ledger*: the evidence that hasn't been withdrawn, and every justification that was given and hasn't been struck. ledger.stet defines what can be built up from one, notice.stet what a notice does to one, outline.stet what makes a tree sound, proofs/changes.stet what makes an impact true, proofs/keeping.stet how long a choice lasts, and proofs/lasting.stet which claims may move. The invariants and lemmas behind them are in proofs/.
 
 ## What's only tested
-- **That a call's work stays in its neighborhood.** test/scale.stet makes up to a million small withdrawals, previews, notices, choices, rescues and trees in a heap of a million claims, under a time limit. It also makes single withdrawals and previews that go through a million justifications or premises of one claim. network.tests checks that suspicion stops at a claim that can move to an older justification, and that a choice only reorders its smaller side. But for a choice of newer claims, even the smaller side can be half of the heap, and thousands of such choices take minutes (REVIEWS.md).
+- **That a call's work stays in its neighborhood.** test/scale.stet makes up to a million small withdrawals, previews, notices, choices, rescues and trees in a heap of a million claims, under a time limit. It also makes single withdrawals and previews that go through a million justifications or premises of one claim. It times small choices and short circles, at random and at one place, before and after rescues and other choices. network.tests checks that suspicion stops at a claim that can move to an older justification, that a rescue keeps claims in order, and that a choice only reorders those in its way.
+- Which stuck claim gives way, that its choice only ends if it moves, and that no more give way once none is stuck.
 - The order of what's listed: a withdrawal or an impact starts with the evidence, and its claims with those that fell. Skipped entries are in the order given, and `fallen` in that of `removed`.
 - That a justification which was given twice is listed twice, by `justifications` and in an impact, even after a choice, and one that was given once only once. Likewise a removed premise that it names twice.
-- That the count which leads to the panic only goes up by one for each claim that's added, rescued or reordered.
+- That the count which leads to the panic goes up by at most one for each claim that's added or rescued, and for each choice.
 - The wording of a refusal. That a notice with several faulty entries is refused for the first, and a choice with several faults for the first in the table above. If another call has several faults, nothing says which one it's refused for.
 
 tests/model.tests also compares the package with a plain model that shares nothing with the claims, on random histories and on every one of a family of small heaps. The indexes of the heap's internal links are still checked at run time, though they're proved to be in range.
