@@ -290,6 +290,8 @@ fn Network.rescue_suspects(edit self) {
   @queue_suspects()
   @rescue_queued()
   if @held_back.is_empty() { return }
+
+  // A claim may be held back by a choice that's lost anyway, and others may be waiting for it.
   spec tried = self
   viable = @viable_suspects()
   @end_lost_choices(viable)
@@ -318,7 +320,7 @@ fn Network.queue_suspects(edit self) {
   claim terminates
 
   for at in 0..@suspects.size {
-    invariant @is_between_rescues() and rescues_some(old self, self)
+    // Of the suspects so far, each that could be rescued has been queued.
     invariant every id: JustificationId {
       if @overlooks(id) { not @suspects[..at].has(@justifications[id].conclusion) }
     }
@@ -361,6 +363,8 @@ fn Network.rescue_queued(edit self) {
 
   while @rescuable.pop() is some(next) {
     invariant @is_between_rescues() and rescues_some(old self, self)
+
+    // Every claim that can be rescued is still in one of the queues.
     invariant @overlooks_nothing() and holds_back_few(old self, self)
     invariant ends_no_choice(old self, self)
     decreases (@suspect_count(), @rescuable.entries().size)

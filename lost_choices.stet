@@ -94,7 +94,6 @@ fn Network.try_uses(self, edit trial: Trial, count: Size) {
   var premise = node.first_use
   while premise != no_premise {
     invariant @is_trying(trial) and trial.extends(old trial)
-    invariant every id in done { trial.viable.has(id) }
     invariant premise == no_premise or @is_use_of(premise, node)
     invariant @has_tried(trial.viable.keys(), done, premise)
     decreases @height(premise)

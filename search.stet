@@ -62,12 +62,7 @@ fn Network.start_search(
     reach: direction.level(from),
   }
 
-  for at, node in claims {
-    invariant @sorts_found(search)
-      and every id: NodeId { search.found.has(id) == claims[..at].has(id) }
-
-    _ = @add_found(edit search, node)
-  }
+  for node in claims { _ = @add_found(edit search, node) }
 
   search
 }

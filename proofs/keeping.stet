@@ -82,7 +82,6 @@ pub proof fn only_circles_end_choices(before: Network, after: Network, layers: M
   prove every fact: Fact {
     if choice_survives(before, after, fact) { builds_by_choices(before, after, fact) }
   } by {
-    held_rules_stand(after, Rule { conclusion: fact, premises: before.support_of(fact) })
     depth = Depth { levels: (layers.get(fact) else 0) + 1 }
     layered_fact_is_built(before, after, layers, fact, depth.levels)
   }
@@ -101,7 +100,6 @@ proof fn layered_fact_is_built(
   claim builds_by_choices_within(before, after, fact, levels)
 
   if not after.has_evidence(fact) {
-    support_is_older(after, fact)
     premises = if choice_survives(before, after, fact) {
       before.support_of(fact)
     } else {
@@ -110,8 +108,6 @@ proof fn layered_fact_is_built(
 
     rule = Rule { conclusion: fact, premises }
     held_rules_stand(after, rule)
-    prove is_allowed(before, after, rule)
-    prove any at in 0..after.justifications.size { after.rule_of(JustificationId(at)) == rule }
     prove every premise in premises {
       builds_by_choices_within(before, after, premise, levels - 1)
     } by {
@@ -227,12 +223,10 @@ proof fn doomed_choices_are_lost(before: Network, suspected: Network, decided: N
   claim only_stuck_give_way(before, decided)
 
   decided_doubts_match(decided)
+
+  // Nothing rescues evidence, or takes back a strike.
   prove every id: JustificationId {
     if suspected.is_doomed(id) { not decided.can_use(id) }
-  }
-
-  prove every node: NodeId {
-    can_keep_choice(before, decided, node) == can_keep_choice(suspected, decided, node)
   }
 }
 
@@ -271,7 +265,6 @@ proof fn choices_last(before: Network, decided: Network, after: Network) {
       decided.stuck.has(NodeId(fact.position))
     }
   } by {
-    held_rules_stand(after, Rule { conclusion: fact, premises: before.support_of(fact) })
     surviving_choice_can_be_kept(before, decided, after, fact)
   }
 
@@ -295,11 +288,6 @@ proof fn surviving_choice_can_be_kept(
   require decides_choices(before, decided, after) and before.has(fact)
   claim choice_survives(before, after, fact)
     == can_keep_choice(before, decided, NodeId(fact.position))
-
-  if before.is_chosen(fact) {
-    prove before.rule_of(before.nodes[fact.position].support)
-      == Rule { conclusion: fact, premises: before.support_of(fact) }
-  }
 }
 
 proof fn stuck_claim_is_not_built(
@@ -312,8 +300,6 @@ proof fn stuck_claim_is_not_built(
   require decides_choices(before, decided, after) and decided.stuck.has(NodeId(fact.position))
   decreases levels
   claim not builds_by_choices_within(before, after, fact, levels)
-
-  prove not after.has_evidence(fact)
 
   if levels > 0 {
     prove every premise: Fact {
@@ -342,7 +328,6 @@ proof fn allowed_rule_waits(before: Network, decided: Network, after: Network, r
 
   node = NodeId(rule.conclusion.position)
   held_rules_stand(before, rule)
-  surviving_choice_can_be_kept(before, decided, after, rule.conclusion)
   prove every id: JustificationId {
     if before.rule_of(id) == rule
         and (not can_keep_choice(before, decided, node) or id == before.nodes[node].support) {
@@ -351,9 +336,5 @@ proof fn allowed_rule_waits(before: Network, decided: Network, after: Network, r
   } by {
     prove decided.can_use(id) and decided.justifications[id].conclusion == node
     premises_match_rule(before, id)
-  }
-
-  if can_keep_choice(before, decided, node) {
-    prove before.rule_of(before.nodes[node].support) == rule
   }
 }

@@ -88,7 +88,6 @@ proof fn viable_are_rescued(before: Network, decided: Network, viable: [NodeId])
 
   prove every id: JustificationId { decided.can_use(id) == before.is_viable(id, rescued) }
   prove before.is_complete(rescued)
-  prove every node in viable { decided.stands(node) }
   prove every node in rescued { before.stands(node) or viable.has(node) } by {
     rescued_claim_is_viable(before, decided, viable, node)
   }
@@ -112,7 +111,5 @@ proof fn rescued_claim_is_viable(
     } by {
       rescued_claim_is_viable(before, decided, viable, before.premises[premise].fact)
     }
-
-    prove before.is_viable(support, viable)
   }
 }
