@@ -186,4 +186,31 @@ proof fn opened_are_unlinked(network: Network, above: Search, below: Search) {
       not below.opened.has(network.user_of(id))
     }
   }
+
+  // It takes these steps to stay within the prover's limit in a release that imports the package.
+  prove every id: PremiseId {
+    if network.is_support_premise(id) and above.opened.has(network.premises[id].fact) {
+      not below.opened.has(network.user_of(id))
+    }
+  } by {
+    (premise, user) = (network.premises[id].fact, network.user_of(id))
+    passed_premise_is_followed(network, above, id)
+    passed_premise_is_followed(network, below, id)
+    prove network.nodes[premise].rank < network.nodes[user].rank
+    prove above.found.has(premise) and above.start <= network.nodes[premise].rank
+    if below.opened.has(user) {
+      prove below.found.has(user) and network.nodes[user].rank <= -below.start
+      prove not network.is_followed(id, above) and not network.is_followed(id, below)
+    }
+  }
+}
+
+proof fn passed_premise_is_followed(network: Network, search: Search, id: PremiseId) {
+  require network.misses_nothing(search) and network.holds_premise(id)
+  require network.is_settled() and network.sorts_found(search)
+
+  spec node = network.near_end(id, search.direction)
+  claim if search.opened.has(node) and network.level_of(node, search.direction) < search.reach {
+    network.is_followed(id, search)
+  }
 }
