@@ -1,3 +1,12 @@
+test "a new heap is empty, and an empty withdrawal or notice does nothing to it" {
+  var heap = FactHeap<Text>.new()
+  expect heap.size() == 0 and heap.facts() == []
+  expect heap.withdraw([]).is_empty()
+
+  nothing = Impact { removed: [], claims: [], skipped: [] }
+  expect heap.preview([]) == nothing and heap.apply([]).impact == nothing
+}
+
 test "evidence is found by its handle, and can be edited in place" {
   var heap = FactHeap<Text>.new()
   fatigue = heap.add_evidence("fatigue test")
@@ -55,4 +64,9 @@ test "a refusal says which fact it's about" {
   expect "{Refusal.not_evidence(safe)}".starts_with("fact 1.0 is a claim")
   expect "{Refusal.no_such_justification(safe)}".starts_with("fact 1.0 has no justification with")
   expect "{Refusal.circular(safe)}".starts_with("fact 1.0 would be beneath itself")
+}
+
+test "a refusal that's about no fact gives the rule" {
+  expect "{Refusal.no_premises}" == "a justification needs at least one premise"
+  expect "{Refusal.full}" == "the heap can't hold more than 4294967295 facts, or as many premises"
 }

@@ -245,3 +245,77 @@ test "a claim above a circle keeps its choice if one beneath it can give way" {
   _ = r.heap.withdraw([r.rig, r.rig2])
   expect rows(r.heap, airworthy) == "airworthy tested lasts analysis lasts"
 }
+
+test "neither a preview of losing the chosen premise nor a refused choice ends a choice" {
+  var r = Retest.new()
+  impact = r.heap.preview([:retire(r.tested)])
+  lost = Loss { premises: [r.tested], was_struck: false, removed: [r.tested] }
+  moved = Move { before: [r.tested], after: [r.analysis] }
+  expect impact.removed == [r.tested]
+  expect impact.claims.filter(change => change.fact == r.lasts)
+    == [ClaimChange { fact: r.lasts, fell: false, lost: [lost], moved }]
+
+  r.heap.justify(r.lasts, [r.lasts])
+  expect_refusal(edit r.heap, r.lasts, [r.lasts], :circular(r.lasts))
+  _ = r.heap.withdraw([r.rig])
+  expect rows(r.heap, r.lasts) == "lasts tested retested rig2"
+}
+
+test "a choice that was struck doesn't come back when its justification is given again" {
+  var r = Retest.new()
+  expect r.heap.apply([:strike(r.lasts, [r.tested])]).impact.removed == []
+  r.heap.justify(r.lasts, [r.tested])
+  expect rows(r.heap, r.lasts) == "lasts analysis"
+  expect r.heap.justifications(r.lasts) == [[r.analysis], [r.tested]]
+}
+
+test "a copy of a heap has its choices, and changes apart from it" {
+  r = Retest.new()
+  var other = copy r.heap
+  _ = other.withdraw([r.rig])
+  expect other.size() == 5 and rows(other, r.lasts) == "lasts tested retested rig2"
+  expect r.heap.size() == 6 and rows(r.heap, r.lasts) == "lasts tested rig"
+}
+
+test "values that were changed in place are handed back, even after a rescue" {
+  var r = Retest.new()
+  if edit r.heap.get(r.rig) is some(value) { value.add(", signed") }
+  if edit r.heap.get(r.tested) is some(value) { value.add(", checked") }
+  expect r.heap.withdraw([r.rig]).map(one => one.value) == ["rig, signed"]
+  expect r.heap.apply([:withdraw(r.rig2)]).fallen.map(one => one.value)
+    == ["rig2", "retested", "tested, checked"]
+}
+
+test "the claim that gives way in a circle is the lowest in the tree, and not the first added" {
+  var heap = FactHeap<Text>.new()
+  rig = heap.add_evidence("rig")
+  study1 = heap.add_evidence("study1")
+  study2 = heap.add_evidence("study2")
+  upper = heap.add_claim("upper", [study2])
+  lower = heap.add_claim("lower", [study1])
+  tested = heap.add_claim("tested", [rig])
+  heap.justify(upper, [lower])
+  heap.justify(lower, [tested])
+  heap.justify(tested, [upper])
+  heap.choose(upper, [lower])
+  heap.choose(lower, [tested])
+
+  lost = Loss { premises: [rig], was_struck: false, removed: [rig] }
+  expect heap.preview([:withdraw(rig)]).claims == [
+    ClaimChange {
+      fact: tested,
+      fell: false,
+      lost: [lost],
+      moved: Move { before: [rig], after: [upper] },
+    },
+    ClaimChange {
+      fact: lower,
+      fell: false,
+      lost: [],
+      moved: Move { before: [tested], after: [study1] },
+    },
+  ]
+
+  expect removed_by(edit heap, rig) == "rig"
+  expect rows(heap, tested) == "tested upper lower study1"
+}
