@@ -6,7 +6,10 @@ part choice
 part collector
 part impact
 part lost_choices
+part reclaim
+part rescue
 part search
+part suspicion
 part tree
 part proofs/links
 part proofs/settled
