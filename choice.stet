@@ -40,7 +40,7 @@ pub fn Network.choose<T: Owned>(
   node = NodeId(fact.position)
   justification = @find_justification(node, premises, values) else return :missing
   proof premises_match_rule(self, justification)
-  proof support_is_older(self, fact)
+  proof support_ranks_lower(self, fact)
   if not @rank_above(fact, premises) { return :circular }
   node.support = justification
   node.is_chosen = true
@@ -99,7 +99,7 @@ fn Network.rank_above(edit self, fact: Fact, premises: [Fact]) -> Bool {
   claim never panics except [Network.ranks_are_used_up]
   claim terminates
 
-  proof support_is_older(self, fact)
+  proof support_ranks_lower(self, fact)
   proof tree_has_root(self, fact)
   proof lower_trees_lack(self, self, fact)
   node = NodeId(fact.position)

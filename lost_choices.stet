@@ -23,9 +23,9 @@ fn Network.end_lost_choices(edit self, viable: Set<NodeId>) {
   for at in 0..@suspects.size {
     invariant @is_between_rescues() and rescues_some(old self, self)
     invariant every node: NodeId {
-      is_lost = @suspects[..at].has(node) and (old self).loses_choice(node, viable.keys())
+      has_ended = @suspects[..at].has(node) and (old self).loses_choice(node, viable.keys())
       @stands(node) == (old self).stands(node)
-        and @has_choice(node) == ((old self).has_choice(node) and not is_lost)
+        and @has_choice(node) == ((old self).has_choice(node) and not has_ended)
     }
 
     node = @suspects[at]

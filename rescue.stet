@@ -2,8 +2,8 @@
 // and takes back the doubts which that suspect caused, so that others may be rescued in turn.
 part of network
 
-// Clears each suspect that can be built up from facts that aren't suspects. A circle is never
-// cleared from inside, since each of its members waits for another.
+// Rescues each suspect that can be built up from facts that aren't suspects. A circle is never
+// rescued from inside, since each of its members waits for another.
 fn Network.rescue_suspects(edit self) {
   proved require @is_between_rescues() and @queues_nothing()
   claim @is_decided() and rescues_some(old self, self) and only_stuck_give_way(old self, self)
@@ -112,7 +112,7 @@ fn Network.try_rescue(edit self, node: NodeId) {
 
   if node.is_suspect and @usable_justification(node) is some(justification) {
     @rescue(justification)
-    @clear_uses(node)
+    @take_back_doubts(node)
   }
 }
 
@@ -172,7 +172,7 @@ fn Network.rescue(edit self, justification: JustificationId) {
 }
 
 // Takes back the doubts that a rescued claim caused.
-fn Network.clear_uses(edit self, node: NodeId) {
+fn Network.take_back_doubts(edit self, node: NodeId) {
   proved require @is_rescuing() and @stands(node)
   proved require every id: PremiseId { @is_stale(id) == @is_use_of(id, node) }
   claim @is_between_rescues() and rescues_some(old self, self)
@@ -188,13 +188,13 @@ fn Network.clear_uses(edit self, node: NodeId) {
 
     decreases @height(premise)
 
-    @clear(premise)
+    @take_back_doubt(premise)
     premise = premise.next_use
   }
 }
 
 // Takes back one doubt, and queues the claim if that was all that held it back.
-fn Network.clear(edit self, premise: PremiseId) {
+fn Network.take_back_doubt(edit self, premise: PremiseId) {
   proved require @is_rescuing() and @is_stale(premise)
   claim @is_rescuing() and rescues_some(old self, self)
   claim every id: PremiseId { @is_stale(id) == ((old self).is_stale(id) and id != premise) }

@@ -44,7 +44,7 @@ fn Network.unseat_struck(edit self) {
     invariant unseats_only_shaken(old self, self)
     invariant every earlier in 0..at { not @is_support(@struck.key_at(earlier)) }
 
-    @unseat(@struck.key_at(at), is_lost: true)
+    @unseat(@struck.key_at(at), ends_choice: true)
   }
 }
 
@@ -135,21 +135,21 @@ fn Network.doubt(edit self, premise: PremiseId) {
   justification.doubts += 1
 
   // A claim may yet be rescued, but evidence is only suspected if it's withdrawn.
-  @unseat(justification, is_lost: premise.fact.support == no_justification)
+  @unseat(justification, ends_choice: premise.fact.support == no_justification)
 }
 
 // If a claim rests on this justification, which is no longer usable, moves or suspects that claim.
-// One that chose it only moves if it's known to be lost.
+// A claim that chose it can't move unless `ends_choice` says that no rescue will bring it back.
 //
 // A withdrawal takes a fifth longer if this isn't inlined.
-inline fn Network.unseat(edit self, justification: JustificationId, is_lost: Bool) {
+inline fn Network.unseat(edit self, justification: JustificationId, ends_choice: Bool) {
   proved require @holds_justification(justification)
 
   conclusion = justification.conclusion
   if conclusion.support == justification and not conclusion.is_suspect {
     @keep_original(conclusion)
-    if is_lost { conclusion.is_chosen = false }
-    if not conclusion.is_chosen and @older_justification(conclusion) is some(other) {
+    if ends_choice { conclusion.is_chosen = false }
+    if not conclusion.is_chosen and @lower_spare(conclusion) is some(other) {
       conclusion.support = other
     } else {
       @suspect(conclusion)
@@ -157,10 +157,10 @@ inline fn Network.unseat(edit self, justification: JustificationId, is_lost: Boo
   }
 }
 
-// Looks for another justification whose premises all rank below the claim. None of them can rest on
+// Looks for a spare whose premises all rank below the claim. None of them can rest on
 // the claim, so it can move there without disturbing what rests on it. If one of them is suspected
 // later, the search goes on from there, so a withdrawal goes around the ring at most twice.
-fn Network.older_justification(self, node: NodeId) -> JustificationId? {
+fn Network.lower_spare(self, node: NodeId) -> JustificationId? {
   proved require Int(node) < @nodes.size and @justifies(@nodes[node].support, node)
   claim if result is some(id) {
     @justifies(id, node) and @can_use(id) and @is_below(id, @nodes[node].rank)

@@ -116,7 +116,7 @@ proof fn lower_tree_lacks(before: Network, after: Network, root: Fact, fact: Fac
   claim not before.tree_has_within(root, fact, levels)
 
   if levels > 0 and not after.has_evidence(root) {
-    support_is_older(after, root)
+    support_ranks_lower(after, root)
     prove every premise in after.support_of(root) {
       not before.tree_has_within(premise, fact, levels - 1)
     } by {

@@ -87,7 +87,7 @@ proof fn whole_tree_is_left_alone(before: Network, decided: Network, after: Netw
   tree_has_root(before, root)
   if not before.has_evidence(root) {
     support = before.nodes[root.position].support
-    support_is_older(before, root)
+    support_ranks_lower(before, root)
     premises_match_rule(before, support)
     prove every premise in before.support_of(root) {
       not decided.suspects.has(NodeId(premise.position))

@@ -33,7 +33,7 @@ spec fn Network.queues_nothing(self) -> Bool {
   @rescuable.entries().is_empty() and @held_back.entries().is_empty()
 }
 
-// The premise is doubted though its fact has been cleared, so that doubt has to be taken back.
+// The premise is doubted though its fact has been rescued, so that doubt has to be taken back.
 spec fn Network.is_stale(self, id: PremiseId) -> Bool {
   @holds_premise(id) and @is_doubted(id) and @stands(@premises[id].fact)
 }
@@ -71,11 +71,11 @@ spec fn Network.overlooks_nothing(self) -> Bool {
   every id: JustificationId { not @overlooks(id) }
 }
 
-// Some claims among the suspects have been cleared, and none that could be is newly overlooked.
+// Some claims among the suspects have been rescued, and none that could be is newly overlooked.
 spec fn rescues_some(before: Network, after: Network) -> Bool {
   if not keeps_links(before, after) { return false }
 
-  clears_only_claims = every node: NodeId {
+  rescues_only_claims = every node: NodeId {
     if after.stands(node) != before.stands(node) {
       after.stands(node)
         and before.suspects.has(node)
@@ -93,7 +93,7 @@ spec fn rescues_some(before: Network, after: Network) -> Bool {
   }
 
   after.suspects == before.suspects
-    and clears_only_claims
+    and rescues_only_claims
     and moves_only_suspects
     and overlooks_no_more
 }

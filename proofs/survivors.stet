@@ -43,7 +43,7 @@ pub spec fn Network.support_of(self, fact: Fact) -> [Fact] {
   rule.premises
 }
 
-proof fn support_is_older(network: Network, fact: Fact) {
+proof fn support_ranks_lower(network: Network, fact: Fact) {
   require network.is_settled() and network.has(fact) and not network.has_evidence(fact)
   claim network.holds(Rule { conclusion: fact, premises: network.support_of(fact) })
   claim network.support_of(fact).size > 0
@@ -62,7 +62,7 @@ proof fn survivor_is_built(network: Network, record: Ledger, fact: Fact, levels:
   claim record.builds_within(fact, levels)
 
   if not network.has_evidence(fact) {
-    support_is_older(network, fact)
+    support_ranks_lower(network, fact)
     prove every premise in network.support_of(fact) {
       record.builds_within(premise, levels - 1)
     } by {

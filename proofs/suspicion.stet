@@ -63,8 +63,8 @@ spec fn Network.lists_suspects(self) -> Bool {
   @suspects.all_distinct(node => node) and have_rings and has_premises and has_conclusions
 }
 
-// A claim that isn't a suspect rests on an undoubted justification. Each premise of that is older
-// than the claim, or is a suspect whose uses haven't been doubted yet.
+// A claim that isn't a suspect rests on an undoubted justification. Each premise of that ranks
+// below the claim, or is a suspect whose uses haven't been doubted yet.
 spec fn Network.is_suspecting(self) -> Bool {
   doubts_only_suspects = every id: PremiseId {
     if @holds_premise(id) and @is_doubted(id) { not @stands(@premises[id].fact) }
@@ -80,14 +80,14 @@ spec fn Network.is_suspecting(self) -> Bool {
     }
   }
 
-  none_is_cleared = @queues_nothing() and every node in @suspects { not @stands(node) }
+  none_is_rescued = @queues_nothing() and every node in @suspects { not @stands(node) }
 
   @has_supports()
     and @counts_doubts()
     and @lists_suspects()
     and doubts_only_suspects
     and supports_are_undoubted
-    and none_is_cleared
+    and none_is_rescued
 }
 
 // The node as it was before the notice.

@@ -120,7 +120,7 @@ fn alternatives_at_once() {
   })
 }
 
-// A rescue that went through a justification again for each premise that it cleared would never
+// A rescue that went through a justification again for each premise that it rescued would never
 // finish this.
 fn wide_justifications() {
   var heap = FactHeap<Int>.new()
