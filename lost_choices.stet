@@ -1,7 +1,10 @@
-// Tells the choices that a withdrawal has lost from those that are only waiting for a rescue.
+// Decides which choices a loss ends, once the only rescues left would each move a claim off its
+// choice. A choice ends in one of two ways.
 //
-// A choice is lost if one of its premises falls, and that isn't known until every rescue has been
-// tried. But a rescue by a spare would end a choice, so those are first tried here, on the side.
+// It's lost if one of its premises falls, and that isn't known until every rescue has been tried.
+// But a rescue by a spare would end a choice, so those are first tried on the side, in a trial.
+//
+// Or it survives, but leads its claim into a circle. Then the lowest stuck claim gives way.
 part of network
 
 type Trial {
@@ -10,6 +13,39 @@ type Trial {
 
   // How far each justification's premises are known to survive, so that a long one is read once.
   progress: Map<JustificationId, PremiseId> = Map(),
+}
+
+// The lost choices have to end first, since a claim that's waiting for one of those isn't stuck.
+fn Network.rescue_held_back(edit self) {
+  proved require @is_between_rescues() and @holds_back_the_rest()
+  claim @is_decided() and rescues_some(old self, self) and only_stuck_give_way(old self, self)
+  claim never panics except [Network.ranks_are_used_up]
+  claim terminates
+
+  viable = @viable_suspects()
+  @end_lost_choices(viable)
+  @rescue_queued()
+  @stuck = proof_only(@suspects.filter(node => not @stands(node)))
+  spec waiting = self
+  @break_circles()
+  proof waiting_claims_are_stuck(old self, waiting, self, viable.keys())
+}
+
+// Any claim that's still held back is led into a circle by choices that survive. The lowest gives
+// way, which may let the others keep theirs.
+fn Network.break_circles(edit self) {
+  proved require @is_between_rescues() and @holds_back_the_rest()
+  claim @is_decided() and rescues_some(old self, self)
+  claim never panics except [Network.ranks_are_used_up]
+  claim terminates
+
+  while @held_back.pop() is some(next) {
+    invariant @is_between_rescues() and rescues_some(old self, self) and @holds_back_the_rest()
+    decreases (@suspect_count(), @held_back.entries().size)
+
+    @try_rescue(next.item)
+    @rescue_queued()
+  }
 }
 
 // Ends each suspect's choice that isn't going to survive, so that a spare can rescue the claim.

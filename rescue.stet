@@ -13,28 +13,7 @@ fn Network.rescue_suspects(edit self) {
   @stuck = proof_only([])
   @queue_suspects()
   @rescue_queued()
-  if @held_back.is_empty() { return }
-
-  // A claim may be held back by a choice that's lost anyway, and others may be waiting for it.
-  spec tried = self
-  viable = @viable_suspects()
-  @end_lost_choices(viable)
-  @rescue_queued()
-  @stuck = proof_only(@suspects.filter(node => not @stands(node)))
-  spec waiting = self
-
-  // Any claim that's still held back is led into a circle by choices that survive. The lowest gives
-  // way, which may let the others keep theirs.
-  while @held_back.pop() is some(next) {
-    invariant @is_between_rescues() and rescues_some(waiting, self)
-    invariant @overlooks_nothing() and @rescuable.entries().is_empty()
-    decreases (@suspect_count(), @held_back.entries().size)
-
-    @try_rescue(next.item)
-    @rescue_queued()
-  }
-
-  proof waiting_claims_are_stuck(old self, tried, waiting, self, viable.keys())
+  if not @held_back.is_empty() { @rescue_held_back() }
 }
 
 fn Network.queue_suspects(edit self) {
@@ -81,7 +60,7 @@ fn Network.queue_claim(edit self, justification: JustificationId) {
 fn Network.rescue_queued(edit self) {
   proved require @is_between_rescues() and @overlooks_nothing()
   claim @is_between_rescues() and rescues_some(old self, self) and holds_back_few(old self, self)
-  claim @overlooks_nothing() and @rescuable.entries().is_empty() and ends_no_choice(old self, self)
+  claim @holds_back_the_rest() and ends_no_choice(old self, self)
   claim never panics except [Network.ranks_are_used_up]
   claim terminates
 

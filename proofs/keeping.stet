@@ -172,32 +172,29 @@ spec fn only_stuck_give_way(before: Network, decided: Network) -> Bool {
 
 // `tried` is when the trial was made, and `waiting` is when only stuck claims were left to rescue.
 proof fn waiting_claims_are_stuck(
-  before: Network,
   tried: Network,
   waiting: Network,
   decided: Network,
   viable: [NodeId],
 ) {
-  require keeps_links(before, tried) and ends_no_choice(before, tried)
   require tried.is_between_rescues() and tried.is_complete(viable) and tried.are_needed(viable)
   require rescues_some(tried, waiting) and ends_lost_choices(tried, waiting, viable)
-  require waiting.is_between_rescues() and waiting.overlooks_nothing()
-  require waiting.rescuable.entries().is_empty()
+  require waiting.is_between_rescues() and waiting.holds_back_the_rest()
   require rescues_some(waiting, decided) and decided.is_decided()
   require every node: NodeId {
     decided.stuck.has(node) == (waiting.suspects.has(node) and not waiting.stands(node))
   }
 
-  claim only_stuck_give_way(before, decided)
+  claim only_stuck_give_way(tried, decided)
 
   viable_are_rescued(tried, decided, viable)
   decided_doubts_match(waiting)
   prove every node: NodeId {
-    if can_keep_choice(before, decided, node) { waiting.has_choice(node) }
+    if can_keep_choice(tried, decided, node) { waiting.has_choice(node) }
   }
 
   prove every node in decided.stuck {
-    if waiting.has_choice(node) { can_keep_choice(before, decided, node) }
+    if waiting.has_choice(node) { can_keep_choice(tried, decided, node) }
   }
 }
 

@@ -71,6 +71,11 @@ spec fn Network.overlooks_nothing(self) -> Bool {
   every id: JustificationId { not @overlooks(id) }
 }
 
+// Any suspect that could still be rescued is held back by its choice.
+spec fn Network.holds_back_the_rest(self) -> Bool {
+  @overlooks_nothing() and @rescuable.entries().is_empty()
+}
+
 // Some claims among the suspects have been rescued, and none that could be is newly overlooked.
 spec fn rescues_some(before: Network, after: Network) -> Bool {
   if not keeps_links(before, after) { return false }
