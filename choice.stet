@@ -69,23 +69,7 @@ fn Network.find_justification<T: Owned>(
   claim never panics
   claim terminates
 
-  spec start = @nodes[node].support
-  var justification = node.support
-  while @premises_of(justification, values) != premises {
-    invariant @justifies(justification, node)
-    invariant every id: JustificationId {
-      if @justifies(id, node) and @is_passed(start, id, justification) {
-        @premises_in(id) != premises
-      }
-    }
-
-    decreases (Int(justification == start), @laps_left(start, justification), @seat(justification))
-
-    justification = justification.next
-    if justification == node.support { return none }
-  }
-
-  justification
+  @ring_of(node).first_where(id => @premises_of(id, values) == premises)
 }
 
 // Gets the claim to rank above the premises. Returns false if one of them rests on it.

@@ -186,39 +186,28 @@ fn Network.struck_by<T: Owned>(
     }
 
     if fact.is_evidence or values.get(fact) is none { continue }
-    @add_named(edit struck, NodeId(fact.position), entries, values)
+    struck.extend(@named_justifications(NodeId(fact.position), entries, values))
   }
 
   struck
 }
 
-// Adds each of a claim's justifications that the entries name.
-fn Network.add_named<T: Owned>(
+// Lists each of a claim's justifications that the entries name.
+fn Network.named_justifications<T: Owned>(
   self,
-  edit struck: Set<JustificationId>,
   node: NodeId,
   entries: Set<Entry>,
   values: Slots<T>,
-) {
-  proved require @is_settled() and @matches(values)
-  proved require Int(node) < @nodes.size and @justifies(@nodes[node].support, node)
+) -> List<JustificationId> {
+  proved require @is_settled() and @matches(values) and @has_ring(node)
   claim every id: JustificationId {
-    struck.has(id)
-      == ((old struck).has(id) or (@justifies(id, node) and @is_named_by(id, entries.keys())))
+    result.has(id) == (@justifies(id, node) and @is_named_by(id, entries.keys()))
   }
 
   claim never panics
   claim terminates
 
-  ring = @ring_of(node)
-  for at, justification in ring {
-    invariant every id: JustificationId {
-      struck.has(id)
-        == ((old struck).has(id) or (ring[..at].has(id) and @is_named_by(id, entries.keys())))
-    }
-
-    if @is_named(justification, entries, values) { struck.add(justification) }
-  }
+  @ring_of(node).filter(id => @is_named(id, entries, values))
 }
 
 // Whether an entry strikes this justification, or retires its claim.
@@ -235,33 +224,6 @@ fn Network.is_named<T: Owned>(
 
   strike = @strike_of(justification, values)
   entries.has(strike) or entries.has(:retire(strike.subject()))
-}
-
-// Lists a claim's justifications, starting with its support.
-fn Network.ring_of(self, node: NodeId) -> List<JustificationId> {
-  proved require Int(node) < @nodes.size and @justifies(@nodes[node].support, node)
-  claim every id: JustificationId { result.has(id) == @justifies(id, node) }
-  claim never panics
-  claim terminates
-
-  support = node.support
-  var ring = List<JustificationId>(), justification = support
-  loop {
-    invariant @justifies(justification, node)
-    invariant every id: JustificationId {
-      ring.has(id) == (@justifies(id, node) and @is_passed(support, id, justification))
-    }
-
-    decreases (
-      Int(justification == support),
-      @laps_left(support, justification),
-      @seat(justification),
-    )
-
-    ring.push(justification)
-    justification = justification.next
-    if justification == support { return ring }
-  }
 }
 
 // The entry that names this justification.

@@ -8,6 +8,7 @@ part impact
 part lost_choices
 part reclaim
 part rescue
+part ring
 part search
 part suspicion
 part tree
@@ -25,6 +26,7 @@ part proofs/keeping
 part proofs/trial
 part proofs/survivors
 part proofs/walk
+part proofs/ring
 
 import ./ledger { Depth, Ledger, Rule }
 import ./notice { ClaimChange, Entry, Impact, Loss, Move, strikes }
@@ -255,14 +257,7 @@ fn Network.add_premises(edit self, justification: JustificationId, facts: [Fact]
 }
 
 fn Network.add_justification(edit self, conclusion: NodeId) -> JustificationId {
-  proved require Int(conclusion) < @nodes.size
-  proved require @has_room_for_justification()
-  proved require if @nodes[conclusion].support == no_justification {
-    every id: JustificationId { not @justifies(id, conclusion) }
-  } else {
-    @justifies(@nodes[conclusion].support, conclusion)
-  }
-
+  proved require @has_ring(conclusion) and @has_room_for_justification()
   claim opens_justification(old self, self, conclusion, result)
   claim never panics
 
@@ -356,38 +351,13 @@ pub fn Network.justifications_of<T: Owned>(self, fact: Fact, values: Slots<T>) -
   claim never panics
   claim terminates
 
-  support = @nodes[fact.position].support
-  if support == no_justification { return [] }
-
-  spec node = NodeId(fact.position)
-  var found = List<List<Fact>>(), justification = support
-  loop {
-    invariant @justifies(justification, node)
-    invariant if found.is_empty() {
-      justification == support
-    } else {
-      found[0] == @support_of(fact)
-    }
-
-    invariant every premises in found { @holds(Rule { conclusion: fact, premises }) }
-    invariant every id: JustificationId {
-      if @justifies(id, node) and @is_passed(support, id, justification) {
-        found.has(@rest(@justifications[id].first_premise))
-      }
-    }
-
-    decreases (
-      Int(justification == support),
-      @laps_left(support, justification),
-      @seat(justification),
-    )
-
-    prove @rule_of(justification)
-      == Rule { conclusion: fact, premises: @rest(@justifications[justification].first_premise) }
-    found.push(@premises_of(justification, values))
-    justification = justification.next
-    if justification == support { return found }
-  }
+  ring = @ring_of(NodeId(fact.position))
+  spec ids = ring.remaining()
+  found = ring.map(id => @premises_of(id, values))
+  prove found.size == ids.size
+  prove every at, id in ids { found[at] == @premises_in(id) }
+  prove every id in ids { found.has(@premises_in(id)) }
+  found
 }
 
 fn Network.premises_of<T: Owned>(

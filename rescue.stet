@@ -95,8 +95,8 @@ fn Network.try_rescue(edit self, node: NodeId) {
   }
 }
 
-// Prefers the claim's support.
-fn Network.usable_justification(self, node: NodeId) -> JustificationId? {
+// Prefers the claim's support. It's inlined because most calls stop there.
+inline fn Network.usable_justification(self, node: NodeId) -> JustificationId? {
   proved require @has_supports() and @lists_suspects() and @suspects.has(node)
   claim if result is some(id) {
     @justifies(id, node) and @can_use(id)
@@ -110,23 +110,7 @@ fn Network.usable_justification(self, node: NodeId) -> JustificationId? {
   claim never panics
   claim terminates
 
-  if node.support == no_justification { return none }
-
-  spec start = @nodes[node].support
-  var justification = node.support
-  while not @is_usable(justification) {
-    invariant @justifies(justification, node)
-    invariant every id: JustificationId {
-      if @justifies(id, node) and @is_passed(start, id, justification) { not @can_use(id) }
-    }
-
-    decreases (Int(justification == start), @laps_left(start, justification), @seat(justification))
-
-    justification = justification.next
-    if justification == node.support { return none }
-  }
-
-  justification
+  @ring_of(node).first_where(id => @is_usable(id))
 }
 
 fn Network.rescue(edit self, justification: JustificationId) {

@@ -141,7 +141,8 @@ fn Network.doubt(edit self, premise: PremiseId) {
 // If a claim rests on this justification, which is no longer usable, moves or suspects that claim.
 // A claim that chose it can't move unless `ends_choice` says that no rescue will bring it back.
 //
-// A withdrawal takes a fifth longer if this isn't inlined.
+// A withdrawal takes a fifth longer if this isn't inlined, and a little longer if `lower_spare`
+// isn't.
 inline fn Network.unseat(edit self, justification: JustificationId, ends_choice: Bool) {
   proved require @holds_justification(justification)
 
@@ -160,7 +161,7 @@ inline fn Network.unseat(edit self, justification: JustificationId, ends_choice:
 // Looks for a spare whose premises all rank below the claim. None of them can rest on
 // the claim, so it can move there without disturbing what rests on it. If one of them is suspected
 // later, the search goes on from there, so a withdrawal goes around the ring at most twice.
-fn Network.lower_spare(self, node: NodeId) -> JustificationId? {
+inline fn Network.lower_spare(self, node: NodeId) -> JustificationId? {
   proved require Int(node) < @nodes.size and @justifies(@nodes[node].support, node)
   claim if result is some(id) {
     @justifies(id, node) and @can_use(id) and @is_below(id, @nodes[node].rank)
@@ -169,14 +170,5 @@ fn Network.lower_spare(self, node: NodeId) -> JustificationId? {
   claim never panics
   claim terminates
 
-  var justification = node.support.next
-  while justification != node.support {
-    invariant @justifies(justification, node)
-    decreases (@laps_left(@nodes[node].support, justification), @seat(justification))
-
-    if @is_usable(justification) and @ranks_below(justification, node.rank) { return justification }
-    justification = justification.next
-  }
-
-  none
+  @spares_of(node).first_where(id => @is_usable(id) and @ranks_below(id, node.rank))
 }

@@ -44,22 +44,6 @@ spec fn is_between(from: Int, seat: Int, to: Int) -> Bool {
   if from > to { from > seat > to } else { from > seat or seat > to }
 }
 
-// Whether a walk around a ring has been through this justification by the time that it gets to
-// `at`.
-spec fn Network.is_passed(
-  self,
-  start: JustificationId,
-  id: JustificationId,
-  at: JustificationId,
-) -> Bool {
-  at != start and (id == start or is_between(@seat(start), @seat(id), @seat(at)))
-}
-
-// 1 if a walk around a ring has yet to step back up to the highest seat, and otherwise 0.
-spec fn Network.laps_left(self, start: JustificationId, at: JustificationId) -> Int {
-  Int(@seat(at) < @seat(start))
-}
-
 spec fn Network.is_use_of(self, id: PremiseId, node: NodeId) -> Bool {
   @holds_premise(id) and @premises[id].fact == node
 }
