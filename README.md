@@ -274,7 +274,7 @@ Where the proofs stop:
 - They're checked for a heap of Ints, and the code never looks inside a value. Your own release proves those that it relies on again, for your type.
 - A handle from another heap, or one that a copy of this heap gave out, may be taken for one of this heap's own. The rules then hold of the fact that it was taken for, and a withdrawal or a notice may skip it as already gone.
 
-To read the proofs, start with support.stet and proved.stet. They compare a heap with its *ledger*: the evidence that hasn't been withdrawn, and every justification that was given and hasn't been struck. ledger.stet defines what can be built up from one, notice.stet what a notice does to one, outline.stet what makes a tree sound, proofs/changes.stet what makes an impact true, proofs/keeping.stet how long a choice lasts, and proofs/lasting.stet which claims may move. The invariants and lemmas behind them are in proofs/.
+To read the proofs, start with support.stet and proved.stet. They compare a heap with its *ledger*: the evidence that hasn't been withdrawn, and every justification that was given and hasn't been struck. ledger.stet defines what can be built up from one, notice.stet what a notice does to one, outline.stet what makes a tree sound, proofs/promises/true_impacts.stet what makes an impact true, proofs/promises/choices_last.stet how long a choice lasts, and proofs/promises/whole_trees_stay.stet which claims may move. The invariants and lemmas behind them are in proofs/.
 
 ## What's only tested
 - **That a call's work stays in its neighborhood.** test/scale.stet makes up to a million small withdrawals, previews, notices, choices, rescues and trees in a heap of a million claims, under a time limit. It also makes single withdrawals and previews that go through a million justifications or premises of one claim. It times small choices and short circles, at random and at one place, before and after rescues and other choices. network.tests checks that suspicion stops at a claim that can move to an older justification, that a rescue keeps claims in order, and that a choice only reorders those in its way.

@@ -12,21 +12,27 @@ part ring
 part search
 part suspicion
 part tree
-part proofs/links
-part proofs/settled
-part proofs/suspicion
-part proofs/rescue
+
+// What holds while each of those files runs, and the lemmas that it needs, under the same name.
+part proofs/choice
+part proofs/impact
+part proofs/lost_choices
 part proofs/reclaim
-part proofs/notices
-part proofs/changes
-part proofs/choices
-part proofs/search
-part proofs/lasting
-part proofs/keeping
-part proofs/trial
-part proofs/survivors
-part proofs/walk
+part proofs/rescue
 part proofs/ring
+part proofs/search
+part proofs/suspicion
+part proofs/tree
+
+// What all of the proofs build on.
+part proofs/shared/links
+part proofs/shared/settled
+
+// Each of these states and proves one promise to the package's users.
+part proofs/promises/choices_last
+part proofs/promises/survivors
+part proofs/promises/true_impacts
+part proofs/promises/whole_trees_stay
 
 import ./ledger { Depth, Ledger, Rule }
 import ./notice { ClaimChange, Entry, Impact, Loss, Move, strikes }
