@@ -27,6 +27,7 @@ part proofs/tree
 // What all of the proofs build on.
 part proofs/shared/links
 part proofs/shared/settled
+part proofs/shared/terms
 
 // Each of these states and proves one promise to the package's users.
 part proofs/promises/choices_last

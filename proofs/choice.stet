@@ -1,19 +1,6 @@
 // Says what a choice does, and what it means for one claim to rest on another.
 part of network
 
-// Whether the fact is the root, or is somewhere beneath it in its tree.
-pub spec fn Network.tree_has(self, root: Fact, fact: Fact) -> Bool {
-  any depth: Depth { @tree_has_within(root, fact, depth.levels) }
-}
-
-spec fn Network.tree_has_within(self, root: Fact, fact: Fact, levels: Int) -> Bool {
-  decreases levels
-
-  root == fact
-    or (levels > 0
-      and any premise in @support_of(root) { @tree_has_within(premise, fact, levels - 1) })
-}
-
 pub spec fn Network.any_tree_has(self, roots: [Fact], fact: Fact) -> Bool {
   any root in roots { @tree_has(root, fact) }
 }
@@ -56,8 +43,6 @@ spec fn Network.any_rests_on(self, nodes: Set<NodeId>, fact: Fact) -> Bool {
   any node in nodes { @rests_on(node, fact) }
 }
 
-proof fn tree_has_root(network: Network, root: Fact) { claim network.tree_has(root, root) }
-
 // A claim rests on all that the premises of its support do.
 proof fn user_rests_on_the_same(network: Network, id: PremiseId) {
   require network.is_support_premise(id)
@@ -74,18 +59,6 @@ proof fn user_rests_on_the_same(network: Network, id: PremiseId) {
     if network.tree_has(premise, fact) { network.tree_has(user, fact) }
   } by {
     tree_has_subtree(network, user, premise, fact)
-  }
-}
-
-proof fn tree_has_subtree(network: Network, root: Fact, premise: Fact, fact: Fact) {
-  require network.support_of(root).has(premise)
-  claim if network.tree_has(premise, fact) { network.tree_has(root, fact) }
-
-  prove every depth: Depth {
-    if network.tree_has_within(premise, fact, depth.levels) { network.tree_has(root, fact) }
-  } by {
-    deeper = Depth { levels: max(depth.levels, 0) + 1 }
-    prove network.tree_has_within(root, fact, deeper.levels)
   }
 }
 

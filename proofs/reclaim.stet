@@ -129,21 +129,6 @@ pub spec fn drops_broken_rules(before: Network, after: Network) -> Bool {
   }
 }
 
-// Every justification that's held is about facts that stand, and concludes a claim.
-pub proof fn held_rules_stand(network: Network, rule: Rule) {
-  require network.is_settled() and network.holds(rule)
-  claim network.has(rule.conclusion) and not network.has_evidence(rule.conclusion)
-  claim rule.premises.size > 0 and every fact in rule.premises { network.has(fact) }
-
-  prove every id: JustificationId {
-    if network.rule_of(id) == rule {
-      rule.premises.size > 0 and every fact in rule.premises { network.has(fact) }
-    }
-  } by {
-    premises_match_rule(network, id)
-  }
-}
-
 proof fn unusable_rules_are_lost(before: Network, after: Network) {
   require before.doubts_match_suspects()
     and only_removes_unusable(before, after)

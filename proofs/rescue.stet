@@ -29,10 +29,6 @@ spec fn Network.is_queued(self, node: NodeId) -> Bool {
   @rescuable.holds(node) or @held_back.holds(node)
 }
 
-spec fn Network.queues_nothing(self) -> Bool {
-  @rescuable.entries().is_empty() and @held_back.entries().is_empty()
-}
-
 // The premise is doubted though its fact has been rescued, so that doubt has to be taken back.
 spec fn Network.is_stale(self, id: PremiseId) -> Bool {
   @holds_premise(id) and @is_doubted(id) and @stands(@premises[id].fact)

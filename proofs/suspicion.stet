@@ -10,13 +10,6 @@ spec fn Network.can_use(self, id: JustificationId) -> Bool {
   @holds_justification(id) and @justifications[id].doubts == 0 and not @struck.has(id)
 }
 
-// Whether a claim that stands rests on this justification.
-spec fn Network.is_support(self, id: JustificationId) -> Bool {
-  @holds_justification(id)
-    and @stands(@justifications[id].conclusion)
-    and @nodes[@justifications[id].conclusion].support == id
-}
-
 spec fn Network.strikes_held(self) -> Bool {
   every id: JustificationId {
     if @struck.has(id) { @holds_justification(id) }

@@ -8,10 +8,6 @@ spec fn is_open(rows: [TreeRow], at: Int, levels: Int) -> Bool {
     and (at == rows.size - 1 or is_beneath(rows, at, rows.size - 1))
 }
 
-spec fn Network.is_support_premise(self, id: PremiseId) -> Bool {
-  @holds_premise(id) and @nodes[@user_of(id)].support == @premises[id].justification
-}
-
 // The rows are a sound tree so far, and the path has the premises that they still owe.
 spec fn Network.is_walking(self, root: Fact, walk: Walk) -> Bool {
   Walk { rows, unfolded, path } = walk
@@ -78,13 +74,6 @@ proof fn one_more_row(rows: [TreeRow], row: TreeRow) {
   }
 
   claim children(longer, rows.size) == []
-}
-
-proof fn node_set_fits(network: Network, unfolded: Set<NodeId>) {
-  require every node in unfolded { Int(node) < network.nodes.size }
-  claim unfolded.size <= network.nodes.size
-
-  pigeonhole_in_range(unfolded.keys(), node => Int(node), 0, network.nodes.size)
 }
 
 // A walk that owes nothing has made a sound tree.

@@ -2,11 +2,6 @@
 // lead its claim into a circle.
 part of network
 
-// Whether the premises beneath a standing claim are the writer's choice.
-pub spec fn Network.is_chosen(self, fact: Fact) -> Bool {
-  @has(fact) and @has_choice(NodeId(fact.position))
-}
-
 pub spec fn has_same_choices(before: Network, after: Network) -> Bool {
   every fact: Fact { after.is_chosen(fact) == before.is_chosen(fact) }
 }
@@ -117,10 +112,6 @@ proof fn layered_fact_is_built(
 }
 
 // The rest says the same of the cells, while the collector decides.
-
-spec fn Network.has_choice(self, node: NodeId) -> Bool {
-  Int(node) < @nodes.size and @nodes[node].is_chosen
-}
 
 spec fn ends_no_choice(before: Network, after: Network) -> Bool {
   every node: NodeId { after.has_choice(node) == before.has_choice(node) }

@@ -32,28 +32,6 @@ pub proof fn survivors_are_built(network: Network, record: Ledger) {
   }
 }
 
-spec fn Network.rank_of(self, fact: Fact) -> Int {
-  if fact.position < @nodes.size { @nodes[fact.position].rank } else { 0 }
-}
-
-// The premises of the justification that a claim rests on now.
-pub spec fn Network.support_of(self, fact: Fact) -> [Fact] {
-  node = @nodes.get(fact.position) else return []
-  rule = @rule_of(node.support) else return []
-  rule.premises
-}
-
-proof fn support_ranks_lower(network: Network, fact: Fact) {
-  require network.is_settled() and network.has(fact) and not network.has_evidence(fact)
-  claim network.holds(Rule { conclusion: fact, premises: network.support_of(fact) })
-  claim network.support_of(fact).size > 0
-  claim every premise in network.support_of(fact) {
-    network.has(premise) and evidence_rank <= network.rank_of(premise) < network.rank_of(fact)
-  }
-
-  premises_match_rule(network, network.nodes[fact.position].support)
-}
-
 // The ranks fall on the way down a claim's supports, so that way ends in evidence.
 proof fn survivor_is_built(network: Network, record: Ledger, fact: Fact, levels: Int) {
   require network.is_settled() and network.follows(record)

@@ -107,10 +107,6 @@ spec fn Network.has_target(self, entry: Entry) -> Bool {
 
 // The rest is about a network that has been assessed, and whose links are all still there.
 
-spec fn Network.premises_in(self, id: JustificationId) -> [Fact] {
-  if @rule_of(id) is some(rule) { rule.premises } else { [] }
-}
-
 spec fn Network.former_premises(self, node: NodeId) -> [Fact] {
   if @original(node) is some(original) { @premises_in(original.support) } else { [] }
 }

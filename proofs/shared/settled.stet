@@ -1,55 +1,5 @@
-// Says what the cells stand for, and what's true of them between withdrawals.
+// Says what's true of the network between calls.
 part of network
-
-// The number of nodes, whether they're in use or not.
-pub spec fn Network.extent(self) -> Int { @nodes.size }
-
-spec fn Network.stands(self, node: NodeId) -> Bool {
-  Int(node) < @nodes.size and not @nodes[node].is_suspect
-}
-
-spec fn Network.stands_below(self, node: NodeId, rank: Int) -> Bool {
-  @stands(node) and @nodes[node].rank < rank
-}
-
-pub spec fn Network.is_occupied(self, position: u32) -> Bool { @stands(NodeId(position)) }
-
-pub spec fn Network.has(self, fact: Fact) -> Bool {
-  @is_occupied(fact.position) and @handles[fact.position] == fact
-}
-
-pub spec fn Network.has_evidence(self, fact: Fact) -> Bool {
-  @has(fact) and @nodes[fact.position].support == no_justification
-}
-
-// The slots hold a value for just the facts that stand.
-pub spec fn Network.matches<T: Owned>(self, values: Slots<T>) -> Bool {
-  same_positions = values.extent() == @extent()
-    and every position: u32 { values.is_occupied(position) == @is_occupied(position) }
-  same_facts = every fact: Fact { (values.get(fact) is not none) == @has(fact) }
-  same_positions and same_facts
-}
-
-// The slots still have the node's fact, so they can give its handle.
-spec fn Network.can_name<T: Owned>(self, node: NodeId, values: Slots<T>) -> Bool {
-  Int(node) < @handles.size and values.get(@handles[Int(node)]) is not none
-}
-
-spec fn Network.can_name_premises<T: Owned>(self, values: Slots<T>) -> Bool {
-  every id: PremiseId {
-    if @holds_premise(id) { @can_name(@premises[id].fact, values) }
-  }
-}
-
-spec fn Network.rule_of(self, id: JustificationId) -> Rule? {
-  if not @holds_justification(id) { return none }
-  Justification { conclusion, first_premise, .. } = @justifications[id]
-  Rule { conclusion: @handles[Int(conclusion)], premises: @rest(first_premise) }
-}
-
-pub spec fn Network.holds(self, rule: Rule) -> Bool {
-  any id: JustificationId { @rule_of(id) == rule }
-}
 
 spec fn Network.is_given_rank(self, rank: Int) -> Bool {
   rank == evidence_rank or -@last_rank <= rank <= @last_rank
@@ -91,6 +41,10 @@ spec fn Network.is_ranked(self) -> Bool {
       }
     }
   }
+}
+
+spec fn Network.queues_nothing(self) -> Bool {
+  @rescuable.entries().is_empty() and @held_back.entries().is_empty()
 }
 
 // What holds between withdrawals.
@@ -271,43 +225,28 @@ spec fn lists_premises(
     and adds_no_others
 }
 
-// A justification's premises name just the facts that its rule does.
-proof fn premises_match_rule(network: Network, justification: JustificationId) {
-  require network.holds_justification(justification)
-
-  spec first = network.justifications[justification].first_premise
-  claim every id: PremiseId {
-    if network.is_premise_of(id, justification) {
-      network.rest(first).has(network.handles[Int(network.premises[id].fact)])
-    }
+proof fn support_ranks_lower(network: Network, fact: Fact) {
+  require network.is_settled() and network.has(fact) and not network.has_evidence(fact)
+  claim network.holds(Rule { conclusion: fact, premises: network.support_of(fact) })
+  claim network.support_of(fact).size > 0
+  claim every premise in network.support_of(fact) {
+    network.has(premise) and evidence_rank <= network.rank_of(premise) < network.rank_of(fact)
   }
 
-  claim every fact in network.rest(first) {
-    network.handles.get(fact.position) == fact and any id: PremiseId {
-      network.is_premise_of(id, justification) and network.is_use_of(id, NodeId(fact.position))
-    }
-  }
-
-  premises_match_rest(network, justification, first)
+  premises_match_rule(network, network.nodes[fact.position].support)
 }
 
-proof fn premises_match_rest(network: Network, justification: JustificationId, from: PremiseId) {
-  require from == no_premise or network.is_premise_of(from, justification)
-  decreases network.rest(from).size
-  claim every id: PremiseId {
-    if network.is_premise_of(id, justification)
-        and network.rest(id).size <= network.rest(from).size {
-      network.rest(from).has(network.handles[Int(network.premises[id].fact)])
-    }
-  }
+// Every justification that's held is about facts that stand, and concludes a claim.
+pub proof fn held_rules_stand(network: Network, rule: Rule) {
+  require network.is_settled() and network.holds(rule)
+  claim network.has(rule.conclusion) and not network.has_evidence(rule.conclusion)
+  claim rule.premises.size > 0 and every fact in rule.premises { network.has(fact) }
 
-  claim every fact in network.rest(from) {
-    network.handles.get(fact.position) == fact and any id: PremiseId {
-      network.is_premise_of(id, justification) and network.is_use_of(id, NodeId(fact.position))
+  prove every id: JustificationId {
+    if network.rule_of(id) == rule {
+      rule.premises.size > 0 and every fact in rule.premises { network.has(fact) }
     }
-  }
-
-  if from != no_premise {
-    premises_match_rest(network, justification, network.premises[from].next_premise)
+  } by {
+    premises_match_rule(network, id)
   }
 }
