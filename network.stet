@@ -13,10 +13,12 @@ part search
 part suspicion
 part tree
 
-// What holds while each of those files runs, and the lemmas that it needs, under the same name.
+// What holds while this file or one of those runs, and the lemmas that it needs, under the same
+// name.
 part proofs/choice
 part proofs/impact
 part proofs/lost_choices
+part proofs/network
 part proofs/reclaim
 part proofs/rescue
 part proofs/ring

@@ -1,56 +1,10 @@
 // Says what holds while the remaining suspects are reclaimed.
 part of network
 
-// Some justifications have been removed whole, and those that are left are as they were.
-spec fn only_removes(before: Network, after: Network) -> Bool {
-  keeps_rules = every id: JustificationId {
-    if after.holds_justification(id) {
-      before.holds_justification(id)
-        and after.justifications[id].first_premise == before.justifications[id].first_premise
-        and after.rule_of(id) == before.rule_of(id)
-    }
-  }
-
-  keeps_premises = every id: PremiseId {
-    after.holds_premise(id)
-        == (before.holds_premise(id)
-          and after.holds_justification(before.premises[id].justification))
-      and if after.holds_premise(id) {
-        keeps_premise(before, after, id) and after.height(id) == before.height(id)
-      }
-  }
-
-  only_relinks(before, after) and keeps_rules and keeps_premises
-}
-
 spec fn only_removes_unusable(before: Network, after: Network) -> Bool {
   only_removes(before, after) and every id: JustificationId {
     if before.can_use(id) { after.holds_justification(id) }
   }
-}
-
-// The justification has lost its first few premises, and nothing else has changed.
-spec fn shortens(before: Network, after: Network, justification: JustificationId) -> Bool {
-  keeps_others = every id: JustificationId {
-    if id != justification and before.holds_justification(id) {
-      after.justifications[id].first_premise == before.justifications[id].first_premise
-    }
-  }
-
-  keeps_premises = every id: PremiseId {
-    if after.holds_premise(id) {
-      keeps_premise(before, after, id)
-        and after.height(id) == before.height(id)
-        and after.rest(id) == before.rest(id)
-    } else {
-      not before.holds_premise(id) or before.is_premise_of(id, justification)
-    }
-  }
-
-  only_relinks(before, after)
-    and after.justification_notes == before.justification_notes
-    and keeps_others
-    and keeps_premises
 }
 
 // A justification has doubts just if it uses a suspect.

@@ -2,10 +2,6 @@
 // lead its claim into a circle.
 part of network
 
-pub spec fn has_same_choices(before: Network, after: Network) -> Bool {
-  every fact: Fact { after.is_chosen(fact) == before.is_chosen(fact) }
-}
-
 // The claim had a choice, whose justification hasn't been struck or lost a premise.
 spec fn choice_survives(before: Network, after: Network, fact: Fact) -> Bool {
   before.is_chosen(fact)

@@ -1,12 +1,6 @@
 // Proves that a claim stays on its support, chosen or not, for as long as its tree is whole.
 part of network
 
-pub spec fn keeps_supports(before: Network, after: Network) -> Bool {
-  every fact: Fact {
-    if before.has(fact) { after.support_of(fact) == before.support_of(fact) }
-  }
-}
-
 // Every fact and every justification that the root's tree used is still there.
 pub spec fn keeps_tree_whole(before: Network, after: Network, root: Fact) -> Bool {
   every fact: Fact {
