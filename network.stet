@@ -16,6 +16,7 @@ part tree
 // What holds while this file or one of those runs, and the lemmas that it needs, under the same
 // name.
 part proofs/choice
+part proofs/collector
 part proofs/impact
 part proofs/lost_choices
 part proofs/network

@@ -1,4 +1,4 @@
-// Says what a choice does, and what it means for one claim to rest on another.
+// Says what a choice does, and how ranks tell whether one claim rests on another.
 part of network
 
 pub spec fn Network.any_tree_has(self, roots: [Fact], fact: Fact) -> Bool {

@@ -41,13 +41,6 @@ spec fn Network.marks_struck(self, notice: [Entry]) -> Bool {
   every id: JustificationId { @struck.has(id) == @is_named_by(id, notice) }
 }
 
-// Whether the justification is struck, or uses one of these facts.
-spec fn Network.is_lost_with(self, id: JustificationId, fallen: [NodeId]) -> Bool {
-  @struck.has(id) or any premise: PremiseId {
-    @is_premise_of(premise, id) and fallen.has(@premises[premise].fact)
-  }
-}
-
 // The notice is decided, and the network still has all that it takes to describe what it had.
 spec fn Network.is_assessed<T: Owned>(self, values: Slots<T>) -> Bool {
   names_nodes = every node: NodeId {
@@ -77,10 +70,6 @@ spec fn only_drops_doubts(before: Network, after: Network) -> Bool {
   }
 }
 
-spec fn Network.is_lost(self, id: JustificationId) -> Bool {
-  @holds_justification(id) and not @can_use(id)
-}
-
 // Each claim that loses a justification has a list of just those.
 spec fn Network.groups_losses(self, losses: Map<NodeId, List<JustificationId>>) -> Bool {
   only_lost = every node, ids in losses {
@@ -94,4 +83,66 @@ spec fn Network.groups_losses(self, losses: Map<NodeId, List<JustificationId>>) 
   }
 
   only_lost and all_lost
+}
+
+// The rest is about a network that has been assessed, and whose links are all still there.
+
+spec fn Network.former_premises(self, node: NodeId) -> [Fact] {
+  if @original(node) is some(original) { @premises_in(original.support) } else { [] }
+}
+
+spec fn Network.current_premises(self, node: NodeId) -> [Fact] {
+  if Int(node) < @nodes.size { @premises_in(@nodes[node].support) } else { [] }
+}
+
+spec fn Network.falls_or_moves(self, node: NodeId) -> Bool {
+  if @stands(node) {
+    @former_premises(node) != @current_premises(node)
+  } else {
+    Int(node) < @nodes.size and @suspects.has(node) and @nodes[node].support != no_justification
+  }
+}
+
+spec fn Network.is_changing(self, node: NodeId) -> Bool {
+  @falls_or_moves(node) or any id: JustificationId { @is_lost(id) and @justifies(id, node) }
+}
+
+spec fn Network.describes_loss(self, id: JustificationId, loss: Loss) -> Bool {
+  loss.premises == @premises_in(id) and loss.was_struck == @struck.has(id) and @lacks_removed(loss)
+}
+
+spec fn Network.describes_change(self, change: ClaimChange) -> Bool {
+  node = NodeId(change.fact.position)
+
+  each_loss_is_true = every loss in change.lost {
+    any id: JustificationId {
+      @is_lost(id) and @justifies(id, node) and @describes_loss(id, loss)
+    }
+  }
+
+  no_loss_is_missing = every id: JustificationId {
+    if @is_lost(id) and @justifies(id, node) {
+      any loss in change.lost { loss.premises == @premises_in(id) }
+    }
+  }
+
+  @handles.get(change.fact.position) == change.fact
+    and change.fell == not @stands(node)
+    and each_loss_is_true
+    and no_loss_is_missing
+    and is_true_move(change.moved, @stands(node), @former_premises(node), @current_premises(node))
+}
+
+spec fn Network.describes_changes(self, changes: [ClaimChange]) -> Bool {
+  each_is_true = every change in changes {
+    @is_changing(NodeId(change.fact.position)) and @describes_change(change)
+  }
+
+  none_is_missing = every node: NodeId {
+    if @is_changing(node) {
+      any change in changes { change.fact.position == u32(node) }
+    }
+  }
+
+  changes.all_distinct(change => change.fact) and each_is_true and none_is_missing
 }

@@ -7,60 +7,10 @@ spec fn only_removes_unusable(before: Network, after: Network) -> Bool {
   }
 }
 
-// A justification has doubts just if it uses a suspect.
-spec fn Network.doubts_match_suspects(self) -> Bool {
-  doubts_each_use = every id: PremiseId {
-    if @holds_premise(id) and not @stands(@premises[id].fact) {
-      @justifications[@premises[id].justification].doubts > 0
-    }
-  }
-
-  doubts_nothing_else = every id: JustificationId {
-    if @holds_justification(id) and @justifications[id].doubts > 0 {
-      any premise: PremiseId {
-        @is_premise_of(premise, id) and not @stands(@premises[premise].fact)
-      }
-    }
-  }
-
-  doubts_each_use and doubts_nothing_else
-}
-
-proof fn decided_doubts_match(network: Network) {
-  require network.is_between_rescues()
-  claim network.doubts_match_suspects()
-
-  prove every id: JustificationId {
-    if network.holds_justification(id) {
-      (network.justifications[id].doubts == 0) == every premise: PremiseId {
-        if network.is_premise_of(premise, id) { network.stands(network.premises[premise].fact) }
-      }
-    }
-  } by {
-    doubts_are_premises(network, id)
-  }
-}
-
 // `fallen` has the position of each of these suspects that wasn't rescued, once.
 spec fn Network.lists_unrescued(self, suspects: [NodeId]) -> Bool {
   @fallen.all_distinct(position => position) and every position: u32 {
     @fallen.has(position) == (suspects.has(NodeId(position)) and not @is_occupied(position))
-  }
-}
-
-// `fallen` has the position of each fact that's gone, once.
-pub spec fn lists_fallen(before: Network, after: Network) -> Bool {
-  after.fallen.all_distinct(position => position) and every position: u32 {
-    after.fallen.has(position) == (before.is_occupied(position) and not after.is_occupied(position))
-  }
-}
-
-// No fact has been added, and what was evidence doesn't live on as a claim.
-pub spec fn only_loses_facts(before: Network, after: Network) -> Bool {
-  after.extent() == before.extent() and every fact: Fact {
-    if after.has(fact) {
-      before.has(fact) and after.has_evidence(fact) == before.has_evidence(fact)
-    }
   }
 }
 
@@ -73,13 +23,6 @@ spec fn Network.spares(self, rule: Rule) -> Bool {
 spec fn drops_lost_rules(before: Network, after: Network) -> Bool {
   every rule: Rule {
     after.holds(rule) == (before.spares(rule) and every fact in rule.premises { after.has(fact) })
-  }
-}
-
-// Just the justifications that lost a premise are gone.
-pub spec fn drops_broken_rules(before: Network, after: Network) -> Bool {
-  every rule: Rule {
-    after.holds(rule) == (before.holds(rule) and every fact in rule.premises { after.has(fact) })
   }
 }
 
@@ -107,4 +50,15 @@ proof fn unusable_rules_are_lost(before: Network, after: Network) {
   } by {
     premises_match_rule(before, id)
   }
+}
+
+// A justification can't be used just when its rule is struck or loses a premise.
+proof fn lost_rules_are_dropped(assessed: Network, id: JustificationId) {
+  require assessed.is_decided() and assessed.holds_justification(id)
+  claim assessed.can_use(id)
+    == (not assessed.struck.has(id)
+      and every fact in assessed.premises_in(id) { assessed.has(fact) })
+
+  decided_doubts_match(assessed)
+  premises_match_rule(assessed, id)
 }

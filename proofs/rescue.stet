@@ -114,13 +114,42 @@ spec fn Network.is_decided(self) -> Bool {
   @is_between_rescues() and @queues_nothing() and @overlooks_nothing()
 }
 
-// Only suspects have stopped standing, and all of them stood before.
-spec fn lists_losers(before: Network, after: Network) -> Bool {
-  every node: NodeId {
-    if after.suspects.has(node) {
-      before.stands(node)
-    } else {
-      after.stands(node) == before.stands(node)
+spec fn Network.rescues_no_evidence(self) -> Bool {
+  every node in @suspects {
+    if @stands(node) { @nodes[node].support != no_justification }
+  }
+}
+
+// A justification has doubts just if it uses a suspect.
+spec fn Network.doubts_match_suspects(self) -> Bool {
+  doubts_each_use = every id: PremiseId {
+    if @holds_premise(id) and not @stands(@premises[id].fact) {
+      @justifications[@premises[id].justification].doubts > 0
     }
+  }
+
+  doubts_nothing_else = every id: JustificationId {
+    if @holds_justification(id) and @justifications[id].doubts > 0 {
+      any premise: PremiseId {
+        @is_premise_of(premise, id) and not @stands(@premises[premise].fact)
+      }
+    }
+  }
+
+  doubts_each_use and doubts_nothing_else
+}
+
+proof fn decided_doubts_match(network: Network) {
+  require network.is_between_rescues()
+  claim network.doubts_match_suspects()
+
+  prove every id: JustificationId {
+    if network.holds_justification(id) {
+      (network.justifications[id].doubts == 0) == every premise: PremiseId {
+        if network.is_premise_of(premise, id) { network.stands(network.premises[premise].fact) }
+      }
+    }
+  } by {
+    doubts_are_premises(network, id)
   }
 }

@@ -107,113 +107,6 @@ proof fn layered_fact_is_built(
   }
 }
 
-// The rest says the same of the cells, while the collector decides.
-
-spec fn ends_no_choice(before: Network, after: Network) -> Bool {
-  every node: NodeId { after.has_choice(node) == before.has_choice(node) }
-}
-
-// The justification is struck, or uses evidence that's being withdrawn.
-spec fn Network.is_doomed(self, id: JustificationId) -> Bool {
-  @struck.has(id) or any premise: PremiseId {
-    @is_premise_of(premise, id)
-      and not @stands(@premises[premise].fact)
-      and @nodes[@premises[premise].fact].support == no_justification
-  }
-}
-
-spec fn ends_only_doomed_choices(before: Network, after: Network) -> Bool {
-  every node: NodeId {
-    if before.has_choice(node) and not after.has_choice(node) {
-      after.is_doomed(before.nodes[node].support)
-    }
-  }
-}
-
-spec fn can_keep_choice(before: Network, decided: Network, node: NodeId) -> Bool {
-  before.has_choice(node) and decided.can_use(before.nodes[node].support)
-}
-
-// Only stuck claims have given up choices that survive, and each needed another to be built first.
-spec fn only_stuck_give_way(before: Network, decided: Network) -> Bool {
-  were_stuck = every node: NodeId {
-    if can_keep_choice(before, decided, node) and not decided.has_choice(node) {
-      decided.stuck.has(node)
-    }
-  }
-
-  wait_for_one_another = every id: JustificationId {
-    if decided.can_use(id) {
-      node = decided.justifications[id].conclusion
-      if decided.stuck.has(node)
-          and (not can_keep_choice(before, decided, node) or id == before.nodes[node].support) {
-        any premise: PremiseId {
-          decided.is_premise_of(premise, id) and decided.stuck.has(decided.premises[premise].fact)
-        }
-      }
-    }
-  }
-
-  were_stuck and wait_for_one_another and every node in decided.stuck { decided.suspects.has(node) }
-}
-
-// `tried` is when the trial was made, and `waiting` is when only stuck claims were left to rescue.
-proof fn waiting_claims_are_stuck(
-  tried: Network,
-  waiting: Network,
-  decided: Network,
-  viable: [NodeId],
-) {
-  require tried.is_between_rescues() and tried.is_complete(viable) and tried.are_needed(viable)
-  require rescues_some(tried, waiting) and ends_lost_choices(tried, waiting, viable)
-  require waiting.is_between_rescues() and waiting.holds_back_the_rest()
-  require rescues_some(waiting, decided) and decided.is_decided()
-  require every node: NodeId {
-    decided.stuck.has(node) == (waiting.suspects.has(node) and not waiting.stands(node))
-  }
-
-  claim only_stuck_give_way(tried, decided)
-
-  viable_are_rescued(tried, decided, viable)
-  decided_doubts_match(waiting)
-  prove every node: NodeId {
-    if can_keep_choice(tried, decided, node) { waiting.has_choice(node) }
-  }
-
-  prove every node in decided.stuck {
-    if waiting.has_choice(node) { can_keep_choice(tried, decided, node) }
-  }
-}
-
-// Just the suspects whose choices aren't viable have lost them.
-spec fn ends_lost_choices(before: Network, after: Network, viable: [NodeId]) -> Bool {
-  every node: NodeId {
-    after.has_choice(node) == (before.has_choice(node) and not before.loses_choice(node, viable))
-  }
-}
-
-spec fn Network.loses_choice(self, node: NodeId, viable: [NodeId]) -> Bool {
-  Int(node) < @nodes.size
-    and @suspects.has(node)
-    and not @stands(node)
-    and not @is_viable(@nodes[node].support, viable)
-}
-
-// A choice that was doomed from the start can't be kept, so it makes no difference that it ended.
-proof fn doomed_choices_are_lost(before: Network, suspected: Network, decided: Network) {
-  require keeps_links(before, suspected) and ends_only_doomed_choices(before, suspected)
-  require rescues_some(suspected, decided) and decided.is_decided()
-  require only_stuck_give_way(suspected, decided)
-  claim only_stuck_give_way(before, decided)
-
-  decided_doubts_match(decided)
-
-  // Nothing rescues evidence, or takes back a strike.
-  prove every id: JustificationId {
-    if suspected.is_doomed(id) { not decided.can_use(id) }
-  }
-}
-
 // How the choices in the decided network relate to those before and after.
 spec fn decides_choices(before: Network, decided: Network, after: Network) -> Bool {
   keeps_usable = every id: JustificationId {

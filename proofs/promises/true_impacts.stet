@@ -105,68 +105,6 @@ spec fn Network.has_target(self, entry: Entry) -> Bool {
   }
 }
 
-// The rest is about a network that has been assessed, and whose links are all still there.
-
-spec fn Network.former_premises(self, node: NodeId) -> [Fact] {
-  if @original(node) is some(original) { @premises_in(original.support) } else { [] }
-}
-
-spec fn Network.current_premises(self, node: NodeId) -> [Fact] {
-  if Int(node) < @nodes.size { @premises_in(@nodes[node].support) } else { [] }
-}
-
-spec fn Network.falls_or_moves(self, node: NodeId) -> Bool {
-  if @stands(node) {
-    @former_premises(node) != @current_premises(node)
-  } else {
-    Int(node) < @nodes.size and @suspects.has(node) and @nodes[node].support != no_justification
-  }
-}
-
-spec fn Network.is_changing(self, node: NodeId) -> Bool {
-  @falls_or_moves(node) or any id: JustificationId { @is_lost(id) and @justifies(id, node) }
-}
-
-spec fn Network.describes_loss(self, id: JustificationId, loss: Loss) -> Bool {
-  loss.premises == @premises_in(id) and loss.was_struck == @struck.has(id) and @lacks_removed(loss)
-}
-
-spec fn Network.describes_change(self, change: ClaimChange) -> Bool {
-  node = NodeId(change.fact.position)
-
-  each_loss_is_true = every loss in change.lost {
-    any id: JustificationId {
-      @is_lost(id) and @justifies(id, node) and @describes_loss(id, loss)
-    }
-  }
-
-  no_loss_is_missing = every id: JustificationId {
-    if @is_lost(id) and @justifies(id, node) {
-      any loss in change.lost { loss.premises == @premises_in(id) }
-    }
-  }
-
-  @handles.get(change.fact.position) == change.fact
-    and change.fell == not @stands(node)
-    and each_loss_is_true
-    and no_loss_is_missing
-    and is_true_move(change.moved, @stands(node), @former_premises(node), @current_premises(node))
-}
-
-spec fn Network.describes_changes(self, changes: [ClaimChange]) -> Bool {
-  each_is_true = every change in changes {
-    @is_changing(NodeId(change.fact.position)) and @describes_change(change)
-  }
-
-  none_is_missing = every node: NodeId {
-    if @is_changing(node) {
-      any change in changes { change.fact.position == u32(node) }
-    }
-  }
-
-  changes.all_distinct(change => change.fact) and each_is_true and none_is_missing
-}
-
 // How the network in between relates to those before and after the notice.
 spec fn lies_between(before: Network, assessed: Network, after: Network, notice: [Entry]) -> Bool {
   same_facts = assessed.handles == before.handles
@@ -242,15 +180,4 @@ proof fn changing_claims_change(
   require lies_between(before, assessed, after, notice)
   claim has_changed(before, after, fact)
     == (before.handles.get(fact.position) == fact and assessed.is_changing(NodeId(fact.position)))
-}
-
-// A justification can't be used just when its rule is struck or loses a premise.
-proof fn lost_rules_are_dropped(assessed: Network, id: JustificationId) {
-  require assessed.is_decided() and assessed.holds_justification(id)
-  claim assessed.can_use(id)
-    == (not assessed.struck.has(id)
-      and every fact in assessed.premises_in(id) { assessed.has(fact) })
-
-  decided_doubts_match(assessed)
-  premises_match_rule(assessed, id)
 }

@@ -20,28 +20,6 @@ pub spec fn moves_only_broken_trees(before: Network, after: Network) -> Bool {
   }
 }
 
-// The justification is struck, or uses a fact that has been suspected.
-spec fn Network.is_shaken(self, id: JustificationId) -> Bool { @is_lost_with(id, @suspects) }
-
-// A claim has only been moved or suspected if its support was shaken.
-spec fn unseats_only_shaken(before: Network, after: Network) -> Bool {
-  after.nodes.size == before.nodes.size and every node: NodeId {
-    if before.stands(node) {
-      support = before.nodes[node].support
-      if support != no_justification
-          and (after.suspects.has(node) or after.nodes[node].support != support) {
-        after.is_shaken(support)
-      }
-    }
-  }
-}
-
-spec fn Network.rescues_no_evidence(self) -> Bool {
-  every node in @suspects {
-    if @stands(node) { @nodes[node].support != no_justification }
-  }
-}
-
 // How the network in which the collector has decided relates to those before and after.
 spec fn decides_between(before: Network, decided: Network, after: Network) -> Bool {
   drops_struck = every id: JustificationId {
