@@ -65,7 +65,7 @@ fn Network.find_justification<T: Owned>(
     }
   }
 
-  claim if @current_premises(node) == premises { result == @nodes[node].support }
+  claim if @support_of(@handles[Int(node)]) == premises { result == @nodes[node].support }
   claim never panics
   claim terminates
 

@@ -369,7 +369,7 @@ fn Network.lost_justifications(self) -> Set<JustificationId> {
   claim never panics
   claim terminates
 
-  proof decided_doubts_match(self)
+  proof doubts_match_between_rescues(self)
   falling = @falling()
   var lost = copy @struck
   for at, node in falling {
@@ -425,7 +425,7 @@ fn Network.loss_of<T: Owned>(self, justification: JustificationId, values: Slots
 // A claim that now rests on another copy of the same justification hasn't moved.
 fn Network.move_of<T: Owned>(self, node: NodeId, values: Slots<T>) -> Move? {
   proved require @is_assessed(values) and Int(node) < @nodes.size
-  claim is_true_move(result, @stands(node), @former_premises(node), @current_premises(node))
+  claim @describes_move(@handles[Int(node)], result)
   claim never panics
   claim terminates
 

@@ -89,7 +89,7 @@ fn Network.viable_suspects(self) -> Set<NodeId> {
   claim never panics
   claim terminates
 
-  proof decided_doubts_match(self)
+  proof doubts_match_between_rescues(self)
   var trial = Trial {}
   for at, node in @suspects {
     invariant @is_trying(trial) and trial.progress.is_empty()

@@ -10,7 +10,7 @@ fn Network.reclaim_suspects(edit self) {
   claim never panics
   claim terminates
 
-  proof decided_doubts_match(self)
+  proof doubts_match_between_rescues(self)
   @remove_struck()
   @fallen.clear()
   for at in 0..@suspects.size {

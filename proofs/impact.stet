@@ -87,17 +87,20 @@ spec fn Network.groups_losses(self, losses: Map<NodeId, List<JustificationId>>) 
 
 // The rest is about a network that has been assessed, and whose links are all still there.
 
-spec fn Network.former_premises(self, node: NodeId) -> [Fact] {
-  if @original(node) is some(original) { @premises_in(original.support) } else { [] }
+// What `support_of` was before the notice.
+spec fn Network.former_support_of(self, fact: Fact) -> [Fact] {
+  original = @original(NodeId(fact.position)) else return []
+  @premises_in(original.support)
 }
 
-spec fn Network.current_premises(self, node: NodeId) -> [Fact] {
-  if Int(node) < @nodes.size { @premises_in(@nodes[node].support) } else { [] }
+spec fn Network.describes_move(self, fact: Fact, moved: Move?) -> Bool {
+  is_true_move(moved, @is_occupied(fact.position), @former_support_of(fact), @support_of(fact))
 }
 
 spec fn Network.falls_or_moves(self, node: NodeId) -> Bool {
   if @stands(node) {
-    @former_premises(node) != @current_premises(node)
+    fact = @handles[Int(node)]
+    @former_support_of(fact) != @support_of(fact)
   } else {
     Int(node) < @nodes.size and @suspects.has(node) and @nodes[node].support != no_justification
   }
@@ -130,7 +133,7 @@ spec fn Network.describes_change(self, change: ClaimChange) -> Bool {
     and change.fell == not @stands(node)
     and each_loss_is_true
     and no_loss_is_missing
-    and is_true_move(change.moved, @stands(node), @former_premises(node), @current_premises(node))
+    and @describes_move(change.fact, change.moved)
 }
 
 spec fn Network.describes_changes(self, changes: [ClaimChange]) -> Bool {

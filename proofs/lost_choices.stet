@@ -81,7 +81,7 @@ proof fn viable_are_rescued(before: Network, decided: Network, viable: [NodeId])
   require decided.is_decided() and rescues_some(before, decided)
   claim every id: JustificationId { decided.can_use(id) == before.is_viable(id, viable) }
 
-  decided_doubts_match(decided)
+  doubts_match_between_rescues(decided)
   rescued = before.suspects.filter(node => decided.stands(node))
   prove every node: NodeId {
     decided.stands(node) == (before.stands(node) or rescued.has(node))
@@ -174,7 +174,7 @@ proof fn waiting_claims_are_stuck(
   claim only_stuck_give_way(tried, decided)
 
   viable_are_rescued(tried, decided, viable)
-  decided_doubts_match(waiting)
+  doubts_match_between_rescues(waiting)
   prove every node: NodeId {
     if can_keep_choice(tried, decided, node) { waiting.has_choice(node) }
   }
@@ -191,7 +191,7 @@ proof fn doomed_choices_are_lost(before: Network, suspected: Network, decided: N
   require only_stuck_give_way(suspected, decided)
   claim only_stuck_give_way(before, decided)
 
-  decided_doubts_match(decided)
+  doubts_match_between_rescues(decided)
 
   // Nothing rescues evidence, or takes back a strike.
   prove every id: JustificationId {

@@ -59,6 +59,6 @@ proof fn lost_rules_are_dropped(assessed: Network, id: JustificationId) {
     == (not assessed.struck.has(id)
       and every fact in assessed.premises_in(id) { assessed.has(fact) })
 
-  decided_doubts_match(assessed)
+  doubts_match_between_rescues(assessed)
   premises_match_rule(assessed, id)
 }

@@ -139,7 +139,7 @@ spec fn Network.doubts_match_suspects(self) -> Bool {
   doubts_each_use and doubts_nothing_else
 }
 
-proof fn decided_doubts_match(network: Network) {
+proof fn doubts_match_between_rescues(network: Network) {
   require network.is_between_rescues()
   claim network.doubts_match_suspects()
 

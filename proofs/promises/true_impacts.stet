@@ -119,9 +119,8 @@ spec fn lies_between(before: Network, assessed: Network, after: Network, notice:
   }
 
   same_supports = every fact: Fact {
-    node = NodeId(fact.position)
-    assessed.former_premises(node) == before.support_of(fact)
-      and if after.has(fact) { assessed.current_premises(node) == after.support_of(fact) }
+    assessed.former_support_of(fact) == before.support_of(fact)
+      and if after.has(fact) { assessed.support_of(fact) == after.support_of(fact) }
   }
 
   same_rules = every id: JustificationId {

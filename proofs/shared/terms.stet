@@ -61,9 +61,7 @@ spec fn Network.premises_in(self, id: JustificationId) -> [Fact] {
 
 // The premises of the justification that a claim rests on now.
 pub spec fn Network.support_of(self, fact: Fact) -> [Fact] {
-  node = @nodes.get(fact.position) else return []
-  rule = @rule_of(node.support) else return []
-  rule.premises
+  if fact.position < @nodes.size { @premises_in(@nodes[fact.position].support) } else { [] }
 }
 
 // Whether a claim that stands rests on this justification.
