@@ -45,14 +45,12 @@ pub fn Network.withdraw(edit self, evidence: [Fact]) {
 fn Network.decide(edit self, evidence: [Fact]) {
   proved require @is_settled() and @suspects.is_empty() and @strikes_held()
   proved require every fact in evidence { @has_evidence(fact) }
-  claim @is_decided() and keeps_links(old self, self) and lists_losers(old self, self)
+  claim @is_decided() and keeps_links(old self, self) and decides(old self, self)
   claim every fact: Fact {
     @has_evidence(fact) == ((old self).has_evidence(fact) and not evidence.has(fact))
   }
 
   claim suspects_only_dependents(old self, self, evidence)
-  claim unseats_only_shaken(old self, self) and @rescues_no_evidence()
-  claim only_stuck_give_way(old self, self)
   claim never panics except [Network.ranks_are_used_up]
   claim terminates
 

@@ -24,7 +24,7 @@ pub fn Network.apply<T: Owned>(edit self, notice: [Entry], values: Slots<T>) -> 
 
   // The justifications that the impact lists as lost are the ones that have now gone.
   prove every id: JustificationId {
-    if (old self).rule_of(id) is some(rule) { assessed.is_lost(id) == not @holds(rule) }
+    if (old self).rule_of(id) is some(rule) { assessed.can_use(id) == @holds(rule) }
   } by {
     lost_rules_are_dropped(assessed, id)
   }
@@ -109,9 +109,7 @@ fn Network.end_notice(edit self) {
 fn Network.assess<T: Owned>(edit self, notice: [Entry], values: Slots<T>) -> Impact {
   proved require @is_ready_for(notice, values)
   claim @is_assessed(values) and @marks_struck(notice) and withdraws_named(old self, self, notice)
-  claim keeps_cells(old self, self) and lists_losers(old self, self)
-  claim unseats_only_shaken(old self, self) and @rescues_no_evidence()
-  claim only_stuck_give_way(old self, self)
+  claim decides(old self, self)
   claim every node: NodeId { @original(node) == (old self).original(node) }
   claim lists_removed(old self, self, result.removed) and @describes_changes(result.claims)
   claim (old self).lists_skipped(notice, result.skipped)

@@ -163,3 +163,38 @@ pub spec fn drops_broken_rules(before: Network, after: Network) -> Bool {
     after.holds(rule) == (before.holds(rule) and every fact in rule.premises { after.has(fact) })
   }
 }
+
+// What the first two stages do. They mark what falls and move the survivors, but cut no link.
+spec fn decides(before: Network, decided: Network) -> Bool {
+  keeps_cells(before, decided)
+    and lists_losers(before, decided)
+    and unseats_only_shaken(before, decided)
+    and decided.rescues_no_evidence()
+    and only_stuck_give_way(before, decided)
+}
+
+// How the network in which the collector has decided relates to those before and after the call. It
+// still has the justifications from before, and already has the facts and supports from after.
+spec fn lies_between(before: Network, decided: Network, after: Network) -> Bool {
+  has_old_rules = every id: JustificationId {
+    decided.rule_of(id) == before.rule_of(id)
+      and if before.rule_of(id) is some(rule) { decided.can_use(id) == after.holds(rule) }
+  }
+
+  adds_no_rule = every rule: Rule {
+    if after.holds(rule) { before.holds(rule) }
+  }
+
+  has_new_facts = every fact: Fact {
+    after.has(fact) == decided.has(fact) and after.has_evidence(fact) == decided.has_evidence(fact)
+  }
+
+  before.is_settled()
+    and after.is_settled()
+    and decides(before, decided)
+    and has_old_rules
+    and adds_no_rule
+    and has_new_facts
+    and keeps_supports(after, decided)
+    and has_same_choices(after, decided)
+}

@@ -107,34 +107,8 @@ proof fn layered_fact_is_built(
   }
 }
 
-// How the choices in the decided network relate to those before and after.
-spec fn decides_choices(before: Network, decided: Network, after: Network) -> Bool {
-  keeps_usable = every id: JustificationId {
-    if before.rule_of(id) is some(rule) { decided.can_use(id) == after.holds(rule) }
-  }
-
-  adds_no_rule = every rule: Rule {
-    if after.holds(rule) { before.holds(rule) }
-  }
-
-  same_facts = every fact: Fact {
-    after.has_evidence(fact) == decided.has_evidence(fact)
-      and after.is_chosen(fact) == decided.is_chosen(fact)
-      and if after.has(fact) { before.has(fact) }
-  }
-
-  before.is_settled()
-    and after.is_settled()
-    and decides_between(before, decided, after)
-    and keeps_supports(after, decided)
-    and only_stuck_give_way(before, decided)
-    and keeps_usable
-    and adds_no_rule
-    and same_facts
-}
-
 proof fn choices_last(before: Network, decided: Network, after: Network) {
-  require decides_choices(before, decided, after)
+  require lies_between(before, decided, after)
   claim keeps_choices(before, after)
 
   prove every fact: Fact {
@@ -162,7 +136,7 @@ proof fn surviving_choice_can_be_kept(
   after: Network,
   fact: Fact,
 ) {
-  require decides_choices(before, decided, after) and before.has(fact)
+  require lies_between(before, decided, after) and before.has(fact)
   claim choice_survives(before, after, fact)
     == can_keep_choice(before, decided, NodeId(fact.position))
 }
@@ -174,7 +148,7 @@ proof fn stuck_claim_is_not_built(
   fact: Fact,
   levels: Int,
 ) {
-  require decides_choices(before, decided, after) and decided.stuck.has(NodeId(fact.position))
+  require lies_between(before, decided, after) and decided.stuck.has(NodeId(fact.position))
   decreases levels
   claim not builds_by_choices_within(before, after, fact, levels)
 
@@ -199,7 +173,7 @@ proof fn stuck_claim_is_not_built(
 
 // Each justification that a stuck claim is allowed to use needs another stuck claim.
 proof fn allowed_rule_waits(before: Network, decided: Network, after: Network, rule: Rule) {
-  require decides_choices(before, decided, after) and is_allowed(before, after, rule)
+  require lies_between(before, decided, after) and is_allowed(before, after, rule)
   require decided.stuck.has(NodeId(rule.conclusion.position))
   claim any premise in rule.premises { decided.stuck.has(NodeId(premise.position)) }
 

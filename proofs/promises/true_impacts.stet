@@ -105,35 +105,10 @@ spec fn Network.has_target(self, entry: Entry) -> Bool {
   }
 }
 
-// How the network in between relates to those before and after the notice.
-spec fn lies_between(before: Network, assessed: Network, after: Network, notice: [Entry]) -> Bool {
-  same_facts = assessed.handles == before.handles
-    and (every fact: Fact { assessed.has(fact) == after.has(fact) })
-    and every node: NodeId {
-      before.stands(node) == (assessed.stands(node) or assessed.suspects.has(node))
-    }
-
-  same_kinds = every at in 0..before.nodes.size {
-    (assessed.nodes[at].support == no_justification)
-      == (before.nodes[at].support == no_justification)
-  }
-
-  same_supports = every fact: Fact {
-    assessed.former_support_of(fact) == before.support_of(fact)
-      and if after.has(fact) { assessed.support_of(fact) == after.support_of(fact) }
-  }
-
-  same_rules = every id: JustificationId {
-    assessed.rule_of(id) == before.rule_of(id)
-      and if before.rule_of(id) is some(rule) { assessed.is_lost(id) == not after.holds(rule) }
-  }
-
-  before.is_settled()
-    and assessed.marks_struck(notice)
-    and same_facts
-    and same_kinds
-    and same_supports
-    and same_rules
+// The assessed network also knows which justifications the notice struck, and each claim's old
+// support.
+spec fn Network.remembers(self, before: Network, notice: [Entry]) -> Bool {
+  @marks_struck(notice) and every fact: Fact { @former_support_of(fact) == before.support_of(fact) }
 }
 
 proof fn described_changes_are_true(
@@ -143,7 +118,8 @@ proof fn described_changes_are_true(
   notice: [Entry],
   changes: [ClaimChange],
 ) {
-  require lies_between(before, assessed, after, notice) and assessed.describes_changes(changes)
+  require lies_between(before, assessed, after) and assessed.remembers(before, notice)
+  require assessed.describes_changes(changes)
   claim lists_changes(before, after, notice, changes)
 
   prove every change in changes { is_true_change(before, after, notice, change) } by {
@@ -165,7 +141,8 @@ proof fn described_change_is_true(
   notice: [Entry],
   change: ClaimChange,
 ) {
-  require lies_between(before, assessed, after, notice) and assessed.describes_change(change)
+  require lies_between(before, assessed, after) and assessed.remembers(before, notice)
+  require assessed.describes_change(change)
   claim is_true_change(before, after, notice, change)
 }
 
@@ -176,7 +153,7 @@ proof fn changing_claims_change(
   notice: [Entry],
   fact: Fact,
 ) {
-  require lies_between(before, assessed, after, notice)
+  require lies_between(before, assessed, after) and assessed.remembers(before, notice)
   claim has_changed(before, after, fact)
     == (before.handles.get(fact.position) == fact and assessed.is_changing(NodeId(fact.position)))
 }

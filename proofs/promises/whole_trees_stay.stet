@@ -20,22 +20,8 @@ pub spec fn moves_only_broken_trees(before: Network, after: Network) -> Bool {
   }
 }
 
-// How the network in which the collector has decided relates to those before and after.
-spec fn decides_between(before: Network, decided: Network, after: Network) -> Bool {
-  drops_struck = every id: JustificationId {
-    if decided.struck.has(id) and before.rule_of(id) is some(rule) { not after.holds(rule) }
-  }
-
-  before.is_settled()
-    and keeps_cells(before, decided)
-    and unseats_only_shaken(before, decided)
-    and decided.rescues_no_evidence()
-    and drops_struck
-    and every fact: Fact { after.has(fact) == decided.has(fact) }
-}
-
 proof fn whole_trees_stay(before: Network, decided: Network, after: Network) {
-  require decides_between(before, decided, after) and keeps_supports(after, decided)
+  require lies_between(before, decided, after)
   claim moves_only_broken_trees(before, after)
 
   prove every root: Fact {
@@ -50,7 +36,7 @@ proof fn whole_trees_stay(before: Network, decided: Network, after: Network) {
 
 // Suspicion only climbs from premises, so it can't enter a tree that has lost nothing.
 proof fn whole_tree_is_left_alone(before: Network, decided: Network, after: Network, root: Fact) {
-  require decides_between(before, decided, after)
+  require lies_between(before, decided, after)
   require before.has(root) and keeps_tree_whole(before, after, root)
   decreases before.rank_of(root) - evidence_rank
   claim not decided.suspects.has(NodeId(root.position))
