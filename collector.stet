@@ -23,21 +23,7 @@ pub fn Network.withdraw(edit self, evidence: [Fact]) {
   claim terminates
 
   @decide(evidence)
-  spec decided = self
-
-  // No link has been cut yet, so each justification still stands for the same rule.
-  prove keeps_links(old self, self)
-  prove every id: JustificationId { @rule_of(id) == (old self).rule_of(id) }
-  @reclaim_suspects()
-  @suspects.clear()
-  proof whole_trees_stay(old self, decided, self)
-  prove every id: JustificationId {
-    if (old self).rule_of(id) is some(rule) { decided.can_use(id) == @holds(rule) }
-  } by {
-    lost_rules_are_dropped(decided, id)
-  }
-
-  proof choices_last(old self, decided, self)
+  @carry_out(proof_only(old self))
 }
 
 // Leaves as suspects just the evidence, and the claims that can't be built up without it and the
@@ -60,6 +46,36 @@ fn Network.decide(edit self, evidence: [Fact]) {
   spec suspected = self
   @rescue_suspects()
   proof doomed_choices_are_lost(old self, suspected, self)
+}
+
+// Reclaims what `decide` left as suspects, which ends a withdrawal or a notice. `before` is the
+// network as that call found it.
+fn Network.carry_out(edit self, before: ProofOnly<Network>) {
+  proved require before.is_settled() and decides(before, self)
+  proved require @is_decided() and @strikes_held() and @strikes_every_copy()
+  proved require @originals is not none or identical(@struck, Set())
+  claim lies_between(before, old self, self) and @is_idle()
+  claim only_loses_facts(before, self) and lists_fallen(before, self)
+  claim drops_lost_rules(old self, self)
+  claim moves_only_broken_trees(before, self) and keeps_choices(before, self)
+  claim never panics
+  claim terminates
+
+  // No link has been cut yet, so each justification still stands for the same rule.
+  prove every id: JustificationId { @rule_of(id) == before.rule_of(id) }
+  @reclaim_suspects()
+  @suspects.clear()
+  if @originals is not none { @end_notice() }
+
+  // The justifications that couldn't be used are the ones that have now gone.
+  prove every id: JustificationId {
+    if before.rule_of(id) is some(rule) { (old self).can_use(id) == @holds(rule) }
+  } by {
+    lost_rules_are_dropped(old self, id)
+  }
+
+  proof whole_trees_stay(before, old self, self)
+  proof choices_last(before, old self, self)
 }
 
 // A plain withdrawal strikes nothing, so it never has to hash an id.

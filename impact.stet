@@ -15,23 +15,8 @@ pub fn Network.apply<T: Owned>(edit self, notice: [Entry], values: Slots<T>) -> 
 
   impact = @assess(notice, values)
   spec assessed = self
-
-  // No link has been cut yet, so each justification still stands for the same rule.
-  prove every id: JustificationId { @rule_of(id) == (old self).rule_of(id) }
-  @reclaim_suspects()
-  prove drops_named_rules(old self, self, notice)
-  @end_notice()
-
-  // The justifications that the impact lists as lost are the ones that have now gone.
-  prove every id: JustificationId {
-    if (old self).rule_of(id) is some(rule) { assessed.can_use(id) == @holds(rule) }
-  } by {
-    lost_rules_are_dropped(assessed, id)
-  }
-
+  @carry_out(proof_only(old self))
   proof described_changes_are_true(old self, assessed, self, notice, impact.claims)
-  proof whole_trees_stay(old self, assessed, self)
-  proof choices_last(old self, assessed, self)
   impact
 }
 
@@ -46,6 +31,7 @@ pub fn Network.preview<T: Owned>(edit self, notice: [Entry], values: Slots<T>) -
   impact = @assess(notice, values)
   @drop_doubts()
   @restore_originals()
+  @suspects.clear()
   @last_rank = last_rank
   @doubting = proof_only(old @doubting)
   @stuck = proof_only(old @stuck)
@@ -100,7 +86,6 @@ fn Network.restore_originals(edit self) {
 
 // The tables are dropped, since clearing them would cost each later notice the size of the largest.
 fn Network.end_notice(edit self) {
-  @suspects.clear()
   @struck = Set()
   @originals = none
 }
@@ -109,7 +94,7 @@ fn Network.end_notice(edit self) {
 fn Network.assess<T: Owned>(edit self, notice: [Entry], values: Slots<T>) -> Impact {
   proved require @is_ready_for(notice, values)
   claim @is_assessed(values) and @marks_struck(notice) and withdraws_named(old self, self, notice)
-  claim decides(old self, self)
+  claim decides(old self, self) and @originals is not none
   claim every node: NodeId { @original(node) == (old self).original(node) }
   claim lists_removed(old self, self, result.removed) and @describes_changes(result.claims)
   claim (old self).lists_skipped(notice, result.skipped)

@@ -33,6 +33,14 @@ spec fn Network.strikes_held(self) -> Bool {
   }
 }
 
+spec fn Network.strikes_every_copy(self) -> Bool {
+  every id in @struck {
+    every other: JustificationId {
+      if @rule_of(other) == @rule_of(id) { @struck.has(other) }
+    }
+  }
+}
+
 spec fn Network.rests_on_nothing_struck(self) -> Bool {
   every id: JustificationId {
     if @struck.has(id) { not @is_support(id) }

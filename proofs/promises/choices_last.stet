@@ -187,5 +187,17 @@ proof fn allowed_rule_waits(before: Network, decided: Network, after: Network, r
   } by {
     prove decided.can_use(id) and decided.justifications[id].conclusion == node
     premises_match_rule(before, id)
+
+    // Naming the premise keeps this within the prover's limit.
+    prove every premise: PremiseId {
+      if decided.is_premise_of(premise, id) {
+        fact = before.handles[Int(decided.premises[premise].fact)]
+        rule.premises.has(fact) and NodeId(fact.position) == decided.premises[premise].fact
+      }
+    }
+
+    prove any premise: PremiseId {
+      decided.is_premise_of(premise, id) and decided.stuck.has(decided.premises[premise].fact)
+    }
   }
 }
