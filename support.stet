@@ -366,18 +366,7 @@ pub fn FactHeap.withdraw(edit self, evidence: [Fact]) -> List<Fallen<T>> fails R
 
   @network.withdraw(evidence.filter(fact => @has(fact)))
   @ledger = proof_only(@ledger.without(evidence))
-  proof network.survivors_are_built(@network, @ledger)
-  fallen = remove_values(edit @values, @network.fallen)
-
-  // Together these reach the prover's limit in some releases that import the package.
-  prove @network.follows(@ledger)
-  prove @network.agrees_on_kinds()
-  prove @network.matches(@values)
-  prove every rule in @ledger.rules {
-    every fact in rule.premises { @network.has(fact) or @values.is_spent(fact) }
-  }
-
-  fallen
+  take_fallen(edit @values, @network, @ledger)
 }
 
 // Applies a change notice, whose entries take effect together, and reclaims every claim that can no
@@ -401,18 +390,7 @@ pub fn FactHeap.apply(edit self, notice: [Entry]) -> Applied<T> fails Refusal {
   @check_notice(notice)
   impact = @network.apply(notice, @values)
   @ledger = proof_only(notices.amended(@ledger, notice))
-  proof network.survivors_are_built(@network, @ledger)
-  fallen = remove_values(edit @values, @network.fallen)
-
-  // As in `withdraw`, these reach the prover's limit if it takes them together.
-  prove @network.follows(@ledger)
-  prove @network.agrees_on_kinds()
-  prove @network.matches(@values)
-  prove every rule in @ledger.rules {
-    every fact in rule.premises { @network.has(fact) or @values.is_spent(fact) }
-  }
-
-  Applied { impact, fallen }
+  Applied { impact, fallen: take_fallen(edit @values, @network, @ledger) }
 }
 
 // Returns exactly the impact or the refusal that `apply` would give next, and changes nothing. It
@@ -443,22 +421,59 @@ fn FactHeap.check_notice(self, notice: [Entry]) fails Refusal {
   }
 }
 
-fn remove_values<T: Owned>(edit values: Slots<T>, positions: [u32]) -> List<Fallen<T>> {
-  proved require positions.all_distinct(position => position)
-  proved require every position in positions { values.is_occupied(position) }
-  claim accounts_for(old values, values, result) and slots.vacates(old values, values, positions)
+// Ends a withdrawal or a notice that the network and the ledger have had, by bringing the values
+// into step with them. It isn't a method, since the heap's claims don't hold until it's done.
+fn take_fallen<T: Owned>(
+  edit values: Slots<T>,
+  links: Network,
+  record: ProofOnly<Ledger>,
+) -> List<Fallen<T>> {
+  proved require are_in_step_but_for_fallen(values, links, record)
+  claim are_in_step(values, links, record)
+  claim every fact: Fact { links.has(fact) == record.builds(fact) }
+  claim accounts_for(old values, values, result) and slots.vacates(old values, values, links.fallen)
   claim never panics
 
+  proof network.survivors_are_built(links, record)
   var fallen = List<Fallen<T>>()
-  for at, position in positions {
+  for at, position in links.fallen {
     invariant accounts_for(old values, values, fallen)
-      and slots.vacates(old values, values, positions[..at])
+      and slots.vacates(old values, values, links.fallen[..at])
 
     fact = values.fact_at(position)
     fallen.push(Fallen { fact, value: values.remove(position) })
   }
 
   fallen
+}
+
+// The network follows the ledger, but the values still include those that it lists as `fallen`.
+spec fn are_in_step_but_for_fallen<T: Owned>(
+  values: Slots<T>,
+  links: Network,
+  record: Ledger,
+) -> Bool {
+  by_position = values.extent() == links.extent() and every position: u32 {
+    values.is_occupied(position) == (links.is_occupied(position) or links.fallen.has(position))
+      and not (links.is_occupied(position) and links.fallen.has(position))
+  }
+
+  by_fact = every fact: Fact {
+    links.has(fact) == (values.get(fact) is not none and not links.fallen.has(fact.position))
+  }
+
+  names_no_future_fact = every rule in record.rules {
+    every fact in rule.premises { values.get(fact) is not none or values.is_spent(fact) }
+  }
+
+  links.is_settled()
+    and links.is_idle()
+    and links.follows(record)
+    and links.agrees_on_kinds()
+    and links.fallen.all_distinct(position => position)
+    and by_position
+    and by_fact
+    and names_no_future_fact
 }
 
 // The list has exactly the facts that were removed, once each and with their values.
