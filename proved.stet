@@ -5,104 +5,28 @@ import ./notice { strikes }
 import ./outline { children }
 import ./support { Entry, Fact, FactHeap, Ledger, Refusal, Rule }
 
-spec fn names(batches: [List<Fact>], fact: Fact) -> Bool {
-  any batch in batches { batch.has(fact) }
+pub type Call = withdraw(List<Fact>) | apply(List<Entry>)
+
+spec fn are_withdrawals(calls: [Call]) -> Bool {
+  every call in calls { call is :withdraw(_) }
 }
 
-// One of these calls names the fact, along with nothing but evidence.
-spec fn withdraws(heap: FactHeap<Int>, batches: [List<Fact>], fact: Fact) -> Bool {
-  any batch in batches {
-    batch.has(fact) and every named in batch { heap.can_withdraw(named) }
-  }
-}
-
-// The heap has lost just the evidence that these calls withdraw.
-spec fn loses(before: FactHeap<Int>, after: FactHeap<Int>, batches: [List<Fact>]) -> Bool {
-  after.ledger.rules == before.ledger.rules and every fact: Fact {
-    after.is_evidence(fact) == (before.is_evidence(fact) and not withdraws(before, batches, fact))
-  }
+// One of the withdrawals among these calls names the fact.
+spec fn names(calls: [Call], fact: Fact) -> Bool {
+  any call in calls { call is :withdraw(batch) and batch.has(fact) }
 }
 
 // The same calls are made, whatever they name.
-spec fn are_reordered(one: [List<Fact>], other: [List<Fact>]) -> Bool {
-  (every batch in one { other.has(batch) }) and every batch in other { one.has(batch) }
+spec fn are_reordered(one: [Call], other: [Call]) -> Bool {
+  (every call in one { other.has(call) }) and every call in other { one.has(call) }
 }
 
-// The same standing evidence is named, however it's split into calls or repeated.
-spec fn are_rebatched(heap: FactHeap<Int>, one: [List<Fact>], other: [List<Fact>]) -> Bool {
-  every fact: Fact {
+// The same standing evidence is withdrawn, however it's split into calls or repeated.
+spec fn are_rebatched(heap: FactHeap<Int>, one: [Call], other: [Call]) -> Bool {
+  are_withdrawals(one) and are_withdrawals(other) and every fact: Fact {
     names(one, fact) == names(other, fact) and if names(one, fact) { heap.is_evidence(fact) }
   }
 }
-
-// Makes every call, even if an earlier one is refused.
-fn withdraw_in_turn(edit heap: FactHeap<Int>, batches: [List<Fact>]) {
-  claim loses(old heap, heap, batches)
-
-  for at, batch in batches {
-    invariant loses(old heap, heap, batches[..at])
-    invariant every fact: Fact { heap.can_withdraw(fact) == (old heap).can_withdraw(fact) }
-
-    _ = heap.withdraw(batch) catch _ {}
-  }
-}
-
-// The order of withdrawals never changes the final survivors, and nor does how they're batched.
-pub fn withdraw_in_two_orders(
-  heap: FactHeap<Int>,
-  one_order: [List<Fact>],
-  other_order: [List<Fact>],
-) -> (FactHeap<Int>, FactHeap<Int>) {
-  proved require are_reordered(one_order, other_order)
-    or are_rebatched(heap, one_order, other_order)
-  claim every fact: Fact { result.0.has(fact) == result.1.has(fact) }
-
-  claim loses(heap, result.0, one_order)
-
-  // No evidence is left standing because another call had named some of the same.
-  claim if are_rebatched(heap, one_order, other_order) {
-    every fact: Fact {
-      if names(one_order, fact) { not result.0.has(fact) }
-    }
-  }
-
-  var one = copy heap, other = copy heap
-  withdraw_in_turn(edit one, one_order)
-  withdraw_in_turn(edit other, other_order)
-  proof withdraw_the_same(heap, one_order, other_order)
-  prove every fact: Fact {
-    every depth: Depth {
-      one.ledger.builds_within(fact, depth.levels) == other.ledger.builds_within(fact, depth.levels)
-    }
-  } by {
-    ledger_has_no_order(one.ledger, other.ledger, depth.levels)
-  }
-
-  (one, other)
-}
-
-proof fn withdraw_the_same(heap: FactHeap<Int>, one: [List<Fact>], other: [List<Fact>]) {
-  require are_reordered(one, other) or are_rebatched(heap, one, other)
-  claim every fact: Fact { withdraws(heap, one, fact) == withdraws(heap, other, fact) }
-
-  if are_rebatched(heap, one, other) {
-    prove every fact: Fact { withdraws(heap, one, fact) == names(one, fact) }
-    prove every fact: Fact { withdraws(heap, other, fact) == names(other, fact) }
-  }
-}
-
-proof fn ledger_has_no_order(one: Ledger, other: Ledger, levels: Int) {
-  require every rule: Rule { one.rules.has(rule) == other.rules.has(rule) }
-  require every fact: Fact { one.evidence.has(fact) == other.evidence.has(fact) }
-  decreases levels
-  claim every fact: Fact {
-    one.builds_within(fact, levels) == other.builds_within(fact, levels)
-  }
-
-  if levels > 0 { ledger_has_no_order(one, other, levels - 1) }
-}
-
-pub type Call = withdraw(List<Fact>) | apply(List<Entry>)
 
 // One of these calls isn't refused, and withdraws the fact.
 spec fn take_evidence(heap: FactHeap<Int>, calls: [Call], fact: Fact) -> Bool {
@@ -132,7 +56,7 @@ spec fn is_amended(before: FactHeap<Int>, after: FactHeap<Int>, calls: [Call]) -
       == (before.ledger.rules.has(rule) and not take_rule(before, calls, rule))
   }
 
-  evidence and rules
+  evidence and rules and if are_withdrawals(calls) { after.ledger.rules == before.ledger.rules }
 }
 
 // Makes every call, even if an earlier one is refused.
@@ -154,21 +78,29 @@ fn call_in_turn(edit heap: FactHeap<Int>, calls: [Call]) {
   }
 }
 
-// The order of notices and withdrawals never changes the final survivors.
+// The order of notices and withdrawals never changes the final survivors, and nor does the way that
+// evidence is split among withdrawals.
 pub fn call_in_two_orders(
   heap: FactHeap<Int>,
   one_order: [Call],
   other_order: [Call],
 ) -> (FactHeap<Int>, FactHeap<Int>) {
-  proved require every call in one_order { other_order.has(call) }
-  proved require every call in other_order { one_order.has(call) }
+  proved require are_reordered(one_order, other_order)
+    or are_rebatched(heap, one_order, other_order)
   claim every fact: Fact { result.0.has(fact) == result.1.has(fact) }
   claim is_amended(heap, result.0, one_order)
+
+  // No evidence is left standing because another call had named some of the same.
+  claim if are_rebatched(heap, one_order, other_order) {
+    every fact: Fact {
+      if names(one_order, fact) { not result.0.has(fact) }
+    }
+  }
 
   var one = copy heap, other = copy heap
   call_in_turn(edit one, one_order)
   call_in_turn(edit other, other_order)
-
+  proof take_the_same(heap, one_order, other_order)
   prove every fact: Fact {
     every depth: Depth {
       one.ledger.builds_within(fact, depth.levels) == other.ledger.builds_within(fact, depth.levels)
@@ -178,6 +110,31 @@ pub fn call_in_two_orders(
   }
 
   (one, other)
+}
+
+proof fn take_the_same(heap: FactHeap<Int>, one: [Call], other: [Call]) {
+  require are_reordered(one, other) or are_rebatched(heap, one, other)
+  claim every fact: Fact {
+    take_evidence(heap, one, fact) == take_evidence(heap, other, fact)
+  }
+
+  claim every rule: Rule { take_rule(heap, one, rule) == take_rule(heap, other, rule) }
+
+  if are_rebatched(heap, one, other) {
+    prove every fact: Fact { take_evidence(heap, one, fact) == names(one, fact) }
+    prove every fact: Fact { take_evidence(heap, other, fact) == names(other, fact) }
+  }
+}
+
+proof fn ledger_has_no_order(one: Ledger, other: Ledger, levels: Int) {
+  require every rule: Rule { one.rules.has(rule) == other.rules.has(rule) }
+  require every fact: Fact { one.evidence.has(fact) == other.evidence.has(fact) }
+  decreases levels
+  claim every fact: Fact {
+    one.builds_within(fact, levels) == other.builds_within(fact, levels)
+  }
+
+  if levels > 0 { ledger_has_no_order(one, other, levels - 1) }
 }
 
 // Nothing that was taken back goes on counting, and no report is lost unless it was named.
