@@ -20,19 +20,52 @@ fn timed<E>(title: Str, limit: Duration = time_limit, work: fn() fails E) {
   ensure(taken < limit, "too slow: {title}")
 }
 
-// Adds claims that each rest on the one before, and returns the last.
-fn add_chain(edit heap: FactHeap<Int>, base: Fact) -> Fact {
-  var top = base
-  for number in 1..claim_count { top = heap.add_claim(number, [top]) }
-  top
+// Returns the base, and then new claims that each rest on the fact before.
+fn add_chain(edit heap: FactHeap<Int>, base: Fact, length: Size = claim_count) -> List<Fact> {
+  var chain: List<Fact> = [base]
+  for number in 0..length { chain.push(heap.add_claim(number, [chain[number]])) }
+  chain
+}
+
+fn add_claim_on_report(edit heap: FactHeap<Int>) -> Fact {
+  heap.add_claim(0, [heap.add_evidence(0)])
+}
+
+// Gives a claim another justification, and returns the choice of that.
+fn add_spare(edit heap: FactHeap<Int>, conclusion: Fact, premises: [Fact]) -> Choice {
+  heap.justify(conclusion, premises)
+  Choice { conclusion, premises }
+}
+
+// The same fact may be picked more than once.
+fn pick(edit rng: random.Rng, count: Size, facts: [Fact]) -> List<Fact> {
+  List.filled_by(count, _ => facts[rng.below(facts.size)])
+}
+
+// Replaces the report that a claim rests on a million times, and returns the last one.
+fn replace_reports(
+  edit heap: FactHeap<Int>,
+  conclusion: Fact,
+  first: Fact,
+  chooses_each: Bool = false,
+) -> Fact {
+  var report = first
+  for _ in 0..claim_count {
+    if chooses_each { heap.choose(conclusion, [report]) }
+    outdated = replace(edit report, heap.add_evidence(0))
+    heap.justify(conclusion, [report])
+    ensure(heap.withdraw([outdated]).size == 1, "only the outdated report goes")
+  }
+
+  report
 }
 
 fn long_circle() {
   var heap = FactHeap<Int>.new()
   var report = heap.add_evidence(0)
-  base = heap.add_claim(0, [report])
-  var top = base
-  timed("add a chain of claims", () => { top = add_chain(edit heap, base) })
+  var chain = List<Fact>()
+  timed("add a chain of claims", () => { chain = add_chain(edit heap, report) })
+  (base, top) = (chain[1], chain[claim_count])
   heap.justify(base, [top])
 
   timed("list the tree of its last claim", () => {
@@ -40,11 +73,7 @@ fn long_circle() {
   })
 
   timed("replace the report beneath it a million times", () => {
-    for _ in 0..claim_count {
-      outdated = replace(edit report, heap.add_evidence(0))
-      heap.justify(base, [report])
-      ensure(heap.withdraw([outdated]).size == 1, "only the outdated report goes")
-    }
+    report = replace_reports(edit heap, base, report)
   })
 
   second_report = heap.add_evidence(0)
@@ -145,15 +174,11 @@ fn add_dossiers(edit heap: FactHeap<Int>, edit rng: random.Rng, reports: [Fact])
     var dossier = copy own_reports
     dossier.push(reports[rng.below(reports.size)])
     first_claim = dossier.size
-    for _ in 0..100 { dossier.push(heap.add_claim(0, pick_two(edit rng, dossier))) }
+    for _ in 0..100 { dossier.push(heap.add_claim(0, pick(edit rng, 2, dossier))) }
     for conclusion in dossier[first_claim..] {
-      heap.justify(conclusion, pick_two(edit rng, dossier))
+      heap.justify(conclusion, pick(edit rng, 2, dossier))
     }
   }
-}
-
-fn pick_two(edit rng: random.Rng, facts: [Fact]) -> [Fact; 2] {
-  [facts[rng.below(facts.size)], facts[rng.below(facts.size)]]
 }
 
 fn dossiers() {
@@ -202,8 +227,7 @@ fn small_notices() {
 fn struck_chain() {
   var heap = FactHeap<Int>.new()
   report = heap.add_evidence(0)
-  base = heap.add_claim(0, [report])
-  _ = add_chain(edit heap, base)
+  base = add_chain(edit heap, report)[1]
 
   timed("preview and then apply a strike beneath a chain", () => {
     impact = heap.preview([:strike(base, [report])])
@@ -238,21 +262,14 @@ fn notices_about_one_claim() {
   })
 }
 
-// Gives a claim another justification, which is one new claim on a new report, and returns that.
-fn add_newer_spare(edit heap: FactHeap<Int>, conclusion: Fact) -> Fact {
-  spare = heap.add_claim(0, [heap.add_evidence(0)])
-  heap.justify(conclusion, [spare])
-  spare
-}
-
 fn small_choices() {
   var heap = FactHeap<Int>.new()
   claims = List.filled_by(claim_count, number => heap.add_claim(0, [heap.add_evidence(number)]))
   choosers = claims[..100_000]
-  spares = choosers.map(conclusion => add_newer_spare(edit heap, conclusion))
+  choices = choosers.map(fact => add_spare(edit heap, fact, [add_claim_on_report(edit heap)]))
 
   timed("choose a newer claim for each of 100,000 in turn", limit: 10s, work: () => {
-    for at, conclusion in choosers { heap.choose(conclusion, [spares[at]]) }
+    for choice in choices { heap.choose(choice.conclusion, choice.premises) }
   })
 
   ensure(choosers.all(fact => heap.supporting_tree(fact)?.size == 3), "each tree has its spare")
@@ -263,8 +280,8 @@ fn chosen_chain() {
   own_report = heap.add_evidence(0)
   conclusion = heap.add_claim(0, [own_report])
   report = heap.add_evidence(0)
-  base = heap.add_claim(0, [report])
-  top = add_chain(edit heap, base)
+  chain = add_chain(edit heap, report)
+  (base, top) = (chain[1], chain[claim_count])
   heap.justify(conclusion, [top])
 
   timed("choose the last claim of a newer chain", limit: 10s, work: () => {
@@ -272,10 +289,9 @@ fn chosen_chain() {
   })
 
   ensure(heap.supporting_tree(conclusion)?.size == claim_count + 2, "the tree has the whole chain")
-  heap.justify(base, [top])
+  circle = add_spare(edit heap, base, [top])
   timed("refuse the choice that would close the chain into a circle", () => {
-    heap.choose(base, [top]) catch :circular(_) { return }
-    ensure(false, "the circle is refused")
+    refuse_circle(edit heap, circle)
   })
 
   ensure(heap.withdraw([report]).size == claim_count + 1, "the chain falls")
@@ -285,11 +301,13 @@ fn chosen_chain() {
 // In each of these, a choice that only searched one way would go through the whole chain.
 fn choices_beside_a_chain() {
   var heap = FactHeap<Int>.new()
-  base = heap.add_claim(0, [heap.add_evidence(0)])
-  top = add_chain(edit heap, base)
+  chain = add_chain(edit heap, heap.add_evidence(0))
+  (base, top) = (chain[1], chain[claim_count])
 
   timed("choose a new claim for the base of a chain, 100,000 times", () => {
-    for _ in 0..100_000 { heap.choose(base, [add_newer_spare(edit heap, base)]) }
+    for _ in 0..100_000 {
+      heap.choose(base, add_spare(edit heap, base, [add_claim_on_report(edit heap)]).premises)
+    }
   })
 
   timed("choose a new claim that rests on the chain, for each of 100,000 others", () => {
@@ -302,26 +320,22 @@ fn choices_beside_a_chain() {
   })
 
   // The claim that's chosen here is lowered, and still has to rank above new evidence.
-  var report = heap.add_evidence(0)
+  report = heap.add_evidence(0)
   lowered = heap.add_claim(0, [report])
   heap.justify(base, [lowered])
   heap.choose(base, [lowered])
   timed("replace the report beneath the chain's chosen claim a million times", () => {
-    for _ in 0..claim_count {
-      outdated = replace(edit report, heap.add_evidence(0))
-      heap.justify(lowered, [report])
-      ensure(heap.withdraw([outdated]).size == 1, "only the outdated report goes")
-    }
+    _ = replace_reports(edit heap, lowered, report)
   })
 }
 
 fn choices_within_a_chain() {
   var heap = FactHeap<Int>.new()
-  chain = add_numbered_chain(edit heap)
+  chain = add_chain(edit heap, heap.add_evidence(0))
 
   timed("choose a new claim beside the old premise, for 100,000 of a chain's claims", () => {
     for at in reverse 1..claim_count by 10 {
-      premises = [chain[at - 1], heap.add_claim(0, [heap.add_evidence(0)])]
+      premises = [chain[at - 1], add_claim_on_report(edit heap)]
       heap.justify(chain[at], premises)
       heap.choose(chain[at], premises)
     }
@@ -339,19 +353,29 @@ fn choices_within_a_chain() {
 
 data Choice { conclusion: Fact, premises: List<Fact> }
 
-// Gives up once the time is over, since choices that are too slow take many minutes in all.
-fn timed_choices(title: Str, edit heap: FactHeap<Int>, choices: [Choice]) {
-  deadline = Clock.monotonic() + 10s
-  timed(title, () => {
-    for at, choice in choices {
-      ensure(Clock.monotonic() < deadline, "only {at} were made in time: {title}")
-      heap.choose(choice.conclusion, choice.premises)
-    }
-  })
+// What should become of each choice in a batch, and how long the batch may take.
+table Outcome | limit: Duration {
+  made        | 10s
+  refused     | 1s
 }
 
-fn pick_three(edit rng: random.Rng, facts: [Fact]) -> List<Fact> {
-  List.filled_by(3, _ => facts[rng.below(facts.size)])
+// Gives up once the time is over, since choices that are too slow take many minutes in all.
+fn timed_choices(
+  title: Str,
+  edit heap: FactHeap<Int>,
+  choices: [Choice],
+  outcome: Outcome = :made,
+) {
+  deadline = Clock.monotonic() + outcome.limit
+  timed(title, () => {
+    for at, choice in choices {
+      ensure(Clock.monotonic() < deadline, "only {at} were {outcome.name} in time: {title}")
+      match outcome {
+        :made => heap.choose(choice.conclusion, choice.premises)
+        :refused => refuse_circle(edit heap, choice)
+      }
+    }
+  })
 }
 
 // Adds a million claims, in layers as wide as the base. Each has two justifications from the layer
@@ -361,8 +385,8 @@ fn add_layers(edit heap: FactHeap<Int>, edit rng: random.Rng, base: [Fact]) -> L
   while seconds.size < claim_count {
     var layer = List<Fact>()
     for _ in base {
-      conclusion = heap.add_claim(0, pick_three(edit rng, below))
-      premises = pick_three(edit rng, below)
+      conclusion = heap.add_claim(0, pick(edit rng, 3, below))
+      premises = pick(edit rng, 3, below)
       heap.justify(conclusion, premises)
       seconds.push(Choice { conclusion, premises })
       layer.push(conclusion)
@@ -393,7 +417,7 @@ fn Layers.new() -> Layers {
 }
 
 fn Layers.replace_report(edit self) {
-  _ = add_newer_spare(edit @heap, @standard)
+  @heap.justify(@standard, [add_claim_on_report(edit @heap)])
   timed("replace the report beneath 20 layers with a new claim", limit: 10s, work: () => {
     ensure(@heap.withdraw([@report]).size == 1, "only the old report goes")
   })
@@ -416,13 +440,6 @@ fn choices_after_a_replacement() {
   timed_choices("then make 100,000 choices in those layers", edit layers.heap, layers.choices)
 }
 
-// Gives a claim another justification, which is one new claim on these premises.
-fn add_step(edit heap: FactHeap<Int>, conclusion: Fact, premises: [Fact]) -> Choice {
-  step = heap.add_claim(0, premises)
-  heap.justify(conclusion, [step])
-  Choice { conclusion, premises: [step] }
-}
-
 fn shown_premises(heap: FactHeap<Int>, conclusion: Fact) -> List<Fact> {
   heap.justifications(conclusion)?.first() else panic("a claim that stands has a justification")
 }
@@ -432,24 +449,19 @@ fn choices_after_a_choice() {
   reports = List.filled_by(20_000, number => heap.add_evidence(number))
   seconds = add_layers(edit heap, edit rng, reports)
   middle = seconds[claim_count / 2].conclusion
-  heap.choose(middle, add_step(edit heap, middle, shown_premises(heap, middle)).premises)
+  step = heap.add_claim(0, shown_premises(heap, middle))
+  heap.justify(middle, [step])
+  heap.choose(middle, [step])
   choices = pick_100_000(edit rng, seconds)
   timed_choices("make 100,000 choices in 50 layers, after one of a new claim", edit heap, choices)
 }
 
-// Returns a report, and then a million claims that each rest on the fact before.
-fn add_numbered_chain(edit heap: FactHeap<Int>) -> List<Fact> {
-  var chain: List<Fact> = [heap.add_evidence(0)]
-  for number in 0..claim_count { chain.push(heap.add_claim(number, [chain[number]])) }
-  chain
-}
-
 fn new_tests_in_a_chain() {
   var heap = FactHeap<Int>.new(), choices = List<Choice>()
-  chain = add_numbered_chain(edit heap)
+  chain = add_chain(edit heap, heap.add_evidence(0))
   for at in 2..claim_count by 100 {
     premises = [chain[at - 1], heap.add_evidence(0)]
-    choices.push(add_step(edit heap, chain[at], premises))
+    choices.push(add_spare(edit heap, chain[at], [heap.add_claim(0, premises)]))
   }
 
   timed_choices("choose a new test for 10,000 of a chain's claims", edit heap, choices)
@@ -460,7 +472,7 @@ fn new_tests_in_layers() {
   var heap = FactHeap<Int>.new(), rng = random.new(1), claims = List<Fact>()
   var below = List.filled_by(50_000, number => heap.add_evidence(number))
   for _ in 0..20 {
-    below = below.map(_ => heap.add_claim(0, pick_three(edit rng, below)))
+    below = below.map(_ => heap.add_claim(0, pick(edit rng, 3, below)))
     claims.extend(below)
   }
 
@@ -468,7 +480,7 @@ fn new_tests_in_layers() {
   choices = claims[..100_000].map(conclusion => {
     var premises = shown_premises(heap, conclusion)
     premises.push(heap.add_evidence(0))
-    add_step(edit heap, conclusion, premises)
+    add_spare(edit heap, conclusion, [heap.add_claim(0, premises)])
   })
 
   timed_choices("choose a new test for 100,000 claims in 20 layers", edit heap, choices)
@@ -479,31 +491,16 @@ fn refuse_circle(edit heap: FactHeap<Int>, choice: Choice) {
   ensure(false, "the circle is refused")
 }
 
-fn timed_refusals(title: Str, edit heap: FactHeap<Int>, circles: [Choice]) {
-  deadline = Clock.monotonic() + 1s
-  timed(title, () => {
-    for at, circle in circles {
-      ensure(Clock.monotonic() < deadline, "only {at} were refused in time: {title}")
-      refuse_circle(edit heap, circle)
-    }
-  })
-}
-
-fn add_spare(edit heap: FactHeap<Int>, conclusion: Fact, premises: [Fact]) -> Choice {
-  heap.justify(conclusion, premises)
-  Choice { conclusion, premises }
-}
-
 fn smallest_circles() {
   var heap = FactHeap<Int>.new(), circles = List<Choice>()
-  chain = add_numbered_chain(edit heap)
+  chain = add_chain(edit heap, heap.add_evidence(0))
   for at in 2..claim_count by 100 {
     for premise in [chain[at + 1], chain[at]] {
       circles.push(add_spare(edit heap, chain[at], [premise]))
     }
   }
 
-  timed_refusals("refuse 20,000 of the smallest circles in a chain", edit heap, circles)
+  timed_choices("refuse 20,000 of the smallest circles in a chain", edit heap, circles, :refused)
   longest = add_spare(edit heap, chain[1], [chain[claim_count]])
   timed("then refuse the longest", limit: 10s, work: () => refuse_circle(edit heap, longest))
   ensure(heap.supporting_tree(chain[claim_count])?.size == claim_count + 1, "the chain is whole")
@@ -522,7 +519,7 @@ fn add_few(edit heap: FactHeap<Int>, edit rng: random.Rng, base: Fact) -> Fact {
 // Each choice or circle here is about a few neighbors in a chain, whatever has been done to that.
 fn small_choices_at_random() {
   var heap = FactHeap<Int>.new(), rng = random.new(1)
-  chain = add_numbered_chain(edit heap)
+  chain = add_chain(edit heap, heap.add_evidence(0))
   var report = chain[0]
   for _ in 0..3 {
     var choices = List<Choice>(), circles = List<Choice>()
@@ -535,7 +532,7 @@ fn small_choices_at_random() {
     }
 
     timed_choices("make 10,000 small choices in a chain, at random", edit heap, choices)
-    timed_refusals("refuse 10,000 short circles there", edit heap, circles)
+    timed_choices("refuse 10,000 short circles there", edit heap, circles, :refused)
 
     outdated = replace(edit report, heap.add_evidence(0))
     heap.justify(chain[1], [heap.add_claim(0, [report])])
@@ -547,11 +544,12 @@ fn small_choices_at_random() {
 fn crowded_choices() {
   for chance_above in [0.0, 0.5, 1.0] {
     var heap = FactHeap<Int>.new(), rng = random.new(1)
-    chain = add_numbered_chain(edit heap)
+    chain = add_chain(edit heap, heap.add_evidence(0))
     var lower = chain[claim_count / 2], upper = chain[claim_count / 2 + 1]
     timed("add and choose 100,000 claims at one place in a chain", limit: 10s, work: () => {
       for _ in 0..100_000 {
-        [step] = add_step(edit heap, upper, [lower]).premises else panic("it's one claim")
+        step = heap.add_claim(0, [lower])
+        heap.justify(upper, [step])
         heap.choose(upper, [step])
         if rng.chance(chance_above) { lower = step } else { upper = step }
       }
@@ -565,25 +563,26 @@ fn choices_between_chains() {
   var heap = FactHeap<Int>.new()
   report = heap.add_evidence(0)
   claims = List.filled_by(10_000, number => heap.add_claim(number, [report]))
-  earlier_top = add_chain(edit heap, report)
-  _ = add_chain(edit heap, heap.add_claim(0, claims))
+  length = claim_count - 1
+  earlier_top = add_chain(edit heap, report, length)[length]
+  _ = add_chain(edit heap, heap.add_claim(0, claims), length)
   middles = claims.map(fact => heap.add_claim(0, [heap.add_claim(0, [fact])]))
-  later_top = add_chain(edit heap, report)
+  later_top = add_chain(edit heap, report, length)[length]
 
   var circles = List<Choice>(), choices = List<Choice>()
   for at, conclusion in reverse claims {
-    circles.push(add_step(edit heap, conclusion, [later_top, middles[at]]))
-    choices.push(add_step(edit heap, conclusion, [earlier_top]))
+    circles.push(add_spare(edit heap, conclusion, [heap.add_claim(0, [later_top, middles[at]])]))
+    choices.push(add_spare(edit heap, conclusion, [heap.add_claim(0, [earlier_top])]))
   }
 
-  timed_refusals("refuse 10,000 short circles between two chains", edit heap, circles)
+  timed_choices("refuse 10,000 short circles between two chains", edit heap, circles, :refused)
   timed_choices("make 10,000 choices between two chains", edit heap, choices)
 }
 
 // Every claim could leave its choice for the analysis, but only the lowest has to.
 fn circle_beneath_choices() {
   var heap = FactHeap<Int>.new()
-  chain = add_numbered_chain(edit heap)
+  chain = add_chain(edit heap, heap.add_evidence(0))
   analysis = heap.add_evidence(0)
   for at in 2..=claim_count {
     heap.choose(chain[at], [chain[at - 1]])
@@ -602,27 +601,21 @@ fn circle_beneath_choices() {
 // A choice is known to be lost as soon as its own report is withdrawn.
 fn chosen_reports() {
   var heap = FactHeap<Int>.new()
-  chain = add_numbered_chain(edit heap)
-  var report = chain[0]
+  chain = add_chain(edit heap, heap.add_evidence(0))
   timed("replace a chosen report beneath a chain a million times", () => {
-    for _ in 0..claim_count {
-      heap.choose(chain[1], [report])
-      outdated = replace(edit report, heap.add_evidence(0))
-      heap.justify(chain[1], [report])
-      ensure(heap.withdraw([outdated]).size == 1, "only the outdated report goes")
-    }
+    _ = replace_reports(edit heap, chain[1], chain[0], chooses_each: true)
   })
 }
 
 // Each of these goes through the whole chain, as README.md says.
 fn replacements_by_claims() {
   var heap = FactHeap<Int>.new()
-  chain = add_numbered_chain(edit heap)
+  chain = add_chain(edit heap, heap.add_evidence(0))
   var report = chain[0]
   timed("replace the report beneath a chain with a new claim, ten times", () => {
     for _ in 0..10 {
       outdated = replace(edit report, heap.add_evidence(0))
-      _ = add_step(edit heap, chain[1], [report])
+      heap.justify(chain[1], [heap.add_claim(0, [report])])
       ensure(heap.withdraw([outdated]).size <= 2, "the chain stands")
     }
   })
@@ -630,7 +623,7 @@ fn replacements_by_claims() {
   timed("choose a new claim for its base and then fell that, ten times", () => {
     for number in 0..10 {
       brief = heap.add_evidence(number)
-      heap.choose(chain[1], add_step(edit heap, chain[1], [brief]).premises)
+      heap.choose(chain[1], add_spare(edit heap, chain[1], [heap.add_claim(0, [brief])]).premises)
       ensure(heap.withdraw([brief]).size == 2, "only the new claim falls")
     }
   })
@@ -639,9 +632,9 @@ fn replacements_by_claims() {
 // Both of these are slow, as README.md says, but only take time in proportion to what they join.
 fn large_choices() {
   var heap = FactHeap<Int>.new()
-  named = heap.add_claim(0, [heap.add_evidence(0)])
-  upper = add_numbered_chain(edit heap)
-  lower = add_numbered_chain(edit heap)
+  named = add_claim_on_report(edit heap)
+  upper = add_chain(edit heap, heap.add_evidence(0))
+  lower = add_chain(edit heap, heap.add_evidence(0))
   for conclusion in upper[1..] { heap.justify(conclusion, [named]) }
 
   var other = copy heap
