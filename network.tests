@@ -1,126 +1,6 @@
 import random
 
-test "a steady turnover of facts needs no more memory" {
-  var facts = Slots<Int>.new(max_count), network = Network.new(5)
-  lasting = facts.add(0, is_evidence: true)
-  network.add_evidence(lasting)
-
-  for _ in 0..100 {
-    report = facts.add(1, is_evidence: true)
-    network.add_evidence(report)
-    x = facts.add(2, is_evidence: false)
-    network.add_claim(x, [lasting, report])
-    y = facts.add(3, is_evidence: false)
-    network.add_claim(y, [x])
-    network.justify(x, [y, lasting])
-    expect not network.has_room(1)
-
-    network.withdraw([report])
-    for position in network.fallen { _ = facts.remove(position) }
-    expect network.has_room(5) and network.nodes[lasting.position].first_use == no_premise
-  }
-
-  expect (network.nodes.size, network.justifications.size, network.premises.size) == (4, 3, 5)
-}
-
-// Each of these facts has its place in the list as its position. A network ignores their kinds.
-fn new_facts(count: Size) -> List<Fact> {
-  var facts = Slots<Int>.new(max_count)
-  List.filled_by(count, number => facts.add(number, is_evidence: true))
-}
-
-fn suspected_by(edit network: Network, evidence: Fact) -> List<u32> {
-  var halfway = copy network
-  halfway.decide([evidence])
-  network.withdraw([evidence])
-  halfway.suspects.map(node => u32(node))
-}
-
-test "suspicion stops at a claim that has other support" {
-  [a, b, spare, x, y, z] = new_facts(6) else panic("there are six")
-  var network = Network.new(max_count)
-  for report in [a, b, spare] { network.add_evidence(report) }
-  network.add_claim(x, [a])
-  network.add_claim(y, [x])
-  network.add_claim(z, [y])
-  network.justify(x, [spare])
-  network.justify(y, [b])
-
-  // Nothing rests on the spare report, and y can move to b without z being disturbed.
-  expect suspected_by(edit network, spare) == [spare.position]
-  expect suspected_by(edit network, a) == [a.position, x.position]
-  expect suspected_by(edit network, b) == [b.position, y.position, z.position]
-}
-
-test "a new claim or a rescue uses up one rank, and a withdrawal no others" {
-  [a, b, x, y] = new_facts(4) else panic("there are four")
-  var network = Network.new(max_count)
-  for report in [a, b] { network.add_evidence(report) }
-  network.add_claim(x, [a])
-  network.add_claim(y, [b])
-  network.justify(x, [y])
-  expect network.last_rank == 2 * rank_gap
-
-  // The first withdrawal rescues x, and the second rescues nothing.
-  for report in [a, b] {
-    network.withdraw([report])
-    expect network.last_rank == 3 * rank_gap
-  }
-}
-
-test "a choice only reorders the claims in its way, and uses up one rank if there are any" {
-  var facts = Slots<Int>.new(max_count), network = Network.new(max_count)
-  report = facts.add(0, is_evidence: true)
-  network.add_evidence(report)
-  claims = List.filled_by(7, number => facts.add(number, is_evidence: false))
-  [x, y, z, top, first, second, on_top] = claims else panic("there are seven")
-  for (fact, premise) in [(x, report), (y, x), (z, y), (top, z), (first, report)] {
-    network.add_claim(fact, [premise])
-  }
-
-  network.add_claim(second, [report])
-  network.add_claim(on_top, [top])
-  network.justify(x, [first])
-  network.justify(second, [on_top])
-
-  // The first of these lowers a premise, the second raises a claim, and the others do neither.
-  for (fact, premise) in [(x, first), (second, on_top), (x, report), (x, first)] {
-    expect network.choose(fact, [premise], facts) == :chosen
-  }
-
-  ranks = claims.map(fact => network.nodes[fact.position].rank)
-  expect ranks[..4] == [1, 2, 3, 4].map(number => number * rank_gap) and ranks[6] == 7 * rank_gap
-  expect ranks[4] < ranks[0] and ranks[5] > ranks[6]
-  expect network.last_rank == 9 * rank_gap
-}
-
-test "a claim with the last rank isn't taken for a suspect" {
-  [report, x] = new_facts(2) else panic("there are two")
-  var network = Network { max_premises: 9, last_rank: max_rank - rank_gap }
-  network.add_evidence(report)
-  network.add_claim(x, [report])
-  expect not network.nodes[x.position].is_suspect
-}
-
-test "a preview that rescues, moves and fells claims puts back every cell and the last rank" {
-  var facts = Slots<Int>.new(max_count), network = Network.new(max_count)
-  [a, b] = [0, 1].map(number => facts.add(number, is_evidence: true)) else panic("two")
-  [x, y, z] = [2, 3, 4].map(number => facts.add(number, is_evidence: false)) else panic("three")
-  for report in [a, b] { network.add_evidence(report) }
-  network.add_claim(x, [a])
-  network.add_claim(y, [x])
-  network.add_claim(z, [a, y])
-  network.justify(x, [y])
-  network.justify(y, [b])
-
-  before = copy network
-  impact = network.preview([:withdraw(a), :strike(y, [x])], facts)
-  expect impact.claims.map(change => change.fact) == [z, y, x]
-  expect network.nodes == before.nodes and network.justifications == before.justifications
-  expect network.last_rank == before.last_rank
-}
-
-// A network and its handles, for tests that look at its ranks.
+// A network, with the slots that give out its handles.
 type Builder { facts: Slots<Int> = Slots.new(max_count), network: Network = Network.new(max_count) }
 
 fn Builder.add_evidence(edit self) -> Fact {
@@ -135,12 +15,118 @@ fn Builder.add_claim(edit self, premises: [Fact]) -> Fact {
   fact
 }
 
-fn Builder.in_order(self, facts: [Fact]) -> List<Fact> {
-  facts.sorted_by(fact => @network.nodes[fact.position].rank)
+// Withdraws the evidence, and returns all that was suspected on the way.
+fn Builder.withdraw(edit self, evidence: Fact) -> List<Fact> {
+  var halfway = copy @network
+  halfway.decide([evidence])
+  suspects = halfway.suspects.map(node => @facts.fact_at(u32(node)))
+
+  @network.withdraw([evidence])
+  for position in @network.fallen { _ = @facts.remove(position) }
+  suspects
 }
+
+fn Builder.node(self, fact: Fact) -> Node { @network.nodes[fact.position] }
+
+fn Builder.in_order(self, facts: [Fact]) -> List<Fact> { facts.sorted_by(fact => @node(fact).rank) }
 
 fn pick_few(edit rng: random.Rng, facts: [Fact]) -> List<Fact> {
   List.filled_by(1 + rng.below(3), _ => facts[rng.below(facts.size)])
+}
+
+test "a steady turnover of facts needs no more memory" {
+  var builder = Builder { network: Network.new(5) }
+  lasting = builder.add_evidence()
+  for _ in 0..100 {
+    report = builder.add_evidence()
+    x = builder.add_claim([lasting, report])
+    y = builder.add_claim([x])
+    builder.network.justify(x, [y, lasting])
+    expect not builder.network.has_room(1)
+
+    _ = builder.withdraw(report)
+    expect builder.network.has_room(5) and builder.node(lasting).first_use == no_premise
+  }
+
+  network = builder.network
+  expect (network.nodes.size, network.justifications.size, network.premises.size) == (4, 3, 5)
+}
+
+test "suspicion stops at a claim that has other support" {
+  var builder = Builder {}
+  (a, b, spare) = (builder.add_evidence(), builder.add_evidence(), builder.add_evidence())
+  x = builder.add_claim([a])
+  y = builder.add_claim([x])
+  z = builder.add_claim([y])
+  builder.network.justify(x, [spare])
+  builder.network.justify(y, [b])
+
+  // Nothing rests on the spare report, and y can move to b without z being disturbed.
+  expect builder.withdraw(spare) == [spare]
+  expect builder.withdraw(a) == [a, x]
+  expect builder.withdraw(b) == [b, y, z]
+}
+
+test "a new claim or a rescue uses up one rank, and a withdrawal no others" {
+  var builder = Builder {}
+  (a, b) = (builder.add_evidence(), builder.add_evidence())
+  x = builder.add_claim([a])
+  y = builder.add_claim([b])
+  builder.network.justify(x, [y])
+  expect builder.network.last_rank == 2 * rank_gap
+
+  // The first withdrawal rescues x, and the second rescues nothing.
+  for report in [a, b] {
+    _ = builder.withdraw(report)
+    expect builder.network.last_rank == 3 * rank_gap
+  }
+}
+
+test "a choice only reorders the claims in its way, and uses up one rank if there are any" {
+  var builder = Builder {}
+  report = builder.add_evidence()
+  x = builder.add_claim([report])
+  y = builder.add_claim([x])
+  z = builder.add_claim([y])
+  top = builder.add_claim([z])
+  first = builder.add_claim([report])
+  second = builder.add_claim([report])
+  on_top = builder.add_claim([top])
+  builder.network.justify(x, [first])
+  builder.network.justify(second, [on_top])
+
+  // The first of these lowers a premise, the second raises a claim, and the others do neither.
+  for (fact, premise) in [(x, first), (second, on_top), (x, report), (x, first)] {
+    expect builder.network.choose(fact, [premise], builder.facts) == :chosen
+  }
+
+  ranks = [x, y, z, top, first, second, on_top].map(fact => builder.node(fact).rank)
+  expect ranks[..4] == [1, 2, 3, 4].map(number => number * rank_gap) and ranks[6] == 7 * rank_gap
+  expect ranks[4] < ranks[0] and ranks[5] > ranks[6]
+  expect builder.network.last_rank == 9 * rank_gap
+}
+
+test "a claim can be added with the highest rank there is, and stands" {
+  var builder = Builder { network: Network { max_premises: 9, last_rank: max_rank - rank_gap } }
+  x = builder.add_claim([builder.add_evidence()])
+  expect builder.node(x).rank == max_rank and not builder.node(x).is_suspect
+}
+
+test "a preview that rescues, moves and fells claims puts back every cell and the last rank" {
+  var builder = Builder {}
+  (a, b) = (builder.add_evidence(), builder.add_evidence())
+  x = builder.add_claim([a])
+  y = builder.add_claim([x])
+  z = builder.add_claim([a, y])
+  builder.network.justify(x, [y])
+  builder.network.justify(y, [b])
+
+  before = copy builder.network
+  impact = builder.network.preview([:withdraw(a), :strike(y, [x])], builder.facts)
+  after = builder.network
+  expect impact.claims.map(change => change.fact) == [z, y, x]
+  expect after.nodes == before.nodes and after.justifications == before.justifications
+  expect after.last_rank == before.last_rank
 }
 
 // A choice of premises that rank below its claim needs no search, so this keeps such choices quick.
@@ -158,7 +144,7 @@ test "claims that are rescued together keep their order, if their supports allow
   }
 
   builder.network.justify(claims[0], [builder.add_claim([builder.add_evidence()])])
-  builder.network.withdraw([report])
+  _ = builder.withdraw(report)
   expect builder.in_order(claims) == claims
 }
 
