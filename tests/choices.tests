@@ -1,9 +1,30 @@
-import support { ClaimChange, Fact, FactHeap, Loss, Move, Refusal, TreeRow }
+import support { Fact, FactHeap, Move, Refusal, TreeRow }
+import ./helpers { broken, moved, removed_by, rows, stayed, struck }
 import ./mount { Mount }
 
-// The values in a fact's tree, with a space between them.
-fn rows(heap: FactHeap<Text>, fact: Fact) -> Text {
-  (heap.supporting_tree(fact) else []).map(row => heap.get(row.fact) else "?").join(" ")
+// The writer has chosen to show that lasts was tested, and there's a new report to replace the rig.
+data Retest {
+  heap: FactHeap<Text>,
+  analysis: Fact,
+  rig: Fact,
+  lasts: Fact,
+  tested: Fact,
+  rig2: Fact,
+  retested: Fact,
+}
+
+fn Retest.new() -> Retest {
+  var heap = FactHeap<Text>.new()
+  analysis = heap.add_evidence("analysis")
+  rig = heap.add_evidence("rig")
+  lasts = heap.add_claim("lasts", [analysis])
+  tested = heap.add_claim("tested", [rig])
+  heap.justify(lasts, [tested])
+  rig2 = heap.add_evidence("rig2")
+  retested = heap.add_claim("retested", [rig2])
+  heap.justify(tested, [retested])
+  heap.choose(lasts, [tested])
+  Retest { heap, analysis, rig, lasts, tested, rig2, retested }
 }
 
 fn everything(heap: FactHeap<Text>) -> List<(List<TreeRow>?, List<List<Fact>>?)> {
@@ -14,10 +35,6 @@ fn expect_refusal(edit heap: FactHeap<Text>, fact: Fact, premises: [Fact], why: 
   before = everything(heap)
   expect heap.choose(fact, premises) fails why
   expect everything(heap) == before
-}
-
-fn removed_by(edit heap: FactHeap<Text>, evidence: Fact) -> Text {
-  heap.withdraw([evidence]).map(one => one.value).join(" ")
 }
 
 test "a choice shows in every tree that unfolds the claim, and can be repeated or changed" {
@@ -39,14 +56,12 @@ test "an impact's move starts from the chosen premises" {
   var m = Mount.new()
   m.heap.choose(m.lasts, [m.analysis])
   foretold = m.heap.preview([:withdraw(m.rig)]).claims.filter(change => change.fact == m.lasts)
-  spare = Loss { premises: [m.rig], was_struck: false, removed: [m.rig] }
-  expect foretold == [ClaimChange { fact: m.lasts, fell: false, lost: [spare], moved: none }]
+  expect foretold == [stayed(m.lasts, [broken([m.rig], [m.rig])])]
 
   impact = m.heap.apply([:withdraw(m.analysis)]).impact
-  chosen = Loss { premises: [m.analysis], was_struck: false, removed: [m.analysis] }
-  moved = Move { before: [m.analysis], after: [m.rig] }
+  chosen = broken([m.analysis], [m.analysis])
   expect impact.removed == [m.analysis]
-  expect impact.claims == [ClaimChange { fact: m.lasts, fell: false, lost: [chosen], moved }]
+  expect impact.claims == [moved(m.lasts, [chosen], [m.analysis], [m.rig])]
 }
 
 test "a newer claim can be chosen, and is shown until it falls" {
@@ -96,10 +111,8 @@ test "a justification that was given twice keeps both copies, and a strike takes
     expect heap.justifications(c) == [[x, y], [x, y], [z]]
   }
 
-  loss = Loss { premises: [x, y], was_struck: true, removed: [] }
-  moved = Move { before: [x, y], after: [z] }
   expect heap.apply([:strike(c, [x, y])]).impact.claims
-    == [ClaimChange { fact: c, fell: false, lost: [loss, loss], moved }]
+    == [moved(c, [struck([x, y]), struck([x, y])], [x, y], [z])]
 }
 
 test "a choice that would put a claim beneath itself is refused, until the way is cleared" {
@@ -146,37 +159,10 @@ test "a choice about what fell doesn't touch the facts that took its memory" {
   expect_refusal(edit heap, y, [a], :no_such_justification(y))
 }
 
-// The writer has chosen to show that lasts was tested, and there's a new report to replace the rig.
-data Retest {
-  heap: FactHeap<Text>,
-  analysis: Fact,
-  rig: Fact,
-  lasts: Fact,
-  tested: Fact,
-  rig2: Fact,
-  retested: Fact,
-}
-
-fn Retest.new() -> Retest {
-  var heap = FactHeap<Text>.new()
-  analysis = heap.add_evidence("analysis")
-  rig = heap.add_evidence("rig")
-  lasts = heap.add_claim("lasts", [analysis])
-  tested = heap.add_claim("tested", [rig])
-  heap.justify(lasts, [tested])
-  rig2 = heap.add_evidence("rig2")
-  retested = heap.add_claim("retested", [rig2])
-  heap.justify(tested, [retested])
-  heap.choose(lasts, [tested])
-  Retest { heap, analysis, rig, lasts, tested, rig2, retested }
-}
-
 test "a choice outlasts a loss deeper in its tree, and ends when it loses a premise" {
   var r = Retest.new()
-  lost = Loss { premises: [r.rig], was_struck: false, removed: [r.rig] }
-  moved = Move { before: [r.rig], after: [r.retested] }
   expect r.heap.preview([:withdraw(r.rig)]).claims
-    == [ClaimChange { fact: r.tested, fell: false, lost: [lost], moved }]
+    == [moved(r.tested, [broken([r.rig], [r.rig])], [r.rig], [r.retested])]
 
   if each(false, true) {
     expect r.heap.apply([:strike(r.tested, [r.rig])]).fallen.is_empty()
@@ -249,11 +235,9 @@ test "a claim above a circle keeps its choice if one beneath it can give way" {
 test "neither a preview of losing the chosen premise nor a refused choice ends a choice" {
   var r = Retest.new()
   impact = r.heap.preview([:retire(r.tested)])
-  lost = Loss { premises: [r.tested], was_struck: false, removed: [r.tested] }
-  moved = Move { before: [r.tested], after: [r.analysis] }
   expect impact.removed == [r.tested]
   expect impact.claims.filter(change => change.fact == r.lasts)
-    == [ClaimChange { fact: r.lasts, fell: false, lost: [lost], moved }]
+    == [moved(r.lasts, [broken([r.tested], [r.tested])], [r.tested], [r.analysis])]
 
   r.heap.justify(r.lasts, [r.lasts])
   expect_refusal(edit r.heap, r.lasts, [r.lasts], :circular(r.lasts))
@@ -300,21 +284,8 @@ test "the claim that gives way in a circle is the lowest in the tree, and not th
   heap.choose(upper, [lower])
   heap.choose(lower, [tested])
 
-  lost = Loss { premises: [rig], was_struck: false, removed: [rig] }
-  expect heap.preview([:withdraw(rig)]).claims == [
-    ClaimChange {
-      fact: tested,
-      fell: false,
-      lost: [lost],
-      moved: Move { before: [rig], after: [upper] },
-    },
-    ClaimChange {
-      fact: lower,
-      fell: false,
-      lost: [],
-      moved: Move { before: [tested], after: [study1] },
-    },
-  ]
+  expect heap.preview([:withdraw(rig)]).claims
+    == [moved(tested, [broken([rig], [rig])], [rig], [upper]), moved(lower, [], [tested], [study1])]
 
   expect removed_by(edit heap, rig) == "rig"
   expect rows(heap, tested) == "tested upper lower study1"

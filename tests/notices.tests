@@ -1,4 +1,5 @@
-import support { ClaimChange, Entry, Fact, FactHeap, Impact, Loss, Move, Refusal }
+import support { Entry, FactHeap, Impact, Loss, Refusal }
+import ./helpers { broken, fell, moved, stayed, struck }
 import ./mount { Mount }
 
 // Applies the notice, after a preview that has to foretell its impact.
@@ -11,24 +12,6 @@ fn apply(edit heap: FactHeap<Text>, notice: [Entry]) -> Impact {
 fn expect_refusal(edit heap: FactHeap<Text>, notice: [Entry], why: Refusal) {
   expect heap.preview(notice) fails why
   expect heap.apply(notice) fails why
-}
-
-fn struck(premises: [Fact]) -> Loss { Loss { premises, was_struck: true, removed: [] } }
-
-fn broken(premises: [Fact], removed: [Fact]) -> Loss {
-  Loss { premises, was_struck: false, removed }
-}
-
-fn fell(fact: Fact, lost: [Loss]) -> ClaimChange {
-  ClaimChange { fact, fell: true, lost, moved: none }
-}
-
-fn stayed(fact: Fact, lost: [Loss]) -> ClaimChange {
-  ClaimChange { fact, fell: false, lost, moved: none }
-}
-
-fn moved(fact: Fact, lost: [Loss], before: [Fact], after: [Fact]) -> ClaimChange {
-  ClaimChange { fact, fell: false, lost, moved: Move { before, after } }
 }
 
 test "a withdrawn report fells one claim, moves another and costs a third its spare" {

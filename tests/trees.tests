@@ -1,9 +1,5 @@
-import support { Basis, Fact, FactHeap }
-
-fn outline(heap: FactHeap<Text>, fact: Fact) -> List<(Int, Text, Basis)> {
-  rows = heap.supporting_tree(fact) else []
-  rows.map(row => (row.depth, heap.get(row.fact) else "?", row.basis))
-}
+import support { FactHeap }
+import ./helpers { outline }
 
 test "a tree lists premises in order, and unfolds a shared claim once" {
   var heap = FactHeap<Text>.new()

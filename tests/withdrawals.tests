@@ -1,9 +1,5 @@
-import support { Fact, FactHeap }
-
-// Withdraws the evidence, and returns the sorted names of all that was removed.
-fn names_lost(edit heap: FactHeap<Text>, evidence: [Fact]) -> List<Text> {
-  heap.withdraw(evidence).map(fallen => fallen.value).sorted()
-}
+import support { FactHeap }
+import ./helpers { removed_by }
 
 test "claims fall with their evidence, and the rest are left" {
   var heap = FactHeap<Text>.new()
@@ -29,9 +25,9 @@ test "another complete justification rescues a claim and what rests on it" {
   analysis = heap.add_claim("analysis", [b])
   heap.justify(safe, [analysis])
 
-  expect names_lost(edit heap, [a]) == ["a"]
+  expect removed_by(edit heap, a) == "a"
   expect heap.justifications(safe) == [[analysis]]
-  expect names_lost(edit heap, [b]) == ["analysis", "approved", "b", "safe"]
+  expect removed_by(edit heap, b) == "b analysis safe approved"
 }
 
 test "justifications that each miss a premise don't add up to one" {
@@ -39,8 +35,8 @@ test "justifications that each miss a premise don't add up to one" {
   [a, b, c, d] = ["a", "b", "c", "d"].map(name => heap.add_evidence(name)) else panic("four")
   safe = heap.add_claim("safe", [a, b])
   heap.justify(safe, [c, d])
-  expect names_lost(edit heap, [c]) == ["c"]
-  expect names_lost(edit heap, [b]) == ["b", "safe"]
+  expect removed_by(edit heap, c) == "c"
+  expect removed_by(edit heap, b) == "b safe"
 }
 
 test "claims that only justify one another all fall" {
@@ -52,7 +48,7 @@ test "claims that only justify one another all fall" {
   z = heap.add_claim("z", [y, bystander])
   heap.justify(x, [z, bystander])
   heap.justify(y, [y])
-  expect names_lost(edit heap, [report]) == ["report", "x", "y", "z"]
+  expect removed_by(edit heap, report) == "report x y z"
 }
 
 test "a circle with another way in survives until that goes too" {
