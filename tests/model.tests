@@ -1,7 +1,7 @@
 // Compares the package with a plain model, which is written from SPEC.md and NOTES.md, and shares
 // no code with it.
 import random
-import support { Entry, Fact, FactHeap, Loss, Move, TreeRow }
+import support { ClaimChange, Entry, Fact, FactHeap, Loss, Move, TreeRow }
 
 // Facts are numbered in the order that they're added.
 data Rule { conclusion: Int, premises: List<Int> }
@@ -167,16 +167,12 @@ fn Pair.accept_moves(edit self) {
 }
 
 fn Pair.withdraw(edit self, evidence: [Int]) {
-  before = @model.survivors()
+  before = copy @model
   @model.standing_evidence.retain(number => not evidence.has(number))
-  after = @model.survivors()
 
   fallen = @heap.withdraw(@handles(evidence))
-  expect fallen.map(one => one.value).sorted() == before.filter(number => not after.has(number))
   expect fallen.all(one => one.fact == @facts[one.value])
-
-  named = Set.of(evidence).keys()
-  expect fallen[..named.size].map(one => one.value) == named
+  expect_removed(before, @model, evidence, fallen.map(one => one.value))
   @accept_moves()
   @expect_agreement()
 }
@@ -192,47 +188,59 @@ fn Pair.entries(self, notice: [Change]) -> List<Entry> {
 fn Pair.apply(edit self, notice: [Change]) {
   before = copy self
   @model.apply(notice)
-  survivors = @model.survivors()
 
   impact = @heap.preview(@entries(notice))
   applied = @heap.apply(@entries(notice))
   expect applied.impact == impact and applied.fallen.map(one => one.fact) == impact.removed
   removed = before.numbers(impact.removed)
   expect applied.fallen.map(one => one.value) == removed
-  expect removed.sorted() == before.model.survivors().filter(number => not survivors.has(number))
 
-  once_each = Set.of(notice).keys()
-  expect impact.skipped == @entries(once_each.filter(change => before.model.skips(change)))
-  named = once_each.filter_map(change => if change is :withdraw(number) { number } else { none })
-  evidence = named.filter(number => before.model.standing_evidence.has(number))
+  named = notice.filter_map(change => if change is :withdraw(number) { number } else { none })
+  expect_removed(before.model, @model, named, removed)
+  expect impact.skipped == @entries(Set.of(notice).keys().filter(one => before.model.skips(one)))
+  @expect_changes(before, notice, impact.claims)
+  @accept_moves()
+  @expect_agreement()
+}
+
+// Just what the model lost was removed, starting with the standing evidence that was named.
+fn expect_removed(before: Model, after: Model, named: [Int], removed: [Int]) {
+  survivors = after.survivors()
+  expect removed.sorted() == before.survivors().filter(number => not survivors.has(number))
+
+  evidence = Set.of(named).keys().filter(number => before.standing_evidence.has(number))
   expect removed[..evidence.size] == evidence
+}
 
-  rules = before.model.complete_rules()
-  expect impact.claims.all(change => before.heap.has(change.fact))
+// Each claim that the notice changed is listed once, and no other. Its losses can be in any order.
+fn Pair.expect_changes(self, before: Pair, notice: [Change], changes: [ClaimChange]) {
+  expect changes.all(change => before.heap.has(change.fact))
+  (rules, survivors) = (before.model.complete_rules(), @model.survivors())
   for number in before.model.survivors() {
     fact = @facts[number]
-    fell = removed.has(number) and not before.model.standing_evidence.has(number)
-    lost = rules
-      .filter(rule => rule.conclusion == number)
-      .map(rule => Loss {
-        premises: @handles(rule.premises),
-        was_struck: strikes(notice, rule),
-        removed: @handles(rule.premises.filter(premise => removed.has(premise))),
-      })
-      .filter(loss => loss.was_struck or not loss.removed.is_empty())
-
+    fell = not survivors.has(number) and not @reports.has(number)
+    lost = @losses(rules.filter(rule => rule.conclusion == number), notice, survivors)
     move = Move { before: beneath(before.heap, fact), after: beneath(@heap, fact) }
     moved = if survivors.has(number) and move.before != move.after { some(move) } else { none }
-    listed = impact.claims.filter(change => change.fact == fact)
+
+    listed = changes.filter(change => change.fact == fact)
     expect listed.size == Int(fell or not lost.is_empty() or moved is not none)
     for change in listed {
       expect change.fell == fell and change.moved == moved and change.lost.size == lost.size
       expect lost.all(loss => change.lost.count(x => x == loss) == lost.count(x => x == loss))
     }
   }
+}
 
-  @accept_moves()
-  @expect_agreement()
+// Describes each of these justifications that the notice struck, or that lost a premise.
+fn Pair.losses(self, rules: [Rule], notice: [Change], survivors: [Int]) -> List<Loss> {
+  rules
+    .map(rule => Loss {
+      premises: @handles(rule.premises),
+      was_struck: strikes(notice, rule),
+      removed: @handles(rule.premises.filter(premise => not survivors.has(premise))),
+    })
+    .filter(loss => loss.was_struck or not loss.removed.is_empty())
 }
 
 // The premises directly beneath a fact in its tree.
