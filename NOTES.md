@@ -21,4 +21,4 @@ None.
 - A justification may name a premise twice, repeat another justification, or name its own claim. Each is kept as it was given.
 - Evidence that one withdrawal names twice is listed once.
 - A withdrawal that names a claim is refused even if that claim has fallen, and the refusal is then `:gone`.
-- A handle that this heap can't have given is refused as `:gone`, like one whose fact has fallen. Among the premises of a strike or a choice, it only names a justification that the claim doesn't have.
+- A handle that this heap can't have given isn't refused as `:gone` if it's among the premises of a strike or a choice. It only names a justification that the claim doesn't have.
