@@ -190,7 +190,14 @@ fn Network.named_justifications<T: Owned>(
   claim never panics
   claim terminates
 
-  @ring_of(node).filter(id => @is_named(id, entries, values))
+  ring = @ring_of(node)
+  spec ids = ring.remaining()
+  named = ring.filter(id => @is_named(id, entries, values))
+
+  // Without these, the proof takes a long search.
+  prove every id in named { ids.has(id) }
+  prove every id in ids { named.has(id) == @is_named_by(id, entries.keys()) }
+  named
 }
 
 // Whether an entry strikes this justification, or retires its claim.
