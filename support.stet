@@ -286,6 +286,7 @@ pub fn FactHeap.choose(edit self, conclusion: Fact, premises: [Fact]) fails Refu
   claim never panics except [Network.ranks_are_used_up]
   claim terminates
 
+  // None of the first three refusals turns down a justification that the claim has.
   prove if @has_justification(conclusion, premises) {
     @has(conclusion) and not conclusion.is_evidence and premises.size > 0
   } by {

@@ -197,8 +197,11 @@ proof fn opened_are_unlinked(network: Network, above: Search, below: Search) {
     passed_premise_is_followed(network, above, id)
     passed_premise_is_followed(network, below, id)
     prove network.nodes[premise].rank < network.nodes[user].rank
+
+    // Each end is within the other search's limit, so that search would have found it.
     prove above.found.has(premise) and above.start <= network.nodes[premise].rank
     if below.opened.has(user) {
+      // So neither can have followed the premise, though one of them has passed it.
       prove below.found.has(user) and network.nodes[user].rank <= -below.start
       prove not network.is_followed(id, above) and not network.is_followed(id, below)
     }

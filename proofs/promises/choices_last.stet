@@ -115,8 +115,6 @@ proof fn choices_last(before: Network, decided: Network, after: Network) {
     if choice_survives(before, after, fact) and not after.is_chosen(fact) {
       decided.stuck.has(NodeId(fact.position))
     }
-  } by {
-    surviving_choice_can_be_kept(before, decided, after, fact)
   }
 
   prove every fact: Fact {
@@ -128,17 +126,6 @@ proof fn choices_last(before: Network, decided: Network, after: Network) {
   } by {
     stuck_claim_is_not_built(before, decided, after, fact, depth.levels)
   }
-}
-
-proof fn surviving_choice_can_be_kept(
-  before: Network,
-  decided: Network,
-  after: Network,
-  fact: Fact,
-) {
-  require lies_between(before, decided, after) and before.has(fact)
-  claim choice_survives(before, after, fact)
-    == can_keep_choice(before, decided, NodeId(fact.position))
 }
 
 proof fn stuck_claim_is_not_built(

@@ -30,7 +30,6 @@ proof fn whole_trees_stay(before: Network, decided: Network, after: Network) {
     }
   } by {
     whole_tree_is_left_alone(before, decided, after, root)
-    tree_has_root(before, root)
   }
 }
 
