@@ -36,6 +36,7 @@ fn Network.ring_of(self, node: NodeId) -> Ring {
   claim every id: JustificationId { result.remaining().has(id) == @justifies(id, node) }
   claim result.remaining().is_empty() or result.remaining()[0] == @nodes[node].support
   claim never panics
+  claim terminates
 
   start = node.support
   Ring { network: self, start, ahead: start, owes_start: start != no_justification }
@@ -46,6 +47,7 @@ fn Network.spares_of(self, node: NodeId) -> Ring {
   proved require Int(node) < @nodes.size and @justifies(@nodes[node].support, node)
   claim every id in result.remaining() { @justifies(id, node) }
   claim never panics
+  claim terminates
 
   Ring { network: self, start: node.support, ahead: node.support.next, owes_start: false }
 }

@@ -158,9 +158,9 @@ inline fn Network.unseat(edit self, justification: JustificationId, ends_choice:
   }
 }
 
-// Looks for a spare whose premises all rank below the claim. None of them can rest on
-// the claim, so it can move there without disturbing what rests on it. If one of them is suspected
-// later, the search goes on from there, so a withdrawal goes around the ring at most twice.
+// Looks for a spare whose premises all rank below the claim. None of them can rest on the claim, so
+// it can move there without disturbing what rests on it. If one of them is suspected later, the
+// search goes on from there, so a withdrawal goes around the ring at most twice.
 inline fn Network.lower_spare(self, node: NodeId) -> JustificationId? {
   proved require Int(node) < @nodes.size and @justifies(@nodes[node].support, node)
   claim if result is some(id) {
